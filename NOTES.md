@@ -1,0 +1,14 @@
+# Notes
+
+## Open questions
+- **Where does the next limit come from?** The spec supplies one inspection limit. Here each aircraft also has an interval, and an inspection sets the limit to the minutes logged at that moment plus the interval. So minutes that were left are lost.
+- **May an aircraft be inspected before it's due?** Here it may. The search counts the lost minutes against doing so, and the report shows them.
+- **Is a canceled lesson ever worth a better stagger?** Here it never is: cancellations come first, and every lesson counts as one, however long it is.
+
+## Rules that must always hold
+1. No aircraft is given a flight that would take it past its inspection limit.
+2. An aircraft's logged minutes are its starting minutes plus the flights that it was given.
+3. The hangar never holds more aircraft than it has bays.
+4. The new plan never cancels more lessons than the old plan, if the old plan is valid.
+5. No aircraft is in two places at once, whether on two flights or on a flight and in the hangar.
+6. Every lesson is either canceled or given one aircraft, which the old module matched to it.
