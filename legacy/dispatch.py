@@ -1,0 +1,138 @@
+"""The academy's old dispatcher: it matches equipment, and then picks the least-flown aircraft.
+
+Days are numbered, and a time is the number of minutes since the start of day 0. An aircraft or a
+lesson is named by its position in its list.
+"""
+
+from dataclasses import dataclass
+from typing import NamedTuple
+
+MINUTES_PER_DAY = 24 * 60
+
+
+@dataclass
+class Aircraft:
+    equipment: list[str]
+    logged: int
+    limit: int  # It may not log more minutes than this before it's inspected.
+    interval: int  # An inspection allows this many more minutes.
+    back_on: int | None = None  # If it's in the hangar, this is the day when it flies again.
+
+
+@dataclass
+class Lesson:
+    needs: list[str]
+    start: int
+    minutes: int
+
+
+class Flight(NamedTuple):
+    lesson: int
+    aircraft: int
+
+
+class Cancellation(NamedTuple):
+    lesson: int
+
+
+class Visit(NamedTuple):
+    aircraft: int
+    day: int
+
+
+def _names(equipment):
+    return {name.strip().casefold() for name in equipment}
+
+
+def match(fleet, lessons):
+    """Returns, for each lesson, the aircraft that carry all that it needs."""
+    carried = [_names(aircraft.equipment) for aircraft in fleet]
+    needed = [_names(lesson.needs) for lesson in lessons]
+    return [[number for number, has in enumerate(carried) if needs <= has] for needs in needed]
+
+
+class _Dispatcher:
+    def __init__(self, fleet, lessons, bays, inspection_days):
+        self.fleet, self.lessons = fleet, lessons
+        self.bays, self.inspection_days = bays, inspection_days
+        self.matches = match(fleet, lessons)
+        self.logged = [aircraft.logged for aircraft in fleet]
+        self.limit = [aircraft.limit for aircraft in fleet]
+        self.steps = []
+
+        # These are the days when the bays that are in use come free.
+        self.hangar = [aircraft.back_on for aircraft in fleet if aircraft.back_on is not None]
+        opening = lessons[0].start // MINUTES_PER_DAY
+        self.free_at = [
+            (opening if aircraft.back_on is None else aircraft.back_on) * MINUTES_PER_DAY
+            for aircraft in fleet
+        ]
+
+        # An aircraft is due once it can't fly its longest lesson. One that's longer than the whole
+        # interval doesn't count, or the aircraft would never leave the hangar.
+        self.reserve = [0] * len(fleet)
+        for lesson, numbers in zip(lessons, self.matches):
+            for number in numbers:
+                if self.reserve[number] < lesson.minutes <= fleet[number].interval:
+                    self.reserve[number] = lesson.minutes
+
+    def minutes_left(self, number):
+        return self.limit[number] - self.logged[number]
+
+    def due(self):
+        """Returns the aircraft that are due, starting with the one that has the least left."""
+        numbers = (n for n, reserve in enumerate(self.reserve) if self.minutes_left(n) < reserve)
+        return sorted(numbers, key=self.minutes_left)
+
+    def fill_hangar(self, day):
+        self.hangar = [back_on for back_on in self.hangar if back_on > day]
+        for number in self.due():
+            if len(self.hangar) < self.bays and self.free_at[number] <= day * MINUTES_PER_DAY:
+                self.hangar.append(day + self.inspection_days)
+                self.free_at[number] = (day + self.inspection_days) * MINUTES_PER_DAY
+                self.limit[number] = self.logged[number] + self.fleet[number].interval
+                self.steps.append(Visit(number, day))
+
+    def next_hangar_day(self, day, lesson_day):
+        """Skips the idle days before a lesson on which no aircraft could enter the hangar."""
+        ready = [-(-self.free_at[number] // MINUTES_PER_DAY) for number in self.due()]
+        if not ready or self.bays == 0:
+            return lesson_day
+        bay_free = min(self.hangar) if len(self.hangar) >= self.bays else day
+        return min(lesson_day, max(day + 1, min(ready), bay_free))
+
+    def assign(self, position):
+        lesson = self.lessons[position]
+        able = [
+            number
+            for number in self.matches[position]
+            if self.free_at[number] <= lesson.start and self.minutes_left(number) >= lesson.minutes
+        ]
+        if not able:
+            self.steps.append(Cancellation(position))
+            return
+
+        number = min(able, key=self.logged.__getitem__)
+        self.logged[number] += lesson.minutes
+        self.free_at[number] = lesson.start + lesson.minutes
+        self.steps.append(Flight(position, number))
+
+
+def plan(fleet, lessons, bays, inspection_days):
+    """Returns the flights, cancellations and hangar visits, in the order that they happen.
+
+    The lessons have to be in order of their start times.
+    """
+    if not lessons:
+        return []
+
+    dispatcher = _Dispatcher(fleet, lessons, bays, inspection_days)
+    day = lessons[0].start // MINUTES_PER_DAY
+    dispatcher.fill_hangar(day)
+    for position, lesson in enumerate(lessons):
+        lesson_day = lesson.start // MINUTES_PER_DAY
+        while day < lesson_day:
+            day = dispatcher.next_hangar_day(day, lesson_day)
+            dispatcher.fill_hangar(day)
+        dispatcher.assign(position)
+    return dispatcher.steps

@@ -1,0 +1,66 @@
+#!/usr/bin/env python3
+"""Tests the old Python module by itself."""
+
+import sys
+import unittest
+from pathlib import Path
+
+sys.dont_write_bytecode = True
+sys.path.insert(0, str(Path(__file__).resolve().parent.parent / "legacy"))
+
+from dispatch import Aircraft, Cancellation, Flight, Lesson, Visit, match, plan
+
+
+def trainer(logged=0, limit=6000, equipment=(), back_on=None):
+    return Aircraft(list(equipment), logged, limit, interval=6000, back_on=back_on)
+
+
+def lesson(day, hour=8, minutes=60, needs=()):
+    return Lesson(list(needs), (day * 24 + hour) * 60, minutes)
+
+
+class OldModule(unittest.TestCase):
+    def assert_plan(self, fleet, lessons, expected, bays=1):
+        # A repr has the kind of step in it, which comparing the tuples would ignore.
+        self.assertEqual(repr(plan(fleet, lessons, bays, inspection_days=2)), repr(expected))
+
+    def test_an_aircraft_needs_all_of_the_equipment_however_it_is_capitalized(self):
+        fleet = [trainer(), trainer(equipment=["IFR"]), trainer(equipment=["night", " ifr "])]
+        lessons = [lesson(0, needs=n) for n in ([], ["ifr"], ["ifr", "Night"], ["floats"])]
+        self.assertEqual(match(fleet, lessons), [[0, 1, 2], [1, 2], [2], []])
+
+    def test_the_least_flown_aircraft_flies_and_the_first_wins_a_tie(self):
+        lessons = [lesson(0), lesson(1), lesson(2)]
+        expected = [Flight(0, 1), Flight(1, 0), Flight(2, 1)]
+        self.assert_plan([trainer(logged=60), trainer()], lessons, expected)
+
+    def test_an_aircraft_flies_one_lesson_at_a_time(self):
+        lessons = [lesson(0, 8), lesson(0, 8), lesson(0, 9)]
+        self.assert_plan([trainer()], lessons, [Flight(0, 0), Cancellation(1), Flight(2, 0)])
+
+    def test_an_aircraft_flies_up_to_its_limit_and_is_then_inspected(self):
+        lessons = [lesson(0, 8), lesson(0, 9), lesson(2), lesson(3)]
+        expected = [Flight(0, 0), Cancellation(1), Visit(0, 1), Cancellation(2), Flight(3, 0)]
+        self.assert_plan([trainer(limit=60)], lessons, expected)
+
+    def test_aircraft_queue_for_a_bay_even_over_idle_days(self):
+        fleet = [trainer(limit=10), trainer(limit=0), trainer(back_on=1)]
+        expected = [Cancellation(0), Visit(1, 1), Visit(0, 3), Flight(1, 0)]
+        self.assert_plan(fleet, [lesson(0), lesson(2_000_000)], expected)
+
+    def test_an_aircraft_that_flies_past_midnight_waits_a_day_for_the_hangar(self):
+        lessons = [lesson(0, 23, minutes=90), lesson(9)]
+        self.assert_plan([trainer(limit=90)], lessons, [Flight(0, 0), Visit(0, 2), Flight(1, 0)])
+
+    def test_a_lesson_longer_than_the_interval_sends_nobody_to_the_hangar(self):
+        self.assert_plan([trainer()], [lesson(0, minutes=6001)], [Cancellation(0)])
+
+    def test_nothing_is_inspected_without_a_bay(self):
+        expected = [Cancellation(0), Cancellation(1)]
+        self.assert_plan([trainer(limit=0)], [lesson(0), lesson(9)], expected, bays=0)
+
+    def test_no_lessons_need_no_plan(self):
+        self.assert_plan([trainer(limit=0)], [], [])
+
+
+unittest.main()
