@@ -12,3 +12,7 @@
 4. The new plan never cancels more lessons than the old plan, if the old plan is valid.
 5. No aircraft is in two places at once, whether on two flights or on a flight and in the hangar.
 6. Every lesson is either canceled or given one aircraft, which the old module matched to it.
+
+## Other rules
+- Two registrations, or two lesson ids, that differ only in case or in surrounding spaces are the same, and the input is refused.
+- Lessons that start at the same time are taken in the order of the input.

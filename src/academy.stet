@@ -1,0 +1,46 @@
+// The fleet, the hangar and the timetable that a plan is made for.
+import time
+
+pub const minutes_per_day = 1440
+
+// A time is a number of minutes since the start of day 0.
+pub type Day = time.DayNumber
+pub type MinuteOfDay = Int where 0 <= it < minutes_per_day
+
+// These ranges only keep sums from overflowing. A billion minutes is 1,900 years.
+pub type Minutes = Int where 0 <= it <= 1_000_000_000
+pub type Span = Int where 1 <= it <= 1_000_000_000
+
+pub data Hangar { bays: Size, inspection_days: Span }
+
+pub data Aircraft {
+  registration: Text,
+  equipment: List<Text> = [],
+  logged: Minutes,
+  limit: Minutes,        // It may not log more than this before it's inspected.
+  interval: Span,        // An inspection allows this many more minutes.
+  back_on: Day? = none,  // If it starts in the hangar, this is the day when it leaves.
+}
+
+pub data Lesson { id: Text, needs: List<Text> = [], day: Day, minute: MinuteOfDay, minutes: Span }
+
+pub fn Lesson.start(self) -> Int { @day * minutes_per_day + @minute }
+pub fn Lesson.end(self) -> Int { @start() + @minutes }
+
+// Elsewhere, an aircraft or a lesson is named by its position in these lists.
+pub type Academy {
+  pub readonly hangar: Hangar,
+  pub readonly fleet: List<Aircraft>,
+  pub readonly lessons: List<Lesson>,  // in order of their start times
+}
+  claim @fleet.count(aircraft => aircraft.back_on is not none) <= @hangar.bays
+
+pub data HangarStartsOverbooked {}
+
+pub fn Academy.new(hangar: Hangar, take fleet: List<Aircraft>, lessons: [Lesson]) -> Academy {
+  if fleet.count(aircraft => aircraft.back_on is not none) > hangar.bays {
+    fail HangarStartsOverbooked {}
+  }
+
+  Academy { hangar, fleet, lessons: lessons.sorted_by(lesson => lesson.start()) }
+}

@@ -1,0 +1,69 @@
+// Reads an academy from the JSON that README.md describes.
+import json { Json }
+import time
+import unicode
+import ./academy { Academy, Aircraft, Hangar, Lesson, Minutes, Span }
+
+type Name = Text where not it.is_blank(), "can't be blank"
+
+data AcademyFile { hangar: HangarEntry, aircraft: List<AircraftEntry>, lessons: List<LessonEntry> }
+data HangarEntry { bays: Size, inspection_days: Span }
+
+data AircraftEntry {
+  registration: Name,
+  equipment: List<Name> = [],
+  logged_minutes: Minutes,
+  limit_minutes: Minutes,
+  interval_minutes: Span,
+  back_on: time.Date?,
+}
+
+data LessonEntry { id: Name, date: time.Date, start: Start, minutes: Span, needs: List<Name> = [] }
+type Start = time.TimeOfDay where it.second == 0 and it.ms == 0, "has to be a whole minute"
+
+AcademyFile is Json
+
+pub data Invalid { message: Text }
+
+fn AircraftEntry.aircraft(self) -> Aircraft {
+  Aircraft {
+    registration: @registration,
+    equipment: @equipment.map(name => copy name),
+    logged: @logged_minutes,
+    limit: @limit_minutes,
+    interval: @interval_minutes,
+    back_on: @back_on.map(date => date.day_number()),
+  }
+}
+
+fn LessonEntry.lesson(self) -> Lesson {
+  Lesson {
+    id: @id,
+    needs: @needs.map(name => copy name),
+    day: @date.day_number(),
+    minute: @start.hour * 60 + @start.minute,
+    minutes: @minutes,
+  }
+}
+
+fn refuse_repeats(kind: Str, names: [Text]) {
+  var seen = Set<Text>()
+  for name in names {
+    if not seen.add(unicode.name_key(name)) {
+      fail Invalid { message: "{kind} {name} is listed twice" }
+    }
+  }
+}
+
+pub fn parse(source: [u8]) -> Academy {
+  file = json.decode_strict<AcademyFile>(source) catch e { fail Invalid { message: "{e}" } }
+  hangar = Hangar { bays: file.hangar.bays, inspection_days: file.hangar.inspection_days }
+  fleet = file.aircraft.map(entry => entry.aircraft())
+  lessons = file.lessons.map(entry => entry.lesson())
+
+  refuse_repeats("aircraft", fleet.map(aircraft => aircraft.registration))
+  refuse_repeats("lesson", lessons.map(lesson => lesson.id))
+  Academy(hangar, fleet, lessons) catch _ {
+    fail Invalid { message: "more aircraft start in the hangar than it has bays" }
+  }
+}

@@ -1,0 +1,50 @@
+const sample = `
+  {
+    "hangar": {"bays": 1, "inspection_days": 2},
+    "aircraft": [
+      {"registration": "ET-AAA", "equipment": ["ifr"], "logged_minutes": 10, "limit_minutes": 20,
+       "interval_minutes": 30, "back_on": "1970-01-03"},
+      {"registration": "ET-AAB", "logged_minutes": 0, "limit_minutes": 0, "interval_minutes": 1}
+    ],
+    "lessons": [
+      {"id": "late", "date": "1970-01-02", "start": "07:30", "minutes": 45, "needs": ["ifr"]},
+      {"id": "early", "date": "1970-01-01", "start": "23:59", "minutes": 60}
+    ]
+  }
+  `
+
+test "every field is read, and the lessons are put in order" {
+  school = parse(sample)
+  expect school.hangar == Hangar { bays: 1, inspection_days: 2 }
+  expect school.fleet == [
+    Aircraft {
+      registration: "ET-AAA",
+      equipment: ["ifr"],
+      logged: 10,
+      limit: 20,
+      interval: 30,
+      back_on: 2,
+    },
+    Aircraft { registration: "ET-AAB", logged: 0, limit: 0, interval: 1 },
+  ]
+  expect school.lessons == [
+    Lesson { id: "early", day: 0, minute: 1439, minutes: 60 },
+    Lesson { id: "late", needs: ["ifr"], day: 1, minute: 450, minutes: 45 },
+  ]
+}
+
+fn complaint_after_replacing(good: Str, bad: Str) -> Text {
+  _ = parse(sample.replace(good, bad)) catch e { return e.message }
+  "accepted"
+}
+
+test complaint_after_replacing {
+  "ET-AAB", "et-aaa"              => "aircraft et-aaa is listed twice"
+  "early", "late"                 => "lesson late is listed twice"
+  `"bays": 1`, `"bays": 0`        => "more aircraft start in the hangar than it has bays"
+  "early", " "                    => `"lessons[1].id": can't be blank`
+  `"minutes": 45`, `"minutes": 0` => `"lessons[0].minutes": must be 1 to 1000000000`
+  "07:30", "07:30:15"             => `"lessons[0].start": has to be a whole minute`
+  "1970-01-02", "1970-02-30"      => `"lessons[0].date": must be a date, such as 2026-01-02`
+  "needs", "need"                 => `"lessons[0]": line 9: need isn't allowed here. Did you mean needs?`
+}
