@@ -6,6 +6,7 @@ pub const minutes_per_day = 1440
 // A time is a number of minutes since the start of day 0.
 pub type Day = time.DayNumber
 pub type MinuteOfDay = Int where 0 <= it < minutes_per_day
+pub const dawn_of_time = -719_528 * minutes_per_day  // the start of the first Day
 
 // These ranges only keep sums from overflowing. A billion minutes is 1,900 years.
 pub type Minutes = Int where 0 <= it <= 1_000_000_000

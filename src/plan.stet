@@ -1,0 +1,30 @@
+// What a plan is made of, and what each of its steps does to an aircraft.
+import ./academy { Aircraft, Day, Hangar, Lesson, dawn_of_time, minutes_per_day }
+
+// A plan is a list of these, in the order that they happen. A visit to the hangar begins at the
+// start of its day.
+pub type Step =
+  | fly(lesson: Size, aircraft: Size)
+  | cancel(lesson: Size)
+  | inspect(aircraft: Size, day: Day)
+
+// One aircraft's state, partway through a plan.
+pub data Logbook { logged: Int, limit: Int, free_at: Int }
+
+pub fn Logbook.new(aircraft: Aircraft) -> Logbook {
+  free_at = if aircraft.back_on is some(day) { day * minutes_per_day } else { dawn_of_time }
+  Logbook { logged: aircraft.logged, limit: aircraft.limit, free_at }
+}
+
+// This is negative for an aircraft that starts out overdue.
+pub fn Logbook.minutes_left(self) -> Int { @limit - @logged }
+
+pub fn Logbook.fly(edit self, lesson: Lesson) {
+  @logged += lesson.minutes
+  @free_at = max(@free_at, lesson.end())
+}
+
+pub fn Logbook.inspect(edit self, aircraft: Aircraft, hangar: Hangar, day: Day) {
+  @limit = @logged + aircraft.interval
+  @free_at = (day + hangar.inspection_days) * minutes_per_day
+}

@@ -1,0 +1,90 @@
+// Carries out a plan step by step, and refuses it if it breaks a rule. The old plan and the new one
+// both come through here, so neither planner has to be trusted.
+import ./academy { Academy, Day, minutes_per_day }
+import ./plan { Logbook, Step }
+
+pub table Fault     | text: Str {
+  out_of_turn       | "a lesson is skipped, repeated or unknown"
+  no_such_aircraft  | "the aircraft doesn't exist"
+  not_matched       | "the aircraft isn't equipped for the lesson"
+  busy              | "the aircraft is in the air or in the hangar"
+  past_limit        | "the flight would take the aircraft past its inspection limit"
+  visit_in_the_past | "the visit is before the first lesson's day, or before an earlier visit"
+  hangar_full       | "the hangar is full"
+  unfinished        | "the plan ends before the lessons do"
+}
+
+pub data Refusal { step: Size, fault: Fault }
+
+// A plan that has been carried out, and the state that it leaves each aircraft in.
+pub type Replay { pub readonly steps: List<Step>, pub readonly logbooks: List<Logbook> }
+
+pub fn Replay.cancellations(self) -> Int { @steps.count(step => step is :cancel(_)) }
+
+type Progress { logbooks: List<Logbook>, visit_days: List<Day> = [], next_lesson: Size = 0 }
+
+fn Progress.bays_in_use(self, academy: Academy, day: Day) -> Int {
+  academy.fleet.count(aircraft => aircraft.back_on is some(back_on) and day < back_on)
+    + @visit_days.count(first => first <= day < first + academy.hangar.inspection_days)
+}
+
+fn Progress.fault(self, academy: Academy, matches: [List<Size>], step: Step) -> Fault? {
+  match step {
+    :cancel(number) => if number != @next_lesson or number >= academy.lessons.size {
+      return :out_of_turn
+    }
+    :fly(number, aircraft) => {
+      if number != @next_lesson { return :out_of_turn }
+      lesson = academy.lessons.get(number) else return :out_of_turn
+      logbook = @logbooks.get(aircraft) else return :no_such_aircraft
+      if not matches[number].has(aircraft) { return :not_matched }
+      if logbook.free_at > lesson.start() { return :busy }
+      if logbook.minutes_left() < lesson.minutes { return :past_limit }
+    }
+    :inspect(aircraft, day) => {
+      logbook = @logbooks.get(aircraft) else return :no_such_aircraft
+      first_lesson = academy.lessons.first() else return :visit_in_the_past
+      if day < first_lesson.day or @visit_days.any(other => day < other) {
+        return :visit_in_the_past
+      }
+
+      if logbook.free_at > day * minutes_per_day { return :busy }
+
+      // No visit so far begins after this one, so none of its days is fuller than its first.
+      if @bays_in_use(academy, day) >= academy.hangar.bays { return :hangar_full }
+    }
+  }
+
+  none
+}
+
+fn Progress.apply(edit self, academy: Academy, step: Step) {
+  match step {
+    :cancel(_) => @next_lesson += 1
+    :fly(lesson, aircraft) => {
+      @logbooks[aircraft].fly(academy.lessons[lesson])
+      @next_lesson += 1
+    }
+    :inspect(aircraft, day) => {
+      @logbooks[aircraft].inspect(academy.fleet[aircraft], academy.hangar, day)
+      @visit_days.push(day)
+    }
+  }
+}
+
+// `matches` lists the aircraft that are equipped for each lesson.
+pub fn replay(academy: Academy, matches: [List<Size>], steps: [Step]) -> Replay {
+  require matches.size == academy.lessons.size
+
+  var progress = Progress { logbooks: academy.fleet.map(aircraft => Logbook(aircraft)) }
+  for at, step in steps {
+    if progress.fault(academy, matches, step) is some(fault) { fail Refusal { step: at, fault } }
+    progress.apply(academy, step)
+  }
+
+  if progress.next_lesson != academy.lessons.size {
+    fail Refusal { step: steps.size, fault: :unfinished }
+  }
+
+  Replay { steps, logbooks: progress.logbooks }
+}
