@@ -2,6 +2,7 @@
 // both come through here, so neither planner has to be trusted.
 import ./academy { Academy, Day, minutes_per_day }
 import ./plan { Logbook, Step }
+import ./rules
 
 pub table Fault     | text: Str {
   out_of_turn       | "a lesson is skipped, repeated or unknown"
@@ -22,6 +23,30 @@ pub type Replay { pub readonly steps: List<Step>, pub readonly logbooks: List<Lo
 pub fn Replay.cancellations(self) -> Int { @steps.count(step => step is :cancel(_)) }
 
 type Progress { logbooks: List<Logbook>, visit_days: List<Day> = [], next_lesson: Size = 0 }
+
+spec fn visit_day(step: Step) -> Day? {
+  if step is :inspect(_, day) { day } else { none }
+}
+
+spec fn Progress.follows(self, academy: Academy, steps: [Step]) -> Bool {
+  @logbooks.size == academy.fleet.size
+    and @next_lesson == rules.lessons_settled(steps)
+    and @visit_days == steps.filter_map(step => visit_day(step))
+    and every aircraft, logbook in @logbooks {
+      logbook.logged == rules.logged(academy, steps, aircraft)
+        and logbook.limit == rules.limit(academy, steps, aircraft)
+        and logbook.free_at == rules.free_at(academy, steps, aircraft)
+    }
+}
+
+proof fn visits_are_counted(academy: Academy, steps: [Step], day: Int) {
+  claim steps.count(step => rules.is_in_hangar(academy, step, day))
+    == steps
+      .filter_map(step => visit_day(step))
+      .count(first => first <= day < first + academy.hangar.inspection_days)
+
+  if steps.size > 0 { visits_are_counted(academy, steps[..steps.size - 1], day) }
+}
 
 fn Progress.bays_in_use(self, academy: Academy, day: Day) -> Int {
   academy.fleet.count(aircraft => aircraft.back_on is some(back_on) and day < back_on)
@@ -75,10 +100,30 @@ fn Progress.apply(edit self, academy: Academy, step: Step) {
 // `matches` lists the aircraft that are equipped for each lesson.
 pub fn replay(academy: Academy, matches: [List<Size>], steps: [Step]) -> Replay {
   require matches.size == academy.lessons.size
+  claim succeeds == rules.is_valid(academy, matches, steps)
+  claim if succeeds {
+    result.steps == steps and result.logbooks.size == academy.fleet.size
+  }
+
+  claim if succeeds {
+    every aircraft, logbook in result.logbooks {
+      logbook.logged == rules.logged(academy, steps, aircraft)
+        and logbook.limit == rules.limit(academy, steps, aircraft)
+    }
+  }
 
   var progress = Progress { logbooks: academy.fleet.map(aircraft => Logbook(aircraft)) }
   for at, step in steps {
-    if progress.fault(academy, matches, step) is some(fault) { fail Refusal { step: at, fault } }
+    invariant progress.follows(academy, steps[..at])
+    invariant rules.all_allowed(academy, matches, steps[..at])
+
+    if step is :inspect(_, day) {
+      proof visits_are_counted(academy, steps[..at], day)
+    }
+
+    found = progress.fault(academy, matches, step)
+    prove (found is none) == rules.is_allowed(academy, matches, steps[..at], step)
+    if found is some(fault) { fail Refusal { step: at, fault } }
     progress.apply(academy, step)
   }
 

@@ -1,0 +1,222 @@
+// Says what a valid plan is, in terms of its steps alone. Nothing here runs: the replay is proved
+// to accept exactly these plans.
+import ./academy { Academy, dawn_of_time, minutes_per_day }
+import ./plan { Step }
+
+spec fn minutes_flown(academy: Academy, step: Step, aircraft: Int) -> Int {
+  if step is :fly(number, flier) and flier == aircraft and number < academy.lessons.size {
+    academy.lessons[number].minutes
+  } else {
+    0
+  }
+}
+
+// The aircraft's starting minutes, plus the flights that these steps give it.
+pub spec fn logged(academy: Academy, steps: [Step], aircraft: Int) -> Int {
+  if not 0 <= aircraft < academy.fleet.size { return 0 }
+  academy.fleet[aircraft].logged + steps.sum(step => minutes_flown(academy, step, aircraft))
+}
+
+// The supplied limit until the aircraft is inspected, and then an interval past that inspection.
+pub spec fn limit(academy: Academy, steps: [Step], aircraft: Int) -> Int {
+  if not 0 <= aircraft < academy.fleet.size { return 0 }
+  last = steps.last() else return academy.fleet[aircraft].limit
+  earlier = steps[..steps.size - 1]
+  if last is :inspect(inspected, _) and inspected == aircraft {
+    logged(academy, earlier, aircraft) + academy.fleet[aircraft].interval
+  } else {
+    limit(academy, earlier, aircraft)
+  }
+}
+
+pub spec fn occupies(step: Step, aircraft: Int) -> Bool {
+  match step {
+    :fly(_, flier) => flier == aircraft
+    :inspect(inspected, _) => inspected == aircraft
+    :cancel(_) => false
+  }
+}
+
+pub spec fn begins(academy: Academy, step: Step) -> Int {
+  match step {
+    :fly(number, _) | :cancel(number) => {
+      lesson = academy.lessons.get(number) else return 0
+      lesson.day * minutes_per_day + lesson.minute
+    }
+    :inspect(_, day) => day * minutes_per_day
+  }
+}
+
+pub spec fn ends(academy: Academy, step: Step) -> Int {
+  match step {
+    :fly(number, _) | :cancel(number) => {
+      lesson = academy.lessons.get(number) else return 0
+      begins(academy, step) + lesson.minutes
+    }
+    :inspect(_, day) => (day + academy.hangar.inspection_days) * minutes_per_day
+  }
+}
+
+// When the aircraft has left the hangar that it started in, and finished all of these steps.
+pub spec fn free_at(academy: Academy, steps: [Step], aircraft: Int) -> Int {
+  claim every step in steps {
+    if 0 <= aircraft < academy.fleet.size and occupies(step, aircraft) {
+      ends(academy, step) <= result
+    }
+  }
+
+  claim if academy.fleet.get(aircraft) is some(craft) and craft.back_on is some(day) {
+    day * minutes_per_day <= result
+  }
+
+  if not 0 <= aircraft < academy.fleet.size { return 0 }
+  last = steps.last() else {
+    day = academy.fleet[aircraft].back_on else return dawn_of_time
+    return day * minutes_per_day
+  }
+
+  before = free_at(academy, steps[..steps.size - 1], aircraft)
+  if occupies(last, aircraft) { max(before, ends(academy, last)) } else { before }
+}
+
+pub spec fn is_in_hangar(academy: Academy, step: Step, day: Int) -> Bool {
+  step is :inspect(_, first) and first <= day < first + academy.hangar.inspection_days
+}
+
+pub spec fn bays_in_use(academy: Academy, steps: [Step], day: Int) -> Int {
+  academy.fleet.count(aircraft => aircraft.back_on is some(back_on) and day < back_on)
+    + steps.count(step => is_in_hangar(academy, step, day))
+}
+
+pub spec fn lessons_settled(steps: [Step]) -> Int {
+  steps.count(step => step is not :inspect(_, _))
+}
+
+pub spec fn is_allowed(
+  academy: Academy,
+  matches: [List<Size>],
+  earlier: [Step],
+  step: Step,
+) -> Bool {
+  match step {
+    :cancel(number) => number == lessons_settled(earlier) and number < academy.lessons.size
+    :fly(number, aircraft) => number == lessons_settled(earlier)
+      and number < academy.lessons.size
+      and aircraft < academy.fleet.size
+      and number < matches.size
+      and matches[number].has(aircraft)
+      and free_at(academy, earlier, aircraft) <= begins(academy, step)
+      and logged(academy, earlier, aircraft) + academy.lessons[number].minutes
+        <= limit(academy, earlier, aircraft)
+    :inspect(aircraft, day) => aircraft < academy.fleet.size
+      and academy.lessons.size > 0
+      and academy.lessons[0].day <= day
+      and (every other in earlier {
+        if other is :inspect(_, other_day) { other_day <= day }
+      })
+      and free_at(academy, earlier, aircraft) <= begins(academy, step)
+      and bays_in_use(academy, earlier, day) < academy.hangar.bays
+  }
+}
+
+pub spec fn all_allowed(academy: Academy, matches: [List<Size>], steps: [Step]) -> Bool {
+  every at, step in steps { is_allowed(academy, matches, steps[..at], step) }
+}
+
+pub spec fn is_valid(academy: Academy, matches: [List<Size>], steps: [Step]) -> Bool {
+  all_allowed(academy, matches, steps) and lessons_settled(steps) == academy.lessons.size
+}
+
+// The rest of this file says what must never happen over a whole plan, and shows that the rules for
+// single steps are enough to prevent it.
+
+spec fn stays_within_limits(academy: Academy, steps: [Step]) -> Bool {
+  every at, step in steps {
+    if step is :fly(_, aircraft) {
+      logged(academy, steps[..at + 1], aircraft) <= limit(academy, steps[..at], aircraft)
+    }
+  }
+}
+
+spec fn never_overbooks(academy: Academy, steps: [Step]) -> Bool {
+  every day: Int { bays_in_use(academy, steps, day) <= academy.hangar.bays }
+}
+
+// This also shows that each aircraft's steps are listed in the order that they really happen.
+spec fn never_overlaps(academy: Academy, steps: [Step]) -> Bool {
+  every at, step in steps {
+    every aircraft, craft in academy.fleet {
+      if occupies(step, aircraft) {
+        (every other in steps[..at] {
+          if occupies(other, aircraft) { ends(academy, other) <= begins(academy, step) }
+        }) and if craft.back_on is some(day) { day * minutes_per_day <= begins(academy, step) }
+      }
+    }
+  }
+}
+
+spec fn settles(step: Step, lesson: Int) -> Bool {
+  match step {
+    :fly(number, _) | :cancel(number) => number == lesson
+    :inspect(_, _) => false
+  }
+}
+
+spec fn settles_each_lesson_once(academy: Academy, steps: [Step]) -> Bool {
+  every lesson in 0..academy.lessons.size { steps.count(step => settles(step, lesson)) == 1 }
+}
+
+spec fn only_flies_matches(matches: [List<Size>], steps: [Step]) -> Bool {
+  every step in steps {
+    if step is :fly(lesson, aircraft) { lesson < matches.size and matches[lesson].has(aircraft) }
+  }
+}
+
+pub spec fn does_no_harm(academy: Academy, matches: [List<Size>], steps: [Step]) -> Bool {
+  stays_within_limits(academy, steps)
+    and never_overbooks(academy, steps)
+    and never_overlaps(academy, steps)
+    and settles_each_lesson_once(academy, steps)
+    and only_flies_matches(matches, steps)
+}
+
+proof fn hangar_has_room(academy: Academy, matches: [List<Size>], steps: [Step], day: Int) {
+  require all_allowed(academy, matches, steps)
+  claim bays_in_use(academy, steps, day) <= academy.hangar.bays
+
+  last = steps.last() else return
+  earlier = steps[..steps.size - 1]
+  hangar_has_room(academy, matches, earlier, day)
+  prove is_allowed(academy, matches, earlier, last)
+  if last is :inspect(_, first) and first <= day {
+    prove bays_in_use(academy, earlier, day) <= bays_in_use(academy, earlier, first)
+  }
+}
+
+proof fn lessons_come_in_turn(academy: Academy, matches: [List<Size>], steps: [Step], lesson: Int) {
+  require all_allowed(academy, matches, steps)
+  claim steps.count(step => settles(step, lesson)) == Int(0 <= lesson < lessons_settled(steps))
+
+  last = steps.last() else return
+  earlier = steps[..steps.size - 1]
+  lessons_come_in_turn(academy, matches, earlier, lesson)
+  prove is_allowed(academy, matches, earlier, last)
+}
+
+pub proof fn valid_plans_do_no_harm(academy: Academy, matches: [List<Size>], steps: [Step]) {
+  require is_valid(academy, matches, steps)
+  claim does_no_harm(academy, matches, steps)
+
+  prove stays_within_limits(academy, steps)
+  prove never_overlaps(academy, steps)
+  prove only_flies_matches(matches, steps)
+  prove every day: Int { bays_in_use(academy, steps, day) <= academy.hangar.bays } by {
+    hangar_has_room(academy, matches, steps, day)
+  }
+
+  prove every lesson in 0..academy.lessons.size {
+    steps.count(step => settles(step, lesson)) == 1
+  } by {
+    lessons_come_in_turn(academy, matches, steps, lesson)
+  }
+}
