@@ -16,3 +16,8 @@
 ## Other rules
 - Two registrations, or two lesson ids, that differ only in case or in surrounding spaces are the same, and the input is refused.
 - Lessons that start at the same time are taken in the order of the input.
+- Equipment is matched without regard to case or surrounding spaces.
+- A lesson may start the minute that the aircraft's last one ends, so leave time between lessons for refueling.
+- The hangar works every day. A visit begins at midnight, so an aircraft that's still flying then can't go in until the next day.
+- Visits are only planned from the first lesson's day to the last one's.
+- An aircraft may start out past its limit. It's then grounded until it has been inspected.

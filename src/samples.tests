@@ -1,5 +1,5 @@
 // Builds small academies for the tests.
-import ./academy { Aircraft, Day, Lesson, Minutes, Span }
+import ./academy { Academy, Aircraft, Day, Hangar, Lesson, Minutes, Span }
 
 // An aircraft that has logged 1,000 minutes, and has `left` more before it's due.
 pub fn trainer(left: Minutes, interval: Span = 600, back_on: Day? = none) -> Aircraft {
@@ -8,4 +8,48 @@ pub fn trainer(left: Minutes, interval: Span = 600, back_on: Day? = none) -> Air
 
 pub fn lesson(day: Day, hour: Int = 8, minutes: Span = 60) -> Lesson {
   Lesson { id: "lesson", day, minute: hour * 60, minutes }
+}
+
+// Generated academies use few values, so that lessons clash and the hangar fills up.
+type Few = Int where 0 <= it <= 3
+type Several = Int where 0 <= it <= 11
+
+pub data DrawnAircraft { has_ifr: Bool, half_hours_left: Several, interval: Several, back_on: Few? }
+pub data DrawnLesson { needs_ifr: Bool, day: Several, slot: Few, length: Few }
+
+pub data DrawnAcademy {
+  bays: Few,
+  extra_days: Few,
+  fleet: List<DrawnAircraft>,
+  lessons: List<DrawnLesson>,
+}
+
+const slot_hours = [0, 8, 9, 23]
+
+fn ifr_if(is_wanted: Bool) -> List<Text> {
+  if is_wanted { ["ifr"] } else { [] }
+}
+
+pub fn DrawnAcademy.academy(self) -> Academy {
+  var fleet = List<Aircraft>(), free_bays = @bays
+  for number, drawn in @fleet {
+    starts_in_hangar = drawn.back_on is not none and free_bays > 0
+    if starts_in_hangar { free_bays -= 1 }
+    fleet.push(Aircraft {
+      registration: "ET-{number}",
+      equipment: ifr_if(drawn.has_ifr),
+      logged: 1000 + number,
+      limit: 970 + number + 30 * drawn.half_hours_left,  // It may be overdue.
+      interval: 30 + 45 * drawn.interval,
+      back_on: if starts_in_hangar { drawn.back_on } else { none },
+    })
+  }
+
+  var lessons = List<Lesson>()
+  for number, drawn in @lessons {
+    timed = lesson(drawn.day, slot_hours[drawn.slot], minutes: 30 + 30 * drawn.length)
+    lessons.push(Lesson { ..timed, id: "L{number}", needs: ifr_if(drawn.needs_ifr) })
+  }
+
+  Academy(Hangar { bays: @bays, inspection_days: 1 + @extra_days }, fleet, lessons)
 }
