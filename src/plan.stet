@@ -1,5 +1,5 @@
 // What a plan is made of, and what each of its steps does to an aircraft.
-import ./academy { Aircraft, Day, Hangar, Lesson, dawn_of_time, minutes_per_day }
+import ./academy { Academy, Aircraft, Day, Hangar, Lesson, dawn_of_time, minutes_per_day }
 
 // A plan is a list of these, in the order that they happen. A visit to the hangar begins at the
 // start of its day.
@@ -27,4 +27,23 @@ pub fn Logbook.fly(edit self, lesson: Lesson) {
 pub fn Logbook.inspect(edit self, aircraft: Aircraft, hangar: Hangar, day: Day) {
   @limit = @logged + aircraft.interval
   @free_at = (day + hangar.inspection_days) * minutes_per_day
+}
+
+// The first day on which the aircraft could enter the hangar.
+pub fn Logbook.free_day(self) -> Int { @free_at.ceil_div(minutes_per_day) }
+
+// An aircraft is due once it has fewer minutes left than its reserve, which is the longest lesson
+// that it's equipped for. A lesson that's longer than its whole interval doesn't count, or it would
+// never stop being due.
+pub fn reserves(academy: Academy, matches: [List<Size>]) -> List<Int> {
+  var longest = List.filled(academy.fleet.size, 0)
+  for number, lesson in academy.lessons {
+    for aircraft in matches[number] {
+      if lesson.minutes <= academy.fleet[aircraft].interval {
+        longest[aircraft] = max(longest[aircraft], lesson.minutes)
+      }
+    }
+  }
+
+  longest
 }
