@@ -1,10 +1,13 @@
 // stagger [FILE]
 //
-// Reads an academy's fleet and timetable.
+// Reads an academy's fleet and timetable, and lists the old module's plan for it.
 import cli
 import io
 import system
 import ./input
+import ./old_module
+import ./replay { replay }
+import ./report
 
 // Assigns training aircraft to lessons so that their inspections fall due at different times.
 data Options {
@@ -21,7 +24,15 @@ fn run(options: Options) {
   }
 
   academy = input.parse(source) catch e { fail Failure { exit_code: 2, message: e.message } }
-  output = "{academy.fleet.size} aircraft, {academy.lessons.size} lessons\n"
+  matches = old_module.matches(academy) catch e {
+    fail Failure { exit_code: 1, message: "the old module's matching failed: {e.reason}" }
+  }
+
+  old_plan = replay(academy, matches, old_module.least_flown_plan(academy)) catch _ {
+    fail Failure { exit_code: 1, message: "the old module didn't give a valid plan" }
+  }
+
+  output = report.listing("Old plan", academy, matches, old_plan)
   io.write_stdout(output) catch e {
     fail Failure { exit_code: 3, message: "the output is incomplete: {e}" }
   }

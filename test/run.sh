@@ -21,7 +21,7 @@ expect_text() {
 examples=$(dirname "$0")/../examples
 
 expect_exit 0 "$PROGRAM" "$examples/week.json"
-expect_text out '3 aircraft, 12 lessons'
+expect_text out 'Old plan: hangar visits'
 
 expect_exit 2 "$PROGRAM" missing
 expect_text err 'no such file or folder'

@@ -1,0 +1,105 @@
+// Writes replayed plans out as text.
+import time
+import unicode { Align }
+import ./academy { Academy, Day, Lesson }
+import ./replay { Replay }
+import ./tally { Tally }
+
+fn date(day: Day) -> Text { "{time.Date.from_day_number(day)}" }
+
+fn start(lesson: Lesson) -> Text {
+  "{date(lesson.day)} {(lesson.minute / 60).zero_pad(2)}:{(lesson.minute % 60).zero_pad(2)}"
+}
+
+// The first `text_columns` are aligned left, and the rest are numbers.
+fn section(title: Str, headings: [Str], text_columns: Int, rows: [List<Text>]) -> Text {
+  if rows.is_empty() { return "{title}: none\n" }
+  alignments =
+    List.filled_by(headings.size, at => if at < text_columns { Align.left } else { :right })
+  var lines: List<List<Text>> = [headings.map(heading => "{heading}")]
+  lines.extend(rows)
+  "{title}\n{unicode.format_table(lines, alignments)}"
+}
+
+fn assignments(name: Str, academy: Academy, tally: Tally) -> Text {
+  rows = tally.flights.map(flight => {
+    lesson = academy.lessons[flight.lesson]
+    row: List<Text> = [
+      start(lesson),
+      lesson.id,
+      academy.fleet[flight.aircraft].registration,
+      "{lesson.minutes}",
+      "{flight.logged}",
+      "{flight.minutes_left}",
+    ]
+    row
+  })
+
+  headings = ["Start", "Lesson", "Aircraft", "Minutes", "Logged", "Left"]
+  section("{name}: assignments", headings, 3, rows)
+}
+
+fn visits(name: Str, academy: Academy, tally: Tally) -> Text {
+  rows = tally.visits.map(visit => {
+    row: List<Text> = [
+      date(visit.day),
+      academy.fleet[visit.aircraft].registration,
+      "{academy.hangar.inspection_days}",
+      "{visit.days_waited}",
+      "{visit.logged}",
+      "{visit.minutes_left}",
+    ]
+    row
+  })
+
+  section(
+    "{name}: hangar visits",
+    ["From", "Aircraft", "Days", "Waited", "Logged", "Left"],
+    2,
+    rows,
+  )
+}
+
+fn cancellations(name: Str, academy: Academy, matches: [List<Size>], tally: Tally) -> Text {
+  rows = tally.canceled.map(number => {
+    lesson = academy.lessons[number]
+    reason = if matches[number].is_empty() {
+      "no aircraft is equipped"
+    } else {
+      "no aircraft is available"
+    }
+
+    row: List<Text> = [start(lesson), lesson.id, reason]
+    row
+  })
+
+  section("{name}: canceled lessons", ["Start", "Lesson", "Reason"], 3, rows)
+}
+
+fn fleet(name: Str, academy: Academy, replay: Replay) -> Text {
+  var rows = List<List<Text>>()
+  for number, aircraft in academy.fleet {
+    logbook = replay.logbooks[number]
+    rows.push([
+      aircraft.registration,
+      "{aircraft.logged}",
+      "{logbook.logged - aircraft.logged}",
+      "{logbook.logged}",
+      "{logbook.limit}",
+      "{logbook.minutes_left()}",
+    ])
+  }
+
+  headings = ["Aircraft", "Started", "Flown", "Logged", "Limit", "Left"]
+  section("{name}: minutes at the end", headings, 1, rows)
+}
+
+pub fn listing(name: Str, academy: Academy, matches: [List<Size>], replay: Replay) -> Text {
+  tally = Tally(academy, matches, replay)
+  [
+    assignments(name, academy, tally),
+    visits(name, academy, tally),
+    cancellations(name, academy, matches, tally),
+    fleet(name, academy, replay),
+  ].join("\n")
+}
