@@ -27,6 +27,7 @@ pub data Draft {
   logbooks: List<Logbook>,
   bays_free_on: List<Int>,  // one for each aircraft in the hangar
   cancellations: Int = 0,
+  waits: Int = 0,  // how many times an aircraft that was due has found the hangar full
   intervals_given_up: F64 = 0.0,  // Each visit adds the share of its interval that went unflown.
 }
 
@@ -94,7 +95,11 @@ fn Draft.fill_hangar(
 
   var visits = List<Step>()
   for aircraft in queue {
-    if @bays_free_on.size >= hangar.bays { break }
+    if @bays_free_on.size >= hangar.bays {
+      if @is_due(setting, aircraft) { @waits += 1 }
+      continue
+    }
+
     share_left = @share_left(setting, aircraft)
     if not @is_due(setting, aircraft) {
       // There's nothing to gain if the aircraft is fresh, or has no lesson to fly.

@@ -1,0 +1,110 @@
+// The beam search. For each day in turn, it tries every tactic on each of the best drafts so far,
+// and keeps the best of the results.
+import ./academy { Academy, Day }
+import ./draft { Agenda, Draft, EarlyVisits, Order, Preference, Setting, Tactic }
+import ./plan { Step }
+
+pub type Width = Int where 1 <= it
+pub const default_width = 16
+
+// What unflown minutes and waits for a bay count for, beside bunching. These were tuned on made-up
+// terms, where halving the first gave up two thirds more minutes to save 2% of the cancellations.
+const waste_weight = 2.0
+const wait_weight = 0.1
+
+// This only decides between drafts that cancel equally many lessons.
+fn cost_of(draft: Draft, setting: Setting) -> F64 {
+  draft.bunching(setting) + waste_weight * draft.intervals_given_up + wait_weight * F64(draft.waits)
+}
+
+data Candidate { draft: Draft, cost: F64, choice: Choice }
+
+// `parent` is a position in the beam of the day before.
+data Choice { parent: Size, tactic: Tactic }
+
+// The search only keeps its choices, and works out the steps once it knows which ones won.
+data Round { agenda: Agenda, choices: List<Choice> }
+
+fn tactics() -> List<Tactic> {
+  var tactics = List<Tactic>()
+  for early_visits in EarlyVisits.all {
+    for order in Order.all {
+      for preference in Preference.all { tactics.push(Tactic { early_visits, order, preference }) }
+    }
+  }
+
+  tactics
+}
+
+// Returns the best drafts that are a day longer than those in the beam, with the very best first.
+fn extend(setting: Setting, beam: [Draft], agenda: Agenda, width: Width) -> List<Candidate> {
+  var candidates = List<Candidate>()
+  for parent, shorter in beam {
+    for tactic in tactics() {
+      var draft = copy shorter
+      _ = draft.plan_day(setting, agenda, tactic)
+      cost = cost_of(draft, setting)
+      candidates.push(Candidate { draft, cost, choice: Choice { parent, tactic } })
+    }
+  }
+
+  candidates.sort_by(candidate => (candidate.draft.cancellations, candidate.cost))
+
+  // Different tactics often have the same outcome, and so the same score. Such copies would crowd
+  // out the alternatives.
+  candidates.dedup_by(candidate => (candidate.draft.cancellations, candidate.cost.bits()))
+  candidates.truncate(width)
+  candidates
+}
+
+fn agenda_for(academy: Academy, day: Day, first_lesson: Size) -> Agenda {
+  Agenda {
+    day,
+    first_lesson,
+    end_lesson: academy.lessons.partition_point(lesson => lesson.day <= day),
+  }
+}
+
+// A day with no lessons only needs planning if an aircraft or a bay has just come free.
+fn next_agenda(academy: Academy, beam: [Draft], done: Agenda) -> Agenda? {
+  var day: Int = (try academy.lessons.get(done.end_lesson)).day
+  for draft in beam {
+    for logbook in draft.logbooks {
+      if logbook.free_day() > done.day { day = min(day, logbook.free_day()) }
+    }
+  }
+
+  agenda_for(academy, day, done.end_lesson)
+}
+
+fn best_steps(setting: Setting, rounds: [Round]) -> List<Step> {
+  var winners = List<(Agenda, Tactic)>(), position = 0
+  for round in reverse rounds {
+    choice = round.choices[position]
+    winners.push((round.agenda, choice.tactic))
+    position = choice.parent
+  }
+
+  var draft = Draft(setting.academy), steps = List<Step>()
+  for (agenda, tactic) in reverse winners { steps.append(draft.plan_day(setting, agenda, tactic)) }
+  steps
+}
+
+pub fn stagger(
+  academy: Academy,
+  matches: [List<Size>],
+  width: Width = default_width,
+) -> List<Step> {
+  first_lesson = academy.lessons.first() else return []
+  setting = Setting(academy, matches)
+  var beam: List<Draft> = [Draft(academy)], rounds = List<Round>()
+  var agenda = agenda_for(academy, first_lesson.day, 0)
+  loop {
+    best = extend(setting, beam, agenda, width)
+    rounds.push(Round { agenda, choices: best.map(candidate => candidate.choice) })
+    beam = best.map(candidate => candidate.draft)
+    agenda = next_agenda(academy, beam, agenda) else break
+  }
+
+  best_steps(setting, rounds)
+}

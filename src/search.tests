@@ -1,0 +1,49 @@
+import ./academy { Hangar, Lesson }
+import ./old_module
+import ./replay { replay }
+import ./samples { DrawnAcademy, lesson, trainer }
+import ./tally { Tally }
+
+fn tally_of(academy: Academy, steps: [Step]) -> Tally {
+  matches = old_module.matches(academy)
+  Tally(academy, matches, replay(academy, matches, steps))
+}
+
+fn staggered(academy: Academy, width: Width = default_width) -> Tally {
+  tally_of(academy, stagger(academy, old_module.matches(academy), width))
+}
+
+test "the search's plans are valid" (drawn: DrawnAcademy, is_narrow: Bool) {
+  academy = drawn.academy()
+  matches = old_module.matches(academy)
+  expect replay(academy, matches, stagger(academy, matches, if is_narrow { 1 } else { 4 })) succeeds
+}
+
+test "an evenly flown fleet no longer falls due all at once" {
+  var lessons = List<Lesson>()
+  for day in 0..60 { lessons.grow_by(4, lesson(day)) }
+  fleet = List.filled(6, trainer(left: 900, interval: 1800))
+  academy = Academy(Hangar { bays: 1, inspection_days: 4 }, fleet, lessons)
+
+  before = tally_of(academy, old_module.least_flown_plan(academy))
+  expect before.worst_week() == 6 and before.canceled.size > 0
+
+  after = staggered(academy)
+  expect after.worst_week() <= 2 and after.canceled.is_empty() and after.days_waited == 0
+}
+
+test "a wider beam finds a visit that only pays off days later" {
+  // The aircraft can't fly both of the last day's lessons unless it's inspected on the quiet days.
+  lessons = [lesson(0), lesson(3, 8, minutes: 300), lesson(3, 14, minutes: 300)]
+  academy = Academy(Hangar { bays: 1, inspection_days: 2 }, [trainer(left: 500)], lessons)
+  expect staggered(academy, width: 1).canceled == [2]
+  expect staggered(academy, width: 2).canceled.is_empty()
+}
+
+test "aircraft queue for the hangar through a gap of thousands of years" {
+  lessons = [lesson(-719_528), lesson(2_932_896), lesson(2_932_896, 23, minutes: 90)]
+  academy =
+    Academy(Hangar { bays: 1, inspection_days: 2 }, [trainer(left: 0), trainer(left: 0)], lessons)
+  tally = staggered(academy)
+  expect tally.canceled == [0] and tally.visits.map(visit => Int(visit.day)) == [-719_528, -719_526]
+}
