@@ -92,6 +92,8 @@ pub spec fn lessons_settled(steps: [Step]) -> Int {
   steps.count(step => step is not :inspect(_, _))
 }
 
+pub spec fn cancellations(steps: [Step]) -> Int { steps.count(step => step is :cancel(_)) }
+
 pub spec fn is_allowed(
   academy: Academy,
   matches: [List<Size>],

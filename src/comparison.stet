@@ -1,0 +1,65 @@
+// Replays the old plan and the search's, and settles which one the academy should fly.
+import ./academy { Academy }
+import ./plan { Step }
+import ./replay { Refusal, Replay, replay }
+import ./rules
+
+// What the old module came up with.
+pub type OldAnswer = planned(List<Step>) | failed(reason: Text)
+
+pub type OldPlan = valid(Replay) | invalid(Refusal) | failed(reason: Text)
+
+pub data Comparison {
+  old_plan: OldPlan,
+  new_plan: Replay,
+  keeps_old_plan: Bool,  // The search canceled more lessons, so the new plan is the old one.
+}
+
+fn replay_old(academy: Academy, matches: [List<Size>], answer: OldAnswer) -> OldPlan {
+  match answer {
+    :planned(steps) =>
+      :valid(replay(academy, matches, steps) catch refusal { return :invalid(refusal) })
+    :failed(reason) => :failed(reason)
+  }
+}
+
+pub fn compare(
+  academy: Academy,
+  matches: [List<Size>],
+  old_answer: OldAnswer,
+  proposed: [Step],
+) -> Comparison {
+  claim rules.is_valid(academy, matches, result.new_plan.steps)
+  claim rules.does_no_harm(academy, matches, result.new_plan.steps) by {
+    rules.valid_plans_do_no_harm(academy, matches, result.new_plan.steps)
+  }
+
+  claim result.new_plan.logbooks.size == academy.fleet.size
+  claim every aircraft, logbook in result.new_plan.logbooks {
+    logbook.logged == rules.logged(academy, result.new_plan.steps, aircraft)
+  }
+
+  claim (result.old_plan is :valid(_))
+    == (old_answer is :planned(steps) and rules.is_valid(academy, matches, steps))
+  claim if old_answer is :planned(steps) and rules.is_valid(academy, matches, steps) {
+    rules.cancellations(result.new_plan.steps) <= rules.cancellations(steps)
+  }
+
+  // The search's plan is only ever passed over for one that cancels fewer lessons.
+  claim if result.keeps_old_plan {
+    rules.cancellations(result.new_plan.steps) < rules.cancellations(proposed)
+  } else {
+    result.new_plan.steps == proposed
+  }
+
+  searched = replay(academy, matches, proposed) catch refusal {
+    panic("the search broke a rule at step {refusal.step + 1}: {refusal.fault.text}")
+  }
+
+  old_plan = replay_old(academy, matches, old_answer)
+  if old_plan is :valid(replayed) and replayed.cancellations() < searched.cancellations() {
+    return Comparison { old_plan, new_plan: replayed, keeps_old_plan: true }
+  }
+
+  Comparison { old_plan, new_plan: searched, keeps_old_plan: false }
+}
