@@ -24,3 +24,4 @@
 - An aircraft is due once it has too few minutes left for the longest lesson that it's equipped for, not counting any that's longer than its whole interval. Both planners send it to the first free bay, and it may fly shorter lessons while it waits.
 - The search doesn't know what comes after the last lesson, but still leaves the fleet staggered. So a short plan may have early visits that only pay off after it ends.
 - If the search cancels more lessons than a valid old plan, the whole old plan is kept as the new one, unstaggered. On a tie the search's plan is used.
+- An old plan that's invalid, or that the old module fails to make, is explained in the report and isn't listed. The run still succeeds.

@@ -1,22 +1,30 @@
-// stagger [FILE]
+// stagger [--beam-width N] [FILE]
 //
-// Reads an academy's fleet and timetable, and lists the old module's plan for it.
+// Reads an academy's fleet and timetable, and lists a staggered plan beside the old module's.
 import cli
 import io
 import system
+import ./academy { Academy }
+import ./comparison { OldAnswer, compare }
 import ./input
 import ./old_module
-import ./replay { replay }
 import ./report
+import ./search
 
 // Assigns training aircraft to lessons so that their inspections fall due at different times.
 data Options {
   file: cli.File?,  // the academy, as JSON; without it, standard input is read
+  beam_width: search.Width = search.default_width,  // how many drafts the search keeps each day
 }
 
-Options is cli.Cli { file as "FILE" }
+Options is cli.Cli { file as "FILE", beam_width as "--beam-width N" }
 
 data Failure { exit_code: u8, message: Text }
+
+fn ask_old_module(academy: Academy) -> OldAnswer {
+  steps = old_module.least_flown_plan(academy) catch e { return :failed(e.reason) }
+  :planned(steps)
+}
 
 fn run(options: Options) {
   source = io.reader_or_stdin(options.file?.path()).read_all() catch e {
@@ -28,11 +36,9 @@ fn run(options: Options) {
     fail Failure { exit_code: 1, message: "the old module's matching failed: {e.reason}" }
   }
 
-  old_plan = replay(academy, matches, old_module.least_flown_plan(academy)) catch _ {
-    fail Failure { exit_code: 1, message: "the old module didn't give a valid plan" }
-  }
-
-  output = report.listing("Old plan", academy, matches, old_plan)
+  proposed = search.stagger(academy, matches, options.beam_width)
+  output =
+    report.write(academy, matches, compare(academy, matches, ask_old_module(academy), proposed))
   io.write_stdout(output) catch e {
     fail Failure { exit_code: 3, message: "the output is incomplete: {e}" }
   }

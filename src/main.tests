@@ -1,16 +1,32 @@
 // These tests run the real main on a simulated machine.
+import glue
 import server/scenarios { CommandResult, run_command }
+import ./old_module { OldModule }
 
 const week: [u8] = embed "../examples/week.json"
+
+const week_summary = """
+  Summary
+                                  Old  New
+  Lessons flown                     9   11
+  Lessons canceled                  3    1
+  Hangar visits                     1    3
+  Most falling due in 7 days        3    3
+  Days waiting for a bay            3    1
+  Minutes left unflown at visits    0  120
+
+  New plan: assignments
+  """
 
 fn with_tool(scene: fn()) {
   scenarios.run(main, autostart: false, files: [("week.json", week.utf8_lossy())], scene)
 }
 
-test "an academy is read from a file or from standard input" with scenarios {
+test "both plans are listed for an academy in a file or on standard input" with scenarios {
   with_tool(() => {
     expected = run_command("week.json")
-    expect expected.exit_code == 0 and expected.stdout.starts_with("Old plan: assignments\n")
+    expect expected.exit_code == 0 and expected.stdout.starts_with(week_summary)
+    expect expected.stdout.contains("\nOld plan: assignments\n")
     expect run_command("", input: week.utf8_lossy()) == expected
   })
 }
@@ -21,5 +37,37 @@ test "input that's missing or wrong is refused" with scenarios {
       == CommandResult { exit_code: 2, stderr: "stagger: \"x\": no such file or folder\n" }
     expect run_command("", input: `{}`)
       == CommandResult { exit_code: 2, stderr: "stagger: \"hangar\": is needed\n" }
+  })
+}
+
+test "a beam has to hold at least one draft" with scenarios {
+  with_tool(() => {
+    expect run_command("--beam-width 0 week.json").exit_code == 2
+    expect run_command("--beam-width 1 week.json").exit_code == 0
+  })
+}
+
+test "an empty academy has an empty plan" with scenarios {
+  with_tool(() => {
+    empty = `{"hangar": {"bays": 0, "inspection_days": 1}, "aircraft": [], "lessons": []}`
+    expect run_command("", input: empty).stdout.contains("New plan: assignments: none\n")
+  })
+}
+
+test "nothing is planned if the matching fails" with scenarios {
+  OldModule.match_equipment.answer_next(:failed(glue.LibraryError { message: "KeyError" }))
+  with_tool(() => {
+    expect run_command("week.json") == CommandResult {
+      exit_code: 1,
+      stderr: "stagger: the old module's matching failed: KeyError\n",
+    }
+  })
+}
+
+test "a new plan is still made if the old planner fails" with scenarios {
+  OldModule.least_flown_plan.answer_next(:failed(glue.LibraryError { message: "KeyError" }))
+  with_tool(() => {
+    outcome = run_command("week.json")
+    expect outcome.exit_code == 0 and outcome.stdout.contains("made no plan: KeyError\n")
   })
 }

@@ -1,7 +1,9 @@
 // Writes replayed plans out as text.
+import printf
 import time
 import unicode { Align }
 import ./academy { Academy, Day, Lesson }
+import ./comparison { Comparison }
 import ./replay { Replay }
 import ./tally { Tally }
 
@@ -94,7 +96,7 @@ fn fleet(name: Str, academy: Academy, replay: Replay) -> Text {
   section("{name}: minutes at the end", headings, 1, rows)
 }
 
-pub fn listing(name: Str, academy: Academy, matches: [List<Size>], replay: Replay) -> Text {
+fn listing(name: Str, academy: Academy, matches: [List<Size>], replay: Replay) -> Text {
   tally = Tally(academy, matches, replay)
   [
     assignments(name, academy, tally),
@@ -102,4 +104,59 @@ pub fn listing(name: Str, academy: Academy, matches: [List<Size>], replay: Repla
     cancellations(name, academy, matches, tally),
     fleet(name, academy, replay),
   ].join("\n")
+}
+
+fn summary(old_tally: Tally?, new_tally: Tally) -> Text {
+  var rows = List<List<Text>>()
+  for measure in Measure.all {
+    old_value = if old_tally is some(tally) { "{measure.of(tally)}" } else { "-" }
+    rows.push([measure.label, old_value, "{measure.of(new_tally)}"])
+  }
+
+  section("Summary", ["", "Old", "New"], 1, rows)
+}
+
+table Measure | label: Str {
+  flown       | "Lessons flown"
+  canceled    | "Lessons canceled"
+  visits      | "Hangar visits"
+  worst_week  | "Most falling due in 7 days"
+  days_waited | "Days waiting for a bay"
+  given_up    | "Minutes left unflown at visits"
+}
+
+fn Measure.of(self, tally: Tally) -> Int {
+  match self {
+    :flown => tally.flights.size
+    :canceled => tally.canceled.size
+    :visits => tally.visits.size
+    :worst_week => tally.worst_week()
+    :days_waited => tally.days_waited
+    :given_up => tally.minutes_given_up()
+  }
+}
+
+fn remark(comparison: Comparison) -> Text? {
+  match comparison.old_plan {
+    :valid(_) if comparison.keeps_old_plan =>
+      "The search canceled more lessons than the old plan, so the new plan is the old one.\n"
+    :valid(_) => none
+    :invalid(refusal) =>
+      "The old plan is invalid at step {refusal.step + 1}: {refusal.fault.text}.\n"
+    :failed(reason) => "The old module made no plan: {printf.replace_control_chars(reason)}\n"
+  }
+}
+
+pub fn write(academy: Academy, matches: [List<Size>], comparison: Comparison) -> Text {
+  var old_tally: Tally? = none, listings: List<Text> = []
+  new_tally = Tally(academy, matches, comparison.new_plan)
+  listings.push(listing("New plan", academy, matches, comparison.new_plan))
+  if comparison.old_plan is :valid(old_plan) {
+    old_tally = Tally(academy, matches, old_plan)
+    listings.push(listing("Old plan", academy, matches, old_plan))
+  }
+
+  var parts: List<Text> = [summary(old_tally, new_tally)]
+  if remark(comparison) is some(text) { parts.push(text) }
+  (parts + listings).join("\n")
 }

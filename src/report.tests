@@ -1,4 +1,5 @@
 import ./academy { Hangar }
+import ./plan { Step }
 import ./samples { lesson, trainer }
 
 test "a listing has the assignments, the visits, the cancellations and the minutes" {
@@ -35,4 +36,26 @@ test "a listing has the assignments, the visits, the cancellations and the minut
 test "an empty section says so" {
   academy = Academy(Hangar { bays: 1, inspection_days: 2 }, [], [])
   expect listing("Plan", academy, [], replay.replay(academy, [], [])).contains("visits: none\n")
+}
+
+fn report_for(old_answer: comparison.OldAnswer, proposed: [Step]) -> Text {
+  academy = Academy(Hangar { bays: 1, inspection_days: 2 }, [trainer(left: 600)], [lesson(0)])
+  write(academy, [[0]], comparison.compare(academy, [[0]], old_answer, proposed))
+}
+
+test "the report says when the old plan is kept" {
+  text = report_for(:planned([:fly(0, 0)]), [:cancel(0)])
+  expect text.contains("so the new plan is the old one.\n")
+  expect text.contains("New plan: canceled lessons: none\n")
+}
+
+test "an invalid old plan is explained, and isn't listed" {
+  text = report_for(:planned([:fly(0, 7)]), [:fly(0, 0)])
+  expect text.contains("Lessons flown                     -    1\n")
+  expect text.contains("The old plan is invalid at step 1: the aircraft doesn't exist.\n")
+  expect text.contains("New plan: assignments") and not text.contains("Old plan:")
+}
+
+test "the report says why there's no old plan" {
+  expect report_for(:failed("KeyError"), [:fly(0, 0)]).contains("made no plan: KeyError\n")
 }

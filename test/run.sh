@@ -21,6 +21,7 @@ expect_text() {
 examples=$(dirname "$0")/../examples
 
 expect_exit 0 "$PROGRAM" "$examples/week.json"
+expect_text out 'New plan: hangar visits'
 expect_text out 'Old plan: hangar visits'
 
 expect_exit 2 "$PROGRAM" missing
