@@ -60,6 +60,6 @@ The plan that's chosen as the new one is proved to be such a plan, and to cancel
 
 ## What's only tested
 
-That the search's plan passes the replay is only tested. If it ever didn't, the program would stop without printing a plan. So is how well it staggers: the search is a heuristic, and needn't find the best plan.
+That the search's plan passes the replay is only tested. If it ever didn't, the program would stop without printing a plan. How well it staggers is only tested too: the search is a heuristic, and needn't find the best plan.
 
-Reading the input, the Python module and its matching, and the report, with its summary and its running minutes, are only tested too. test/audit.py checks the printed reports of whole terms against the rules above.
+Reading the input, the Python module and its matching, and the report, with its summary and its running minutes, are also only tested. test/audit.py checks the printed reports of whole terms against the rules above.

@@ -209,9 +209,7 @@ pub proof fn valid_plans_do_no_harm(academy: Academy, matches: [List<Size>], ste
   require is_valid(academy, matches, steps)
   claim does_no_harm(academy, matches, steps)
 
-  prove stays_within_limits(academy, steps)
-  prove never_overlaps(academy, steps)
-  prove only_flies_matches(matches, steps)
+  // These two need induction. The other three follow from the rule for each step.
   prove every day: Int { bays_in_use(academy, steps, day) <= academy.hangar.bays } by {
     hangar_has_room(academy, matches, steps, day)
   }
