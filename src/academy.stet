@@ -32,13 +32,28 @@ pub fn Lesson.end(self) -> Int { @start() + @minutes }
 pub type Academy {
   pub readonly hangar: Hangar,
   pub readonly fleet: List<Aircraft>,
-  pub readonly lessons: List<Lesson>,  // in order of their start times
+  pub readonly lessons: List<Lesson>,
 }
   claim @fleet.count(aircraft => aircraft.back_on is not none) <= @hangar.bays
+  // Both planners rely on the lessons being in order.
+  claim @lessons.sorted((a, b) => starts_before(a, b))
+
+pub spec fn starts_before(a: Lesson, b: Lesson) -> Bool {
+  a.day < b.day or (a.day == b.day and a.minute < b.minute)
+}
 
 pub data HangarStartsOverbooked {}
 
 pub fn Academy.new(hangar: Hangar, take fleet: List<Aircraft>, lessons: [Lesson]) -> Academy {
+  claim fails == ((old fleet).count(aircraft => aircraft.back_on is not none) > hangar.bays)
+  claim if succeeds { result.hangar == hangar and result.fleet == old fleet }
+
+  // No lesson is lost or repeated, and those that start together stay in the order given.
+  claim if succeeds { is_permutation(result.lessons, lessons) }
+  claim if succeeds {
+    keeps_ties(result.lessons, lessons, (a, b) => starts_before(a, b))
+  }
+
   if fleet.count(aircraft => aircraft.back_on is not none) > hangar.bays {
     fail HangarStartsOverbooked {}
   }
