@@ -11,6 +11,7 @@ pub table Fault     | text: Str {
   busy              | "the aircraft is in the air or in the hangar"
   past_limit        | "the flight would take the aircraft past its inspection limit"
   visit_in_the_past | "the visit is before the first lesson's day, or before an earlier visit"
+  visit_too_late    | "the visit is after the last lesson's day"
   hangar_full       | "the hangar is full"
   unfinished        | "the plan ends before the lessons do"
 }
@@ -73,6 +74,7 @@ fn Progress.fault(self, academy: Academy, matches: [List<Size>], step: Step) -> 
         return :visit_in_the_past
       }
 
+      if day > academy.lessons[academy.lessons.size - 1].day { return :visit_too_late }
       if logbook.free_at > day * minutes_per_day { return :busy }
 
       // No visit so far begins after this one, so none of its days is fuller than its first.

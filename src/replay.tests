@@ -42,4 +42,5 @@ test first_fault {
   [:inspect(0, 1), :inspect(1, 3)]                     => (2, :unfinished)
   [:inspect(0, 2), :inspect(1, 1)]                     => (1, :visit_in_the_past)
   [:inspect(0, -2)]                                    => (0, :visit_in_the_past)
+  [:inspect(0, 4)]                                     => (0, :visit_too_late)
 }

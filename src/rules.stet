@@ -112,7 +112,7 @@ pub spec fn is_allowed(
         <= limit(academy, earlier, aircraft)
     :inspect(aircraft, day) => aircraft < academy.fleet.size
       and academy.lessons.size > 0
-      and academy.lessons[0].day <= day
+      and academy.lessons[0].day <= day <= academy.lessons[academy.lessons.size - 1].day
       and (every other in earlier {
         if other is :inspect(_, other_day) { other_day <= day }
       })
@@ -174,12 +174,22 @@ spec fn only_flies_matches(matches: [List<Size>], steps: [Step]) -> Bool {
   }
 }
 
+spec fn only_visits_in_term(academy: Academy, steps: [Step]) -> Bool {
+  every step in steps {
+    if step is :inspect(_, day) {
+      (any lesson in academy.lessons { lesson.day <= day })
+        and any lesson in academy.lessons { day <= lesson.day }
+    }
+  }
+}
+
 pub spec fn does_no_harm(academy: Academy, matches: [List<Size>], steps: [Step]) -> Bool {
   stays_within_limits(academy, steps)
     and never_overbooks(academy, steps)
     and never_overlaps(academy, steps)
     and settles_each_lesson_once(academy, steps)
     and only_flies_matches(matches, steps)
+    and only_visits_in_term(academy, steps)
 }
 
 proof fn hangar_has_room(academy: Academy, matches: [List<Size>], steps: [Step], day: Int) {
@@ -209,7 +219,7 @@ pub proof fn valid_plans_do_no_harm(academy: Academy, matches: [List<Size>], ste
   require is_valid(academy, matches, steps)
   claim does_no_harm(academy, matches, steps)
 
-  // These two need induction. The other three follow from the rule for each step.
+  // These two need induction. The others follow from the rule for each step.
   prove every day: Int { bays_in_use(academy, steps, day) <= academy.hangar.bays } by {
     hangar_has_room(academy, matches, steps, day)
   }
