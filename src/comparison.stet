@@ -34,10 +34,16 @@ pub fn compare(
     rules.valid_plans_do_no_harm(academy, matches, result.new_plan.steps)
   }
 
-  claim result.new_plan.logbooks.size == academy.fleet.size
-  claim every aircraft, logbook in result.new_plan.logbooks {
-    logbook.logged == rules.logged(academy, result.new_plan.steps, aircraft)
+  claim rules.logbooks_follow(academy, result.new_plan.steps, result.new_plan.logbooks)
+
+  // The plan that's listed as the old one, or kept as the new one, is the old module's own.
+  claim match result.old_plan {
+    :valid(listed) => old_answer is :planned(steps) and listed.is_of(academy, steps)
+    :invalid(_) => old_answer is :planned(_)
+    :failed(reason) => old_answer == :failed(reason)
   }
+
+  claim if result.keeps_old_plan { result.old_plan == :valid(result.new_plan) }
 
   claim (result.old_plan is :valid(_))
     == (old_answer is :planned(steps) and rules.is_valid(academy, matches, steps))

@@ -7,7 +7,7 @@ import system
 import ./academy { Academy }
 import ./comparison { OldAnswer, compare }
 import ./input
-import ./old_module
+import ./old_module { OldModule }
 import ./report
 import ./search
 
@@ -27,6 +27,26 @@ fn ask_old_module(academy: Academy) -> OldAnswer {
 }
 
 fn run(options: Options) {
+  // The matches and the old plan are the old module's answers for this academy, unchanged.
+  claim before compare(academy, matches, _, _) {
+    last OldModule.match_equipment(fleet, lessons) returned :ok(rows)
+      and fleet == academy.fleet
+      and lessons == academy.lessons
+      and rows == matches
+  }
+
+  claim before compare(academy, _, old_answer, _) {
+    last OldModule.least_flown_plan(hangar, fleet, lessons) returned answer
+      and hangar == academy.hangar
+      and fleet == academy.fleet
+      and lessons == academy.lessons
+      and if answer is :ok(steps) {
+        old_answer == :planned(steps)
+      } else {
+        old_answer is :failed(_)
+      }
+  }
+
   source = io.reader_or_stdin(options.file?.path()).read_all() catch e {
     fail Failure { exit_code: 2, message: "{e}" }
   }

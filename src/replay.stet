@@ -21,6 +21,11 @@ pub data Refusal { step: Size, fault: Fault }
 // A plan that has been carried out, and the state that it leaves each aircraft in.
 pub type Replay { pub readonly steps: List<Step>, pub readonly logbooks: List<Logbook> }
 
+// True if this replay has just these steps, and each logbook is as they leave it.
+pub spec fn Replay.is_of(self, academy: Academy, steps: [Step]) -> Bool {
+  @steps == steps and rules.logbooks_follow(academy, steps, @logbooks)
+}
+
 pub fn Replay.cancellations(self) -> Int { @steps.count(step => step is :cancel(_)) }
 
 type Progress { logbooks: List<Logbook>, visit_days: List<Day> = [], next_lesson: Size = 0 }
@@ -30,14 +35,9 @@ spec fn visit_day(step: Step) -> Day? {
 }
 
 spec fn Progress.follows(self, academy: Academy, steps: [Step]) -> Bool {
-  @logbooks.size == academy.fleet.size
+  rules.logbooks_follow(academy, steps, @logbooks)
     and @next_lesson == rules.lessons_settled(steps)
     and @visit_days == steps.filter_map(step => visit_day(step))
-    and every aircraft, logbook in @logbooks {
-      logbook.logged == rules.logged(academy, steps, aircraft)
-        and logbook.limit == rules.limit(academy, steps, aircraft)
-        and logbook.free_at == rules.free_at(academy, steps, aircraft)
-    }
 }
 
 proof fn visits_are_counted(academy: Academy, steps: [Step], day: Int) {
@@ -103,16 +103,7 @@ fn Progress.apply(edit self, academy: Academy, step: Step) {
 pub fn replay(academy: Academy, matches: [List<Size>], steps: [Step]) -> Replay {
   require matches.size == academy.lessons.size
   claim succeeds == rules.is_valid(academy, matches, steps)
-  claim if succeeds {
-    result.steps == steps and result.logbooks.size == academy.fleet.size
-  }
-
-  claim if succeeds {
-    every aircraft, logbook in result.logbooks {
-      logbook.logged == rules.logged(academy, steps, aircraft)
-        and logbook.limit == rules.limit(academy, steps, aircraft)
-    }
-  }
+  claim if succeeds { result.is_of(academy, steps) }
 
   var progress = Progress { logbooks: academy.fleet.map(aircraft => Logbook(aircraft)) }
   for at, step in steps {

@@ -1,7 +1,7 @@
 // Says what a valid plan is, in terms of its steps alone. Nothing here runs: the replay is proved
 // to accept exactly these plans.
 import ./academy { Academy, dawn_of_time, minutes_per_day }
-import ./plan { Step }
+import ./plan { Logbook, Step }
 
 spec fn minutes_flown(academy: Academy, step: Step, aircraft: Int) -> Int {
   if step is :fly(number, flier) and flier == aircraft and number < academy.lessons.size {
@@ -77,6 +77,15 @@ pub spec fn free_at(academy: Academy, steps: [Step], aircraft: Int) -> Int {
 
   before = free_at(academy, steps[..steps.size - 1], aircraft)
   if occupies(last, aircraft) { max(before, ends(academy, last)) } else { before }
+}
+
+// True if there's a logbook for each aircraft, which is as these steps leave it.
+pub spec fn logbooks_follow(academy: Academy, steps: [Step], logbooks: [Logbook]) -> Bool {
+  logbooks.size == academy.fleet.size and every aircraft, logbook in logbooks {
+    logbook.logged == logged(academy, steps, aircraft)
+      and logbook.limit == limit(academy, steps, aircraft)
+      and logbook.free_at == free_at(academy, steps, aircraft)
+  }
 }
 
 pub spec fn is_in_hangar(academy: Academy, step: Step, day: Int) -> Bool {
