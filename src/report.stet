@@ -5,6 +5,7 @@ import unicode { Align }
 import ./academy { Academy, Day, Lesson }
 import ./comparison { Comparison }
 import ./replay { Replay }
+import ./rules
 import ./tally { Tally }
 
 fn date(day: Day) -> Text { "{time.Date.from_day_number(day)}" }
@@ -97,6 +98,8 @@ fn fleet(name: Str, academy: Academy, replay: Replay) -> Text {
 }
 
 fn listing(name: Str, academy: Academy, matches: [List<Size>], replay: Replay) -> Text {
+  proved require rules.is_valid(academy, matches, replay.steps)
+
   tally = Tally(academy, matches, replay)
   [
     assignments(name, academy, tally),
@@ -148,6 +151,17 @@ fn remark(comparison: Comparison) -> Text? {
 }
 
 pub fn write(academy: Academy, matches: [List<Size>], comparison: Comparison) -> Text {
+  proved require rules.is_valid(academy, matches, comparison.new_plan.steps)
+  proved require if comparison.old_plan is :valid(old_plan) {
+    rules.is_valid(academy, matches, old_plan.steps)
+  }
+
+  // Each plan is listed under its own name.
+  claim before listing(name, _, _, listed) {
+    (name == "New plan" and listed == comparison.new_plan)
+      or (name == "Old plan" and comparison.old_plan == :valid(listed))
+  }
+
   var old_tally: Tally? = none, listings: List<Text> = []
   new_tally = Tally(academy, matches, comparison.new_plan)
   listings.push(listing("New plan", academy, matches, comparison.new_plan))

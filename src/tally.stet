@@ -1,7 +1,8 @@
 // Sorts a replayed plan into flights, visits and cancellations, and measures how well it staggers.
 import ./academy { Academy, Day }
-import ./plan { Logbook, reserves }
+import ./plan { Logbook, Step, reserves }
 import ./replay { Replay }
+import ./rules
 
 // `minutes_left` is as of the landing.
 pub data Flight { lesson: Size, aircraft: Size, logged: Int, minutes_left: Int }
@@ -17,7 +18,45 @@ pub data Tally {
   days_waited: Int = 0,  // This includes the aircraft that are still waiting when the plan ends.
 }
 
+// True if the step that comes after `earlier` has the right row, at the right place in its list.
+spec fn Tally.has_row(self, academy: Academy, earlier: [Step], step: Step) -> Bool {
+  match step {
+    :cancel(lesson) => @canceled.get(rules.cancellations(earlier)) == lesson
+    :fly(lesson, aircraft) => @flights.get(flight_count(earlier)) is some(flight)
+      and flight.lesson == lesson
+      and flight.aircraft == aircraft
+      and flight.logged == rules.logged(academy, earlier + [step], aircraft)
+      and flight.minutes_left == rules.limit(academy, earlier, aircraft) - flight.logged
+    :inspect(aircraft, day) => @visits.get(visit_count(earlier)) is some(visit)
+      and visit.aircraft == aircraft
+      and visit.day == day
+      and visit.logged == rules.logged(academy, earlier, aircraft)
+      and visit.minutes_left == rules.limit(academy, earlier, aircraft) - visit.logged
+  }
+}
+
+spec fn flight_count(steps: [Step]) -> Int { steps.count(step => step is :fly(_, _)) }
+spec fn visit_count(steps: [Step]) -> Int { steps.count(step => step is :inspect(_, _)) }
+
+// True if the three lists have a row for each of these steps, and no others.
+pub spec fn Tally.lists(self, academy: Academy, steps: [Step]) -> Bool {
+  @flights.size == flight_count(steps)
+    and @visits.size == visit_count(steps)
+    and @canceled.size == rules.cancellations(steps)
+    and every at, step in steps { @has_row(academy, steps[..at], step) }
+}
+
 pub fn Tally.new(academy: Academy, matches: [List<Size>], replay: Replay) -> Tally {
+  proved require rules.is_valid(academy, matches, replay.steps)
+  claim result.lists(academy, replay.steps)
+
+  // Whoever flies a listed flight has a matched aircraft, and lands within its limit.
+  claim every flight in result.flights {
+    flight.minutes_left >= 0
+      and matches.get(flight.lesson) is some(row)
+      and row.has(flight.aircraft)
+  }
+
   var tally = Tally {}
   first_day = (academy.lessons.first() else return tally).day
   last_day = academy.lessons[academy.lessons.size - 1].day
@@ -30,7 +69,12 @@ pub fn Tally.new(academy: Academy, matches: [List<Size>], replay: Replay) -> Tal
     due_since.push(if is_due { max(first_day, logbook.free_day()) } else { none })
   }
 
-  for step in replay.steps {
+  for at, step in replay.steps {
+    invariant rules.logbooks_follow(academy, replay.steps[..at], logbooks)
+    invariant tally.lists(academy, replay.steps[..at])
+
+    prove rules.is_allowed(academy, matches, replay.steps[..at], step)
+
     match step {
       :cancel(lesson) => tally.canceled.push(lesson)
       :fly(lesson, aircraft) => {
