@@ -29,6 +29,7 @@ pub fn compare(
   old_answer: OldAnswer,
   proposed: [Step],
 ) -> Comparison {
+  proved require rules.is_valid(academy, matches, proposed)
   claim rules.is_valid(academy, matches, result.new_plan.steps)
   claim rules.does_no_harm(academy, matches, result.new_plan.steps) by {
     rules.valid_plans_do_no_harm(academy, matches, result.new_plan.steps)
@@ -58,6 +59,7 @@ pub fn compare(
     result.new_plan.steps == proposed
   }
 
+  // The replay accepts every valid plan, so this panic is only a second line of defense.
   searched = replay(academy, matches, proposed) catch refusal {
     panic("the search broke a rule at step {refusal.step + 1}: {refusal.fault.text}")
   }

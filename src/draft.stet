@@ -1,6 +1,9 @@
 // A plan that's being built a day at a time, and the ways to plan its next day.
-import ./academy { Academy, Day, Lesson }
+part draft_rules
+
+import ./academy { Academy, Aircraft, Day, Lesson, minutes_per_day }
 import ./plan { Logbook, Step }
+import ./rules
 
 // What every draft plans for.
 pub data Setting { academy: read Academy, matches: [List<Size>], reserves: List<Int> }
@@ -29,9 +32,15 @@ pub data Draft {
   cancellations: Int = 0,
   waits: Int = 0,  // how many times an aircraft that was due has found the hangar full
   intervals_given_up: F64 = 0.0,  // Each visit adds the share of its interval that went unflown.
+  steps: ProofOnly<List<Step>> = proof_only([]),
 }
 
 pub fn Draft.new(academy: Academy) -> Draft {
+  claim result.steps == []
+  claim every day: Day { result.follows_its_steps(academy, day) } by {
+    returns_are_counted(academy.fleet)
+  }
+
   Draft {
     logbooks: academy.fleet.map(aircraft => Logbook(aircraft)),
     bays_free_on: academy.fleet.filter_map(aircraft => aircraft.back_on.map(day => Int(day))),
@@ -78,6 +87,11 @@ fn Draft.fill_hangar(
   day: Day,
   early_visits: EarlyVisits,
 ) -> List<Step> {
+  proved require @is_sound(setting, day) and is_in_term(setting.academy, day)
+  claim @steps == old @steps + result
+  claim @is_sound(setting, day)
+  claim rules.lessons_settled(@steps) == rules.lessons_settled(old @steps)
+
   hangar = setting.academy.hangar
   @bays_free_on.retain(free_on => free_on > day)
   var early_left: Int = match early_visits {
@@ -88,13 +102,25 @@ fn Draft.fill_hangar(
 
   var queue = List<Size>()
   for aircraft, logbook in @logbooks {
+    invariant queue.all_distinct(queued => queued)
+    invariant every queued in queue {
+      queued < aircraft and @logbooks[queued].free_at <= day * minutes_per_day
+    }
+
     if logbook.free_day() <= day { queue.push(aircraft) }
   }
 
   queue.sort_by(aircraft => (not @is_due(setting, aircraft), @share_left(setting, aircraft)))
 
   var visits = List<Step>()
-  for aircraft in queue {
+  for at, aircraft in queue {
+    invariant @steps == old @steps + visits
+    invariant @is_sound(setting, day)
+    invariant rules.lessons_settled(@steps) == rules.lessons_settled(old @steps)
+    invariant every later in at..queue.size {
+      @logbooks[queue[later]].free_at <= day * minutes_per_day
+    }
+
     if @bays_free_on.size >= hangar.bays {
       if @is_due(setting, aircraft) { @waits += 1 }
       continue
@@ -107,10 +133,12 @@ fn Draft.fill_hangar(
       early_left -= 1
     }
 
+    prove rules.is_allowed(setting.academy, setting.matches, @steps, :inspect(aircraft, day))
     @intervals_given_up += max(0.0, share_left)
     @logbooks[aircraft].inspect(setting.academy.fleet[aircraft], hangar, day)
     @bays_free_on.push(day + hangar.inspection_days)
     visits.push(:inspect(aircraft, day))
+    @steps = proof_only(@steps + [:inspect(aircraft, day)])
   }
 
   visits
@@ -129,35 +157,81 @@ fn Bookings.has_room_for(self, lesson: Lesson) -> Bool {
     and @flights.all(((start, end)) => end <= lesson.start() or lesson.end() <= start)
 }
 
+fn Draft.choose_aircraft(
+  self,
+  setting: Setting,
+  number: Size,
+  preference: Preference,
+  targets: [F64],
+  bookings: [Bookings],
+) -> Size? {
+  claim if result is some(aircraft) {
+    number < setting.matches.size
+      and setting.matches[number].has(aircraft)
+      and aircraft < @logbooks.size
+      and aircraft < bookings.size
+      and setting.academy.lessons[number].minutes
+        <= @logbooks[aircraft].limit - @logbooks[aircraft].logged
+      and bookings[aircraft].has_room_for(setting.academy.lessons[number])
+  }
+
+  lesson = setting.academy.lessons[number]
+  var chosen: Size? = none, best_appeal = -F64.infinity()
+  for aircraft in setting.matches[number] {
+    if @logbooks[aircraft].minutes_left() < lesson.minutes { continue }
+    appeal = match preference {
+      :above_its_target => @share_left(setting, aircraft) - targets[aircraft]
+      :nearest_due => -@share_left(setting, aircraft)
+      :furthest_from_due => @share_left(setting, aircraft)
+    }
+
+    if appeal > best_appeal and bookings[aircraft].has_room_for(lesson) {
+      chosen = aircraft
+      best_appeal = appeal
+    }
+  }
+
+  chosen
+}
+
 fn Draft.assign(edit self, setting: Setting, agenda: Agenda, tactic: Tactic) -> List<Step> {
+  proved require @is_ready_for(setting, agenda)
+  claim @steps == old @steps + result
+  claim @has_planned(setting, agenda)
+
   var steps = List<Step>(), turns = List<Size>()
   for number in agenda.first_lesson..agenda.end_lesson {
+    invariant steps.size == number - agenda.first_lesson and turns.size == steps.size
+    invariant every at, turn in turns { turn == agenda.first_lesson + at }
+    invariant every at, step in steps {
+      step is :cancel(lesson) and lesson == agenda.first_lesson + at
+    }
+
     steps.push(:cancel(number))
     turns.push(number)
   }
 
+  prove turns.all_distinct(turn => turn)
   if tactic.order is :fewest_matches { turns.sort_by_int(number => setting.matches[number].size) }
+  prove turns.all_distinct(turn => turn)
+  prove every turn in turns { agenda.first_lesson <= turn < agenda.end_lesson }
 
   targets = @targets(setting)
   var bookings = @logbooks.map(logbook => Bookings { free_from: logbook.free_at })
-  for number in turns {
-    lesson = setting.academy.lessons[number]
-    var chosen: Size? = none, best_appeal = -F64.infinity()
-    for aircraft in setting.matches[number] {
-      if @logbooks[aircraft].minutes_left() < lesson.minutes { continue }
-      appeal = match tactic.preference {
-        :above_its_target => @share_left(setting, aircraft) - targets[aircraft]
-        :nearest_due => -@share_left(setting, aircraft)
-        :furthest_from_due => @share_left(setting, aircraft)
-      }
-
-      if appeal > best_appeal and bookings[aircraft].has_room_for(lesson) {
-        chosen = aircraft
-        best_appeal = appeal
-      }
+  for at, number in turns {
+    invariant steps.size == agenda.end_lesson - agenda.first_lesson
+    invariant every later in at..turns.size {
+      steps[turns[later] - agenda.first_lesson] is :cancel(_)
     }
 
-    if chosen is some(aircraft) {
+    invariant is_in_turn(setting, @steps, steps)
+    invariant can_fly(setting, @steps, steps)
+    invariant has_no_clash(setting.academy, steps)
+    invariant is_logged(setting.academy, @steps, steps, @logbooks)
+    invariant is_booked(setting.academy, @steps, steps, bookings)
+
+    lesson = setting.academy.lessons[number]
+    if @choose_aircraft(setting, number, tactic.preference, targets, bookings) is some(aircraft) {
       @logbooks[aircraft].fly(lesson)
       bookings[aircraft].flights.push((lesson.start(), lesson.end()))
       steps[number - agenda.first_lesson] = :fly(number, aircraft)
@@ -166,11 +240,18 @@ fn Draft.assign(edit self, setting: Setting, agenda: Agenda, tactic: Tactic) -> 
     }
   }
 
+  proof flights_are_allowed(setting, @steps, steps)
+  proof flights_are_logged(setting, @steps, steps, @logbooks)
+  @steps = proof_only(@steps + steps)
   steps
 }
 
 // Adds a day to the draft, and returns that day's steps.
 pub fn Draft.plan_day(edit self, setting: Setting, agenda: Agenda, tactic: Tactic) -> List<Step> {
+  proved require @is_ready_for(setting, agenda)
+  claim @steps == old @steps + result
+  claim @has_planned(setting, agenda)
+
   visits = @fill_hangar(setting, agenda.day, tactic.early_visits)
   visits + @assign(setting, agenda, tactic)
 }

@@ -3,7 +3,7 @@
 import ./academy { Academy, dawn_of_time, minutes_per_day }
 import ./plan { Logbook, Step }
 
-spec fn minutes_flown(academy: Academy, step: Step, aircraft: Int) -> Int {
+pub spec fn minutes_flown(academy: Academy, step: Step, aircraft: Int) -> Int {
   if step is :fly(number, flier) and flier == aircraft and number < academy.lessons.size {
     academy.lessons[number].minutes
   } else {
@@ -166,7 +166,7 @@ spec fn never_overlaps(academy: Academy, steps: [Step]) -> Bool {
   }
 }
 
-spec fn settles(step: Step, lesson: Int) -> Bool {
+pub spec fn settles(step: Step, lesson: Int) -> Bool {
   match step {
     :fly(number, _) | :cancel(number) => number == lesson
     :inspect(_, _) => false

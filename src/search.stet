@@ -3,6 +3,7 @@
 import ./academy { Academy, Day }
 import ./draft { Agenda, Draft, EarlyVisits, Order, Preference, Setting, Tactic }
 import ./plan { Step }
+import ./rules
 
 pub type Width = Int where 1 <= it
 pub const default_width = 16
@@ -38,6 +39,9 @@ fn tactics() -> List<Tactic> {
 
 // Returns the best drafts that are a day longer than those in the beam, with the very best first.
 fn extend(setting: Setting, beam: [Draft], agenda: Agenda, width: Width) -> List<Candidate> {
+  proved require every draft in beam { draft.is_ready_for(setting, agenda) }
+  claim every candidate in result { candidate.draft.has_planned(setting, agenda) }
+
   var candidates = List<Candidate>()
   for parent, shorter in beam {
     for tactic in tactics() {
@@ -57,7 +61,32 @@ fn extend(setting: Setting, beam: [Draft], agenda: Agenda, width: Width) -> List
   candidates
 }
 
+// The lessons before `end_lesson` are just those on or before the agenda's day.
+spec fn ends_with_its_day(academy: Academy, agenda: Agenda) -> Bool {
+  every number, lesson in academy.lessons {
+    (number < agenda.end_lesson) == (lesson.day <= agenda.day)
+  }
+}
+
+spec fn comes_next(done: Agenda, next: Agenda) -> Bool {
+  done.day < next.day and done.end_lesson == next.first_lesson
+}
+
+// The rounds take up the lessons from the first one on, with no gap or overlap.
+spec fn are_consecutive(academy: Academy, rounds: [Round]) -> Bool {
+  every at, round in rounds {
+    round.agenda.is_within(academy)
+      and if at == 0 {
+        round.agenda.first_lesson == 0
+      } else {
+        comes_next(rounds[at - 1].agenda, round.agenda)
+      }
+  }
+}
+
 fn agenda_for(academy: Academy, day: Day, first_lesson: Size) -> Agenda {
+  claim ends_with_its_day(academy, result)
+
   Agenda {
     day,
     first_lesson,
@@ -67,6 +96,13 @@ fn agenda_for(academy: Academy, day: Day, first_lesson: Size) -> Agenda {
 
 // A day with no lessons only needs planning if an aircraft or a bay has just come free.
 fn next_agenda(academy: Academy, beam: [Draft], done: Agenda) -> Agenda? {
+  proved require done.is_within(academy) and ends_with_its_day(academy, done)
+  claim if result is some(next) {
+    comes_next(done, next) and next.is_within(academy) and ends_with_its_day(academy, next)
+  } else {
+    done.end_lesson == academy.lessons.size
+  }
+
   var day: Int = (try academy.lessons.get(done.end_lesson)).day
   for draft in beam {
     for logbook in draft.logbooks {
@@ -78,15 +114,31 @@ fn next_agenda(academy: Academy, beam: [Draft], done: Agenda) -> Agenda? {
 }
 
 fn best_steps(setting: Setting, rounds: [Round]) -> List<Step> {
-  var winners = List<(Agenda, Tactic)>(), position = 0
+  proved require are_consecutive(setting.academy, rounds)
+  proved require rounds.last() is some(last)
+    and last.agenda.end_lesson == setting.academy.lessons.size
+  claim rules.is_valid(setting.academy, setting.matches, result)
+
+  var winners = List<Tactic>(), position = 0
   for round in reverse rounds {
     choice = round.choices[position]
-    winners.push((round.agenda, choice.tactic))
+    winners.push(choice.tactic)
     position = choice.parent
   }
 
+  winners.reverse()
   var draft = Draft(setting.academy), steps = List<Step>()
-  for (agenda, tactic) in reverse winners { steps.append(draft.plan_day(setting, agenda, tactic)) }
+  for at, round in rounds {
+    invariant draft.steps == steps
+    invariant if at < rounds.size {
+      draft.is_ready_for(setting, rounds[at].agenda)
+    } else {
+      draft.has_planned(setting, rounds[at - 1].agenda)
+    }
+
+    steps.append(draft.plan_day(setting, round.agenda, winners[at]))
+  }
+
   steps
 }
 
@@ -95,11 +147,23 @@ pub fn stagger(
   matches: [List<Size>],
   width: Width = default_width,
 ) -> List<Step> {
+  claim rules.is_valid(academy, matches, result)
+
   first_lesson = academy.lessons.first() else return []
   setting = Setting(academy, matches)
   var beam: List<Draft> = [Draft(academy)], rounds = List<Round>()
   var agenda = agenda_for(academy, first_lesson.day, 0)
   loop {
+    invariant agenda.is_within(academy) and ends_with_its_day(academy, agenda)
+    invariant are_consecutive(academy, rounds)
+    invariant if rounds.last() is some(last) {
+      comes_next(last.agenda, agenda)
+    } else {
+      agenda.first_lesson == 0
+    }
+
+    invariant every draft in beam { draft.is_ready_for(setting, agenda) }
+
     best = extend(setting, beam, agenda, width)
     rounds.push(Round { agenda, choices: best.map(candidate => candidate.choice) })
     beam = best.map(candidate => candidate.draft)
