@@ -29,7 +29,8 @@ pub fn compare(
   old_answer: OldAnswer,
   proposed: [Step],
 ) -> Comparison {
-  proved require rules.is_valid(academy, matches, proposed)
+  proved require rules.matches_fit(academy, matches) and rules.is_valid(academy, matches, proposed)
+  claim never panics
   claim rules.is_valid(academy, matches, result.new_plan.steps)
   claim rules.does_no_harm(academy, matches, result.new_plan.steps) by {
     rules.valid_plans_do_no_harm(academy, matches, result.new_plan.steps)

@@ -6,9 +6,17 @@ import ./plan { Logbook, Step }
 import ./rules
 
 // What every draft plans for.
-pub data Setting { academy: read Academy, matches: [List<Size>], reserves: List<Int> }
+pub type Setting {
+  pub readonly academy: read Academy,
+  pub readonly matches: [List<Size>],
+  reserves: List<Int>,
+}
+  claim rules.matches_fit(@academy, @matches)
+  claim @reserves.size == @academy.fleet.size
 
 pub fn Setting.new(academy: Academy, matches: [List<Size>]) -> Setting {
+  proved require rules.matches_fit(academy, matches)
+
   Setting { academy, matches, reserves: plan.reserves(academy, matches) }
 }
 
@@ -30,13 +38,13 @@ pub data Draft {
   logbooks: List<Logbook>,
   bays_free_on: List<Int>,  // one for each aircraft in the hangar
   cancellations: Int = 0,
-  waits: Int = 0,  // how many times an aircraft that was due has found the hangar full
+  waits: F64 = 0.0,  // how many times an aircraft that was due has found the hangar full
   intervals_given_up: F64 = 0.0,  // Each visit adds the share of its interval that went unflown.
   steps: ProofOnly<List<Step>> = proof_only([]),
 }
 
 pub fn Draft.new(academy: Academy) -> Draft {
-  claim result.steps == []
+  claim result.steps == [] and result.cancellations == 0
   claim every day: Day { result.follows_its_steps(academy, day) } by {
     returns_are_counted(academy.fleet)
   }
@@ -48,11 +56,16 @@ pub fn Draft.new(academy: Academy) -> Draft {
 }
 
 fn Draft.share_left(self, setting: Setting, aircraft: Size) -> F64 {
+  proved require @has_fleet_of(setting) and aircraft < @logbooks.size
+
   F64(@logbooks[aircraft].minutes_left()) / F64(setting.academy.fleet[aircraft].interval)
 }
 
 // The aircraft that have a lesson to fly, starting with the one that's nearest its inspection.
 fn Draft.ranking(self, setting: Setting) -> List<Size> {
+  proved require @has_fleet_of(setting)
+  claim every aircraft in result { aircraft < @logbooks.size }
+
   var ranking = List<Size>()
   for aircraft, reserve in setting.reserves {
     if reserve > 0 { ranking.push(aircraft) }
@@ -65,6 +78,9 @@ fn Draft.ranking(self, setting: Setting) -> List<Size> {
 // In a staggered fleet, the shares of their intervals that the aircraft have left are spread evenly
 // from 0 to 1. This gives each aircraft the share that suits its rank.
 fn Draft.targets(self, setting: Setting) -> List<F64> {
+  proved require @has_fleet_of(setting)
+  claim result.size == @logbooks.size
+
   ranking = @ranking(setting)
   var targets = List.filled_by(@logbooks.size, aircraft => @share_left(setting, aircraft))
   for rank, aircraft in ranking { targets[aircraft] = (F64(rank) + 0.5) / F64(ranking.size) }
@@ -73,6 +89,8 @@ fn Draft.targets(self, setting: Setting) -> List<F64> {
 
 // This is 0 for a perfectly staggered fleet, and grows as inspections bunch up.
 pub fn Draft.bunching(self, setting: Setting) -> F64 {
+  proved require @has_fleet_of(setting)
+
   var total = 0.0
   for aircraft, target in @targets(setting) {
     total += (@share_left(setting, aircraft) - target).powi(2)
@@ -89,7 +107,7 @@ fn Draft.fill_hangar(
 ) -> List<Step> {
   proved require @is_sound(setting, day) and is_in_term(setting.academy, day)
   claim @steps == old @steps + result
-  claim @is_sound(setting, day)
+  claim @is_sound(setting, day) and @cancellations == old @cancellations
   claim rules.lessons_settled(@steps) == rules.lessons_settled(old @steps)
 
   hangar = setting.academy.hangar
@@ -122,7 +140,7 @@ fn Draft.fill_hangar(
     }
 
     if @bays_free_on.size >= hangar.bays {
-      if @is_due(setting, aircraft) { @waits += 1 }
+      if @is_due(setting, aircraft) { @waits += 1.0 }
       continue
     }
 
@@ -133,6 +151,7 @@ fn Draft.fill_hangar(
       early_left -= 1
     }
 
+    proof rules.flying_takes_time(setting.academy, setting.matches, @steps, aircraft)
     prove rules.is_allowed(setting.academy, setting.matches, @steps, :inspect(aircraft, day))
     @intervals_given_up += max(0.0, share_left)
     @logbooks[aircraft].inspect(setting.academy.fleet[aircraft], hangar, day)
@@ -145,6 +164,8 @@ fn Draft.fill_hangar(
 }
 
 fn Draft.is_due(self, setting: Setting, aircraft: Size) -> Bool {
+  proved require @has_fleet_of(setting) and aircraft < @logbooks.size
+
   @logbooks[aircraft].minutes_left() < setting.reserves[aircraft]
 }
 
@@ -165,6 +186,8 @@ fn Draft.choose_aircraft(
   targets: [F64],
   bookings: [Bookings],
 ) -> Size? {
+  proved require @has_fleet_of(setting) and number < setting.academy.lessons.size
+  proved require targets.size == @logbooks.size and bookings.size == @logbooks.size
   claim if result is some(aircraft) {
     number < setting.matches.size
       and setting.matches[number].has(aircraft)
@@ -224,6 +247,7 @@ fn Draft.assign(edit self, setting: Setting, agenda: Agenda, tactic: Tactic) -> 
       steps[turns[later] - agenda.first_lesson] is :cancel(_)
     }
 
+    invariant @cancellations <= agenda.first_lesson + at
     invariant is_in_turn(setting, @steps, steps)
     invariant can_fly(setting, @steps, steps)
     invariant has_no_clash(setting.academy, steps)

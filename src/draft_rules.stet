@@ -1,6 +1,10 @@
 // Says what keeps a draft valid from one day to the next. Nothing here runs.
 part of draft
 
+pub spec fn Draft.has_fleet_of(self, setting: Setting) -> Bool {
+  @logbooks.size == setting.academy.fleet.size
+}
+
 // The draft's logbooks and bays allow nothing, from this day on, that its steps rule out.
 pub spec fn Draft.follows_its_steps(self, academy: Academy, day: Day) -> Bool {
   logbooks_cover(academy, @steps, @logbooks)
@@ -40,10 +44,13 @@ pub spec fn Draft.is_ready_for(self, setting: Setting, agenda: Agenda) -> Bool {
   agenda.is_within(setting.academy)
     and @is_sound(setting, agenda.day)
     and rules.lessons_settled(@steps) == agenda.first_lesson
+    and @cancellations <= agenda.first_lesson
 }
 
 pub spec fn Draft.has_planned(self, setting: Setting, agenda: Agenda) -> Bool {
-  @is_sound(setting, agenda.day) and rules.lessons_settled(@steps) == agenda.end_lesson
+  @is_sound(setting, agenda.day)
+    and rules.lessons_settled(@steps) == agenda.end_lesson
+    and @cancellations <= agenda.end_lesson
 }
 
 proof fn returns_are_counted(fleet: [Aircraft]) {

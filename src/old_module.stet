@@ -2,6 +2,7 @@
 import glue
 import ./academy { Academy, Aircraft, Hangar, Lesson }
 import ./plan { Step }
+import ./rules
 
 pub port OldModule {
   match_equipment(fleet: [Aircraft], lessons: [Lesson]) readonly within forever
@@ -17,6 +18,8 @@ const no_answer = "it gave no usable answer"
 
 // Returns the aircraft that are equipped for each lesson.
 pub fn matches(academy: Academy) -> List<List<Size>> {
+  claim if succeeds { rules.matches_fit(academy, result) }
+
   answer = match OldModule.match_equipment(academy.fleet, academy.lessons) {
     :ok(rows) => rows
     :failed(error) => fail Failed { reason: error.message }

@@ -8,8 +8,11 @@ pub type Step =
   | cancel(lesson: Size)
   | inspect(aircraft: Size, day: Day)
 
+// No valid plan comes near the top of this range, since the calendar has far fewer minutes.
+pub type TotalMinutes = Int where 0 <= it <= 1_000_000_000_000
+
 // One aircraft's state, partway through a plan.
-pub data Logbook { logged: Int, limit: Int, free_at: Int }
+pub data Logbook { logged: TotalMinutes, limit: TotalMinutes, free_at: Int }
 
 pub fn Logbook.new(aircraft: Aircraft) -> Logbook {
   free_at = if aircraft.back_on is some(day) { day * minutes_per_day } else { dawn_of_time }
@@ -36,6 +39,8 @@ pub fn Logbook.free_day(self) -> Int { @free_at.ceil_div(minutes_per_day) }
 // that it's equipped for. A lesson that's longer than its whole interval doesn't count, or it would
 // never stop being due.
 pub fn reserves(academy: Academy, matches: [List<Size>]) -> List<Int> {
+  claim result.size == academy.fleet.size
+
   var longest = List.filled(academy.fleet.size, 0)
   for number, lesson in academy.lessons {
     for aircraft in matches[number] {

@@ -110,7 +110,8 @@ pub fn replay(academy: Academy, matches: [List<Size>], steps: [Step]) -> Replay 
     invariant progress.follows(academy, steps[..at])
     invariant rules.all_allowed(academy, matches, steps[..at])
 
-    if step is :inspect(_, day) {
+    if step is :inspect(aircraft, day) {
+      proof rules.flying_takes_time(academy, matches, steps[..at], aircraft)
       proof visits_are_counted(academy, steps[..at], day)
     }
 

@@ -97,6 +97,13 @@ pub spec fn bays_in_use(academy: Academy, steps: [Step], day: Int) -> Int {
     + steps.count(step => is_in_hangar(academy, step, day))
 }
 
+// True if there's a row for each lesson, and each names only aircraft of the fleet.
+pub spec fn matches_fit(academy: Academy, matches: [List<Size>]) -> Bool {
+  matches.size == academy.lessons.size and every row in matches {
+    every aircraft in row { aircraft < academy.fleet.size }
+  }
+}
+
 pub spec fn lessons_settled(steps: [Step]) -> Int {
   steps.count(step => step is not :inspect(_, _))
 }
@@ -221,6 +228,25 @@ proof fn lessons_come_in_turn(academy: Academy, matches: [List<Size>], steps: [S
   last = steps.last() else return
   earlier = steps[..steps.size - 1]
   lessons_come_in_turn(academy, matches, earlier, lesson)
+  prove is_allowed(academy, matches, earlier, last)
+}
+
+// An aircraft logs no more minutes than have gone by, which is why a logbook can't overflow.
+pub proof fn flying_takes_time(
+  academy: Academy,
+  matches: [List<Size>],
+  steps: [Step],
+  aircraft: Size,
+) {
+  require all_allowed(academy, matches, steps)
+  claim if academy.fleet.get(aircraft) is some(craft) {
+    logged(academy, steps, aircraft) - craft.logged
+      <= free_at(academy, steps, aircraft) - dawn_of_time
+  }
+
+  last = steps.last() else return
+  earlier = steps[..steps.size - 1]
+  flying_takes_time(academy, matches, earlier, aircraft)
   prove is_allowed(academy, matches, earlier, last)
 }
 

@@ -15,7 +15,9 @@ const wait_weight = 0.1
 
 // This only decides between drafts that cancel equally many lessons.
 fn cost_of(draft: Draft, setting: Setting) -> F64 {
-  draft.bunching(setting) + waste_weight * draft.intervals_given_up + wait_weight * F64(draft.waits)
+  proved require draft.has_fleet_of(setting)
+
+  draft.bunching(setting) + waste_weight * draft.intervals_given_up + wait_weight * draft.waits
 }
 
 data Candidate { draft: Draft, cost: F64, choice: Choice }
@@ -27,6 +29,8 @@ data Choice { parent: Size, tactic: Tactic }
 data Round { agenda: Agenda, choices: List<Choice> }
 
 fn tactics() -> List<Tactic> {
+  claim result.size > 0
+
   var tactics = List<Tactic>()
   for early_visits in EarlyVisits.all {
     for order in Order.all {
@@ -41,6 +45,8 @@ fn tactics() -> List<Tactic> {
 fn extend(setting: Setting, beam: [Draft], agenda: Agenda, width: Width) -> List<Candidate> {
   proved require every draft in beam { draft.is_ready_for(setting, agenda) }
   claim every candidate in result { candidate.draft.has_planned(setting, agenda) }
+  claim every candidate in result { candidate.choice.parent < beam.size }
+  claim if beam.size > 0 { result.size > 0 }
 
   var candidates = List<Candidate>()
   for parent, shorter in beam {
@@ -84,6 +90,14 @@ spec fn are_consecutive(academy: Academy, rounds: [Round]) -> Bool {
   }
 }
 
+// Each round has a best choice, and each choice's parent is in the round before.
+spec fn can_be_traced(rounds: [Round]) -> Bool {
+  every at, round in rounds {
+    round.choices.size > 0
+      and every choice in round.choices { at == 0 or choice.parent < rounds[at - 1].choices.size }
+  }
+}
+
 fn agenda_for(academy: Academy, day: Day, first_lesson: Size) -> Agenda {
   claim ends_with_its_day(academy, result)
 
@@ -114,13 +128,16 @@ fn next_agenda(academy: Academy, beam: [Draft], done: Agenda) -> Agenda? {
 }
 
 fn best_steps(setting: Setting, rounds: [Round]) -> List<Step> {
-  proved require are_consecutive(setting.academy, rounds)
+  proved require are_consecutive(setting.academy, rounds) and can_be_traced(rounds)
   proved require rounds.last() is some(last)
     and last.agenda.end_lesson == setting.academy.lessons.size
   claim rules.is_valid(setting.academy, setting.matches, result)
 
   var winners = List<Tactic>(), position = 0
-  for round in reverse rounds {
+  for at, round in reverse rounds {
+    invariant winners.size == rounds.size - at
+    invariant at == 0 or 0 <= position < rounds[at - 1].choices.size
+
     choice = round.choices[position]
     winners.push(choice.tactic)
     position = choice.parent
@@ -147,6 +164,9 @@ pub fn stagger(
   matches: [List<Size>],
   width: Width = default_width,
 ) -> List<Step> {
+  proved require rules.matches_fit(academy, matches)
+  claim never panics
+  claim terminates
   claim rules.is_valid(academy, matches, result)
 
   first_lesson = academy.lessons.first() else return []
@@ -155,9 +175,10 @@ pub fn stagger(
   var agenda = agenda_for(academy, first_lesson.day, 0)
   loop {
     invariant agenda.is_within(academy) and ends_with_its_day(academy, agenda)
-    invariant are_consecutive(academy, rounds)
+    invariant are_consecutive(academy, rounds) and can_be_traced(rounds)
+    invariant beam.size > 0
     invariant if rounds.last() is some(last) {
-      comes_next(last.agenda, agenda)
+      comes_next(last.agenda, agenda) and last.choices.size == beam.size
     } else {
       agenda.first_lesson == 0
     }
