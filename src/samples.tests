@@ -1,5 +1,5 @@
 // Builds small academies for the tests.
-import ./academy { Academy, Aircraft, Day, Hangar, Lesson, Minutes, Span }
+import ./academy { Academy, Aircraft, Day, Hangar, Lesson, Minutes, Span, minutes_per_day }
 
 // An aircraft that has logged 1,000 minutes, and has `left` more before it's due.
 pub fn trainer(left: Minutes, interval: Span = 600, back_on: Day? = none) -> Aircraft {
@@ -14,8 +14,15 @@ pub fn lesson(day: Day, hour: Int = 8, minutes: Span = 60) -> Lesson {
 type Few = Int where 0 <= it <= 3
 type Several = Int where 0 <= it <= 11
 
-pub data DrawnAircraft { has_ifr: Bool, half_hours_left: Several, interval: Several, back_on: Few? }
-pub data DrawnLesson { needs_ifr: Bool, day: Several, slot: Few, length: Few }
+pub data DrawnAircraft {
+  has_ifr: Bool,
+  half_hours_left: Several,
+  interval: Several,
+  whole_days: Few?,  // These are added to its limit and its interval, so it can fly long lessons.
+  back_on: Few?,
+}
+
+pub data DrawnLesson { needs_ifr: Bool, day: Several, slot: Few, length: Few, whole_days: Few? }
 
 pub data DrawnAcademy {
   bays: Few,
@@ -35,19 +42,21 @@ pub fn DrawnAcademy.academy(self) -> Academy {
   for number, drawn in @fleet {
     starts_in_hangar = drawn.back_on is not none and free_bays > 0
     if starts_in_hangar { free_bays -= 1 }
+    long_haul = (drawn.whole_days else 0) * minutes_per_day
     fleet.push(Aircraft {
       registration: "ET-{number}",
       equipment: ifr_if(drawn.has_ifr),
       logged: 1000 + number,
-      limit: 970 + number + 30 * drawn.half_hours_left,  // It may be overdue.
-      interval: 30 + 45 * drawn.interval,
+      limit: 970 + number + 30 * drawn.half_hours_left + long_haul,  // It may be overdue.
+      interval: 30 + 45 * drawn.interval + long_haul,
       back_on: if starts_in_hangar { drawn.back_on } else { none },
     })
   }
 
   var lessons = List<Lesson>()
   for number, drawn in @lessons {
-    timed = lesson(drawn.day, slot_hours[drawn.slot], minutes: 30 + 30 * drawn.length)
+    minutes = 30 + 30 * drawn.length + (drawn.whole_days else 0) * minutes_per_day
+    timed = lesson(drawn.day, slot_hours[drawn.slot], minutes)
     lessons.push(Lesson { ..timed, id: "L{number}", needs: ifr_if(drawn.needs_ifr) })
   }
 

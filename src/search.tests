@@ -47,3 +47,13 @@ test "aircraft queue for the hangar through a gap of thousands of years" {
   tally = staggered(academy)
   expect tally.canceled == [0] and tally.visits.map(visit => Int(visit.day)) == [-719_528, -719_526]
 }
+
+test "an aircraft that's away for a whole day neither flies nor is inspected until it's back" {
+  // The first lesson lands at 01:00 on day 2, and leaves the aircraft due.
+  lessons = [lesson(0, 23, minutes: 1560), lesson(1), lesson(4)]
+  academy =
+    Academy(Hangar { bays: 1, inspection_days: 1 }, [trainer(left: 1620, interval: 1620)], lessons)
+  expected: List<Step> = [:fly(0, 0), :cancel(1), :inspect(0, 3), :fly(2, 0)]
+  expect stagger(academy, old_module.matches(academy)) == expected
+  expect old_module.least_flown_plan(academy) == expected
+}
