@@ -40,6 +40,8 @@ fn complaint_after_replacing(good: Str, bad: Str) -> Text {
 
 test complaint_after_replacing {
   "ET-AAB", "et-aaa"              => "aircraft et-aaa is listed twice"
+  "ET-AAB", " ET-AAA "            => "aircraft  ET-AAA  is listed twice"
+  "early", "LATE "                => "lesson LATE  is listed twice"
   "early", "late"                 => "lesson late is listed twice"
   `"bays": 1`, `"bays": 0`        => "more aircraft start in the hangar than it has bays"
   "early", " "                    => `"lessons[1].id": can't be blank`
