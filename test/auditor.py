@@ -1,0 +1,192 @@
+"""Runs the built program, and checks what it prints against the rules in NOTES.md.
+
+This reads only the input and the report, and shares no code with either planner. Days are numbered,
+and a time is a number of minutes.
+"""
+
+import json
+import os
+import re
+import subprocess
+from collections import Counter, defaultdict
+from datetime import date
+from typing import NamedTuple
+
+DAY = 24 * 60
+KEPT = "The search canceled more lessons than the old plan, so the new plan is the old one."
+LISTS = ["assignments", "hangar visits", "canceled lessons", "minutes at the end"]
+
+
+def day_of(text):
+    return date.fromisoformat(text).toordinal()
+
+
+def span_of(lesson):
+    hour, minute = map(int, lesson["start"].split(":"))
+    start = day_of(lesson["date"]) * DAY + hour * 60 + minute
+    return start, start + lesson["minutes"]
+
+
+def names(entry, field):
+    return frozenset(name.strip().lower() for name in entry.get(field, []))
+
+
+class Event(NamedTuple):
+    start: int
+    end: int
+    lesson: dict | None  # A visit has none.
+    numbers: list[int]  # as they were printed
+
+
+class Wait(NamedTuple):
+    due_day: int
+    visit_day: int | None  # This is none if the aircraft is still due when the plan ends.
+
+
+class Term:
+    """What follows from the input alone."""
+
+    def __init__(self, academy):
+        self.hangar, self.fleet = academy["hangar"], academy["aircraft"]
+        in_order = sorted(academy["lessons"], key=lambda lesson: span_of(lesson)[0])
+        self.lessons = {lesson["id"]: lesson for lesson in in_order}
+        days = [day_of(lesson["date"]) for lesson in in_order]
+        self.days = range(days[0], days[-1] + 1)
+        self.kinds = {(names(lesson, "needs"), lesson["minutes"]) for lesson in in_order}
+
+    def reserve(self, aircraft):
+        equipment, interval = names(aircraft, "equipment"), aircraft["interval_minutes"]
+        fits = (length for needs, length in self.kinds if needs <= equipment and length <= interval)
+        return max(fits, default=0)
+
+    def days_of(self, wait):
+        return range(wait.due_day, wait.visit_day or self.days.stop)
+
+
+class Logbook:
+    """Follows one aircraft through its listed flights and visits, and checks each of them."""
+
+    def __init__(self, term, aircraft, events):
+        self.logged, self.limit = aircraft["logged_minutes"], aircraft["limit_minutes"]
+        self.equipment, self.reserve = names(aircraft, "equipment"), term.reserve(aircraft)
+        back_on = day_of(aircraft["back_on"]) if "back_on" in aircraft else term.days.start
+        self.free_at = max(back_on, term.days.start) * DAY
+        self.hangar_days = list(range(term.days.start, back_on))
+        self.due_day, self.waits, self.unflown = None, [], 0
+
+        self.note_state()
+        for event in events:
+            assert self.free_at <= event.start, event
+            self.free_at = event.end
+            if event.lesson:
+                self.fly(event)
+            else:
+                self.inspect(event, aircraft["interval_minutes"])
+            self.note_state()
+
+        if self.due_day is not None:
+            self.waits.append(Wait(self.due_day, None))
+
+    def left(self):
+        return self.limit - self.logged
+
+    def note_state(self):
+        if self.due_day is None and self.left() < self.reserve:
+            self.due_day = -(-self.free_at // DAY)
+
+    def fly(self, event):
+        self.logged += event.lesson["minutes"]
+        assert self.logged <= self.limit and names(event.lesson, "needs") <= self.equipment, event
+        assert event.numbers == [event.lesson["minutes"], self.logged, self.left()], event
+
+    def inspect(self, event, interval):
+        days = range(event.start // DAY, event.end // DAY)
+        due_day = self.due_day or days.start
+        assert event.numbers == [len(days), days.start - due_day, self.logged, self.left()], event
+        self.hangar_days += days
+        self.waits.append(Wait(due_day, days.start))
+        self.unflown += max(0, self.left())
+        self.limit, self.due_day = self.logged + interval, None
+
+
+def audit_lessons(term, flights, canceled):
+    assert sorted(row[1] for row in flights + canceled) == sorted(term.lessons)
+    for rows in flights, canceled:
+        listed = {row[1] for row in rows}
+        assert [row[:2] for row in rows] == [
+            [f"{lesson['date']} {lesson['start']}", lesson_id]
+            for lesson_id, lesson in term.lessons.items()
+            if lesson_id in listed
+        ]
+
+
+def audit_fleet(term, flights, visits, closing):
+    """Returns each aircraft's logbook."""
+    events = defaultdict(list)
+    for _, lesson_id, registration, *numbers in flights:
+        lesson = term.lessons[lesson_id]
+        events[registration].append(Event(*span_of(lesson), lesson, list(map(int, numbers))))
+
+    for first_day, registration, *numbers in visits:
+        assert day_of(first_day) in term.days, first_day
+        start = day_of(first_day) * DAY
+        end = start + term.hangar["inspection_days"] * DAY
+        events[registration].append(Event(start, end, None, list(map(int, numbers))))
+
+    logbooks = []
+    for aircraft, row in zip(term.fleet, closing, strict=True):
+        own_events = sorted(events.pop(row[0], []), key=lambda event: event.start)
+        book, started = Logbook(term, aircraft, own_events), aircraft["logged_minutes"]
+        totals = [started, book.logged - started, book.logged, book.limit, book.left()]
+        assert row == [aircraft["registration"], *map(str, totals)], row
+        logbooks.append(book)
+
+    assert not events
+    return logbooks
+
+
+def audit_plan(term, flights, visits, canceled, closing):
+    """Returns what the summary should say of the plan that has these lists."""
+    audit_lessons(term, flights, canceled)
+    logbooks = audit_fleet(term, flights, visits, closing)
+    bays_in_use = Counter(day for book in logbooks for day in book.hangar_days)
+    assert max(bays_in_use.values(), default=0) <= term.hangar["bays"]
+
+    waits = [wait for book in logbooks for wait in book.waits]
+    waiting_days = [day for wait in waits for day in term.days_of(wait)]
+    due_in_week_from = Counter(wait.due_day - before for wait in waits for before in range(7))
+    return {
+        "Lessons flown": len(flights),
+        "Lessons canceled": len(canceled),
+        "Hangar visits": len(visits),
+        "Most falling due in 7 days": max(due_in_week_from.values(), default=0),
+        "Days waiting for a bay": len(waiting_days),
+        "Minutes left unflown at visits": sum(book.unflown for book in logbooks),
+    }
+
+
+class Report:
+    """The program's report on an academy that has lessons. Making one audits both of its plans."""
+
+    def __init__(self, academy):
+        source = json.dumps(academy)
+        text = subprocess.check_output([os.environ["PROGRAM"]], input=source, text=True)
+        self.sections = {}
+        for block in text.split("\n\n"):
+            title, *lines = block.splitlines()
+            rows = [re.split("  +", line) for line in lines[1:]]
+            self.sections[title.removesuffix(": none")] = rows
+
+        term = Term(academy)
+        self.old = audit_plan(term, *self.lists("Old plan"))
+        self.new = audit_plan(term, *self.lists("New plan"))
+        summary = [[label, str(self.old[label]), str(self.new[label])] for label in self.old]
+        assert self.sections["Summary"] == summary, (self.sections["Summary"], summary)
+        assert self.new["Lessons canceled"] <= self.old["Lessons canceled"]
+
+        self.keeps_old_plan = KEPT in self.sections
+        if self.keeps_old_plan:
+            assert self.lists("New plan") == self.lists("Old plan")
+
+    def lists(self, plan):
+        return [self.sections[f"{plan}: {title}"] for title in LISTS]
