@@ -1,0 +1,150 @@
+#!/usr/bin/env python3
+"""Audits the built program's reports on small academies that no ordinary term is like."""
+
+import random
+import sys
+import unittest
+from datetime import date, timedelta
+from pathlib import Path
+
+sys.dont_write_bytecode = True
+sys.path.insert(0, str(Path(__file__).resolve().parent.parent / "legacy"))
+
+import dispatch
+from auditor import Report, Term, day_of, span_of
+
+
+def on(day):
+    return str(date(2028, 2, 27) + timedelta(day))  # Day 2 is a leap day.
+
+
+def trainer(left, interval=600, logged=1000, **more):
+    minutes = {"logged_minutes": logged, "limit_minutes": logged + left}
+    return {**minutes, "interval_minutes": interval, **more}
+
+
+def lesson(day, start="08:00", minutes=60, **more):
+    return {"date": on(day), "start": start, "minutes": minutes, **more}
+
+
+def academy(fleet, lessons, bays=1, inspection_days=2):
+    return {
+        "hangar": {"bays": bays, "inspection_days": inspection_days},
+        "aircraft": [{"registration": f"ET-{at}", **each} for at, each in enumerate(fleet)],
+        "lessons": [{"id": f"L{at}", **each} for at, each in enumerate(lessons)],
+    }
+
+
+def drawn_academy(rng):
+    """Uses few values, so that lessons tie and clash, and the hangar fills up."""
+    kits = [[], [], ["ifr"], [" IFR", "night"]]
+    fleet = [
+        trainer(
+            left=rng.choice([-30, 0, 60, 90, 240, 600, 3000]),
+            interval=rng.choice([60, 180, 600, 3000]),
+            logged=rng.choice([1000, 1060]),
+            equipment=rng.choice(kits),
+        )
+        for _ in range(rng.randint(0, 6))
+    ]
+    bays = rng.randint(0, 3)
+    for aircraft in rng.sample(fleet, rng.randint(0, min(bays, len(fleet)))):
+        aircraft["back_on"] = on(rng.choice([-2, 0, 1, 3, 20]))
+
+    lessons = [
+        lesson(
+            day=rng.randrange(12),
+            start=rng.choice(["00:00", "08:00", "09:00", "23:00"]),
+            minutes=rng.choice([30, 60, 60, 61, 90, 1440, 2900]),
+            needs=rng.choice(kits),
+        )
+        for _ in range(rng.randint(1, 40))
+    ]
+    return academy(fleet, lessons, bays, inspection_days=rng.randint(1, 4))
+
+
+def listed(report, plan):
+    """Returns the aircraft of each flown lesson, and the day and aircraft of each visit."""
+    flights, visits, _, _ = report.lists(plan)
+    return {row[1]: row[2] for row in flights}, [(row[0], row[1]) for row in visits]
+
+
+def dispatched(school):
+    """Returns the same of the old module's plan, without going through the program."""
+    lessons = list(Term(school).lessons.values())
+    fleet = [
+        dispatch.Aircraft(
+            equipment=each["equipment"],
+            logged=each["logged_minutes"],
+            limit=each["limit_minutes"],
+            interval=each["interval_minutes"],
+            back_on=day_of(each["back_on"]) if "back_on" in each else None,
+        )
+        for each in school["aircraft"]
+    ]
+    timed = [dispatch.Lesson(each["needs"], span_of(each)[0], each["minutes"]) for each in lessons]
+
+    flights, visits = {}, []
+    for step in dispatch.plan(fleet, timed, **school["hangar"]):
+        match step:
+            case dispatch.Flight(number, aircraft):
+                flights[lessons[number]["id"]] = f"ET-{aircraft}"
+            case dispatch.Visit(aircraft, day):
+                visits.append((str(date.fromordinal(day)), f"ET-{aircraft}"))
+    return flights, visits
+
+
+class OddAcademies(unittest.TestCase):
+    def assert_both_plans(self, school, flights, visits):
+        report = Report(school)
+        self.assertFalse(report.keeps_old_plan)
+        self.assertEqual(listed(report, "Old plan"), (flights, visits))
+        self.assertEqual(listed(report, "New plan"), (flights, visits))
+        return report
+
+    def test_an_aircraft_past_its_limit_is_grounded_until_it_is_inspected(self):
+        fleet, lessons = [trainer(left=-1)], [lesson(0), lesson(2)]
+        self.assert_both_plans(academy(fleet, lessons), {"L1": "ET-0"}, [(on(0), "ET-0")])
+        self.assert_both_plans(academy(fleet, lessons, bays=0), {}, [])
+
+    def test_an_aircraft_that_starts_in_the_hangar_holds_its_bay(self):
+        fleet = [trainer(left=600, back_on=on(2)), trainer(left=0)]
+        school = academy(fleet, [lesson(0), lesson(1, "23:59"), lesson(2, "00:00")])
+        report = self.assert_both_plans(school, {"L2": "ET-0"}, [(on(2), "ET-1")])
+        self.assertEqual(report.new["Days waiting for a bay"], 2)
+
+    def test_a_flight_over_midnight_puts_off_a_visit(self):
+        for minutes, visit_day in [(60, 1), (61, 2), (1501, 3)]:
+            lessons = [lesson(0, "23:00", minutes), lesson(9)]
+            school = academy([trainer(left=minutes, interval=3000)], lessons)
+            self.assert_both_plans(school, {"L0": "ET-0", "L1": "ET-0"}, [(on(visit_day), "ET-0")])
+
+    def test_the_first_of_two_lessons_that_start_together_gets_the_aircraft(self):
+        school = academy([trainer(left=600)], [lesson(1), lesson(0, minutes=90), lesson(0)])
+        self.assert_both_plans(school, {"L1": "ET-0", "L0": "ET-0"}, [])
+
+    def test_a_kept_old_plan_is_listed_as_the_new_one(self):
+        # Only the least flown aircraft can be spared overnight, and no tactic prefers it.
+        fleet = [
+            trainer(left=200, equipment=["ifr"]),
+            trainer(left=300, logged=0),
+            trainer(left=600, equipment=["night"]),
+        ]
+        lessons = [
+            lesson(0, "23:00", minutes=90),
+            lesson(1, "00:00", needs=["ifr"]),
+            lesson(1, "00:00", needs=["night"]),
+        ]
+        report = Report(academy(fleet, lessons, bays=0))
+        self.assertTrue(report.keeps_old_plan)
+        flights = {"L0": "ET-1", "L1": "ET-0", "L2": "ET-2"}
+        self.assertEqual(listed(report, "New plan"), (flights, []))
+
+    def test_drawn_academies_pass_the_audit_and_list_the_old_modules_own_plan(self):
+        for seed in range(200):
+            with self.subTest(seed=seed):
+                school = drawn_academy(random.Random(seed))
+                self.assertEqual(listed(Report(school), "Old plan"), dispatched(school))
+
+
+unittest.main()
