@@ -8,6 +8,7 @@ import json
 import os
 import re
 import subprocess
+from bisect import bisect_left
 from collections import Counter, defaultdict
 from datetime import date
 from typing import NamedTuple
@@ -43,6 +44,12 @@ class Wait(NamedTuple):
     visit_day: int | None  # This is none if the aircraft is still due when the plan ends.
 
 
+class State(NamedTuple):
+    since: int  # when the latest flight or visit began
+    free_at: int
+    left: int
+
+
 class Term:
     """What follows from the input alone."""
 
@@ -72,9 +79,9 @@ class Logbook:
         back_on = day_of(aircraft["back_on"]) if "back_on" in aircraft else term.days.start
         self.free_at = max(back_on, term.days.start) * DAY
         self.hangar_days = list(range(term.days.start, back_on))
-        self.due_day, self.waits, self.unflown = None, [], 0
+        self.due_day, self.waits, self.states, self.unflown = None, [], [], 0
 
-        self.note_state()
+        self.note_state(since=0)
         for event in events:
             assert self.free_at <= event.start, event
             self.free_at = event.end
@@ -82,7 +89,7 @@ class Logbook:
                 self.fly(event)
             else:
                 self.inspect(event, aircraft["interval_minutes"])
-            self.note_state()
+            self.note_state(since=event.start)
 
         if self.due_day is not None:
             self.waits.append(Wait(self.due_day, None))
@@ -90,7 +97,8 @@ class Logbook:
     def left(self):
         return self.limit - self.logged
 
-    def note_state(self):
+    def note_state(self, since):
+        self.states.append(State(since, self.free_at, self.left()))
         if self.due_day is None and self.left() < self.reserve:
             self.due_day = -(-self.free_at // DAY)
 
@@ -107,6 +115,15 @@ class Logbook:
         self.waits.append(Wait(due_day, days.start))
         self.unflown += max(0, self.left())
         self.limit, self.due_day = self.logged + interval, None
+
+    def state_before(self, time):
+        return self.states[bisect_left(self.states, time, key=lambda state: state.since) - 1]
+
+    def has_room_for(self, start, end):
+        """Could it fly such a lesson as well as the others that it has that day?"""
+        midnight = (start // DAY + 1) * DAY
+        is_idle = self.state_before(end).free_at <= start
+        return is_idle and self.state_before(midnight).left >= end - start
 
 
 def audit_lessons(term, flights, canceled):
@@ -145,12 +162,33 @@ def audit_fleet(term, flights, visits, closing):
     return logbooks
 
 
+def audit_cancellations(term, canceled, logbooks):
+    for _, lesson_id, reason in canceled:
+        lesson = term.lessons[lesson_id]
+        needs, span = names(lesson, "needs"), span_of(lesson)
+        equipped = [book for book in logbooks if needs <= book.equipment]
+        assert reason == ("no aircraft is available" if equipped else "no aircraft is equipped")
+        assert not any(book.has_room_for(*span) for book in equipped), lesson
+
+
+def audit_hangar(term, logbooks):
+    bays_in_use = Counter(day for book in logbooks for day in book.hangar_days)
+    assert max(bays_in_use.values(), default=0) <= term.hangar["bays"]
+
+    # An aircraft that's due only waits if the hangar is full, or it's still flying at midnight.
+    for book in logbooks:
+        for wait in book.waits:
+            for day in term.days_of(wait):
+                is_flying = book.state_before(day * DAY).free_at > day * DAY
+                assert is_flying or bays_in_use[day] == term.hangar["bays"], wait
+
+
 def audit_plan(term, flights, visits, canceled, closing):
     """Returns what the summary should say of the plan that has these lists."""
     audit_lessons(term, flights, canceled)
     logbooks = audit_fleet(term, flights, visits, closing)
-    bays_in_use = Counter(day for book in logbooks for day in book.hangar_days)
-    assert max(bays_in_use.values(), default=0) <= term.hangar["bays"]
+    audit_cancellations(term, canceled, logbooks)
+    audit_hangar(term, logbooks)
 
     waits = [wait for book in logbooks for wait in book.waits]
     waiting_days = [day for wait in waits for day in term.days_of(wait)]
