@@ -4,6 +4,7 @@
 - **Where does the next limit come from?** The spec supplies one inspection limit. Here each aircraft also has an interval, and an inspection sets the limit to the minutes logged at that moment plus the interval. So minutes that were left are lost.
 - **May an aircraft be inspected before it's due?** Here it may. The search counts the lost minutes against doing so, and the report shows them.
 - **Is a canceled lesson ever worth a better stagger?** Here it never is: cancellations come first, and every lesson counts as one, however long it is.
+- **Should a short plan be staggered even if that costs a lesson?** The spec says not, so a fortnight that ends just before the fleet falls due often gets the old plan, unstaggered. The search could instead stop staggering for its last days. In a trial, that canceled fewer lessons and seldom lost to the old plan, but more aircraft fell due in one week and more minutes went unflown, so it isn't done.
 
 ## Rules that must always hold
 1. No aircraft is given a flight that would take it past its inspection limit.
@@ -19,9 +20,10 @@
 - Equipment is matched without regard to case or surrounding spaces.
 - A lesson may start the minute that the aircraft's last one ends, so leave time between lessons for refueling.
 - The hangar works every day. A visit begins at midnight, so an aircraft that's still flying then can't go in until the next day.
-- Visits are only planned from the first lesson's day to the last one's.
+- Visits only begin from the first lesson's day to the last one's, and a plan with any other is invalid.
 - An aircraft may start out past its limit. It's then grounded until it has been inspected.
-- An aircraft is due once it has too few minutes left for the longest lesson that it's equipped for, not counting any that's longer than its whole interval. Both planners send it to the first free bay, and it may fly shorter lessons while it waits.
+- An aircraft is due once it has too few minutes left for the longest lesson that it's equipped for, not counting any that's longer than its whole interval. Both planners send it to the first free bay, and it may fly shorter lessons while it waits. One of those that runs over midnight can make it miss a free bay.
+- The summary counts an aircraft that's still due when the plan ends as falling due, and as waiting through the last lesson's day.
 - The search doesn't know what comes after the last lesson, but still leaves the fleet staggered. So a short plan may have early visits that only pay off after it ends.
 - If the search cancels more lessons than a valid old plan, the whole old plan is kept as the new one, unstaggered. On a tie the search's plan is used.
 - An old plan that's invalid, or that the old module fails to make, is explained in the report and isn't listed. The run still succeeds.

@@ -48,18 +48,40 @@ It exits with 1 if the Python matching fails, 2 for a bad option or input, and 3
 
 ## What's proved
 
-Neither planner is trusted. Every plan is checked on every run by the replay, which is proved to accept exactly the plans that src/rules.stet calls valid. It's also proved that in any plan that it accepts:
+Every plan is replayed on every run, and the replay is proved to accept exactly the plans that src/rules.stet calls valid. In any such plan:
 
 - No flight takes an aircraft past its inspection limit.
 - Each aircraft's closing minutes are its starting minutes plus its flights.
 - On no day does the hangar hold more aircraft than it has bays.
 - No aircraft has two flights or visits that overlap.
 - Each lesson is either canceled or flown once, by an aircraft that the old module matched to it.
+- No visit begins before the first lesson's day, or after the last one's.
 
-The plan that's chosen as the new one is proved to be such a plan, and to cancel no more lessons than the old plan if that's valid.
+These are proved too, for any academy that has been read:
+
+- **The timetable** keeps every lesson, in order of their start, with ties in the order given.
+- **The search** always ends with a valid plan. Neither it nor the comparison of the two plans can panic, given enough memory and time.
+- **The old plan** that's listed is the one that the Python side returned for this academy.
+- **The new plan** is valid, and cancels no more lessons than a valid old plan. It's the search's, unless that very old plan cancels fewer and is kept.
+- **The lists** of flights, visits and canceled lessons have a row for each step of their plan, in order, and no others. Each row has the right lesson, aircraft or day, and the right `Logged` and `Left`. This proof stops at the rows' values, before they're turned into text.
+
+The proofs take Stet's libraries as given.
 
 ## What's only tested
 
-That the search's plan passes the replay is only tested. If it ever didn't, the program would stop without printing a plan. How well it staggers is only tested too: the search is a heuristic, and needn't find the best plan.
+- **Reading the JSON, and the Python module** with its matching and the code that translates for it.
+- **Turning the rows into text,** the summary, `Waited` and the reason given for a cancellation.
+- **That no lesson is canceled while an aircraft could fly it,** and that a due aircraft gets the first free bay. A plan that canceled everything would be valid.
+- **How well the search staggers.** It's a heuristic, and needn't find the best plan.
 
-Reading the input, the Python module and its matching, and the report, with its summary and its running minutes, are also only tested. test/audit.py checks the printed reports of whole terms against the rules above.
+test/auditor.py checks a printed report against the input alone, and works out all of its numbers again. test/audit.py runs it on whole terms, and test/odd_academies.py on overdue aircraft, full hangars, flights that last for days and a kept old plan.
+
+**The search is weakest on short plans.** On the tested terms of 90 days or more, the old plan is never kept. In test/fortnights.py, which fails if the search gets worse, it's kept in 28 of 108:
+
+| 36 fortnights whose fleet is | Old plan kept | Canceled, old | Canceled, new |
+|-|-:|-:|-:|
+| already staggered | 6 | 205 | 93 |
+| all due in the second week | 0 | 1,825 | 784 |
+| all due just after the end | 22 | 30 | 25 |
+
+Staggering can cost a lesson now to save many later, and only lessons in the timetable count. So give it the whole term if you can.
