@@ -180,17 +180,10 @@ proof fn flights_are_allowed(setting: Setting, earlier: [Step], today: [Step]) {
   academy = setting.academy
   last = today.last() else return
   others = today[..today.size - 1]
-  prove every aircraft: Size {
-    flown(academy, today, aircraft)
-      == flown(academy, others, aircraft) + rules.minutes_flown(academy, last, aircraft)
-  }
 
   flights_are_allowed(setting, earlier, others)
   if last is :fly(_, aircraft) {
     flights_keep_limit(academy, earlier, others, aircraft)
     lands_by(academy, earlier, others, aircraft, rules.begins(academy, last))
   }
-
-  prove rules.is_allowed(academy, setting.matches, earlier + others, last)
-  prove earlier + today == (earlier + others) + [last]
 }

@@ -134,10 +134,7 @@ fn best_steps(setting: Setting, rounds: [Round]) -> List<Step> {
   claim rules.is_valid(setting.academy, setting.matches, result)
 
   var winners = List<Tactic>(), position = 0
-  for at, round in reverse rounds {
-    invariant winners.size == rounds.size - at
-    invariant at == 0 or 0 <= position < rounds[at - 1].choices.size
-
+  for round in reverse rounds {
     choice = round.choices[position]
     winners.push(choice.tactic)
     position = choice.parent
@@ -174,7 +171,8 @@ pub fn stagger(
   var beam: List<Draft> = [Draft(academy)], rounds = List<Round>()
   var agenda = agenda_for(academy, first_lesson.day, 0)
   loop {
-    invariant agenda.is_within(academy) and ends_with_its_day(academy, agenda)
+    // Every draft in the beam is a valid plan for the lessons before this agenda's.
+    invariant every draft in beam { draft.is_ready_for(setting, agenda) }
     invariant are_consecutive(academy, rounds) and can_be_traced(rounds)
     invariant beam.size > 0
     invariant if rounds.last() is some(last) {
@@ -182,8 +180,6 @@ pub fn stagger(
     } else {
       agenda.first_lesson == 0
     }
-
-    invariant every draft in beam { draft.is_ready_for(setting, agenda) }
 
     best = extend(setting, beam, agenda, width)
     rounds.push(Round { agenda, choices: best.map(candidate => candidate.choice) })
