@@ -71,7 +71,7 @@ The proofs take Stet's libraries as given.
 
 - **Reading the JSON, and the Python module** with its matching and the code that translates for it.
 - **Turning the rows into text,** the summary, `Waited` and the reason given for a cancellation.
-- **That no lesson is canceled while an aircraft could fly it,** and that a due aircraft gets the first free bay. A plan that canceled everything would be valid.
+- **That no lesson is canceled while an aircraft could add it to its day,** and that a due aircraft gets the first free bay. A plan that canceled everything would be valid.
 - **How well the search staggers.** It's a heuristic, and needn't find the best plan.
 
 test/auditor.py checks a printed report against the input alone, and works out all of its numbers again. test/audit.py runs it on whole terms, and test/odd_academies.py on overdue aircraft, full hangars, flights that last for days and a kept old plan.

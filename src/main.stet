@@ -47,6 +47,19 @@ fn run(options: Options) {
       }
   }
 
+  // What's printed is the report on how that plan compares with the search's.
+  claim before compare(_, _, _, proposed) {
+    last search.stagger returned steps and steps == proposed
+  }
+
+  claim before report.write(_, _, reported) {
+    last compare returned compared and compared == reported
+  }
+
+  claim before io.write_stdout(printed) {
+    last report.write returned text and text.bytes == printed
+  }
+
   source = io.reader_or_stdin(options.file?.path()).read_all() catch e {
     fail Failure { exit_code: 2, message: "{e}" }
   }
