@@ -57,3 +57,11 @@ test "an aircraft that's away for a whole day neither flies nor is inspected unt
   expect stagger(academy, old_module.matches(academy)) == expected
   expect old_module.least_flown_plan(academy) == expected
 }
+
+test "a long lesson that's over doesn't send an aircraft to the hangar" {
+  // The aircraft has the minutes for all ten lessons.
+  lessons = List.filled_by(10, day => lesson(day, minutes: if day == 0 { 600 } else { 30 }))
+  fleet = [trainer(left: 900, interval: 6000)]
+  tally = staggered(Academy(Hangar { bays: 1, inspection_days: 2 }, fleet, lessons))
+  expect tally.canceled.is_empty() and tally.visits.is_empty()
+}
