@@ -1,4 +1,4 @@
-import ./academy { Hangar, Lesson }
+import ./academy { Hangar, Lesson, minutes_per_day }
 import ./old_module
 import ./replay { replay }
 import ./samples { DrawnAcademy, lesson, trainer }
@@ -62,6 +62,29 @@ test "a long lesson that's over doesn't send an aircraft to the hangar" {
   // The aircraft has the minutes for all ten lessons.
   lessons = List.filled_by(10, day => lesson(day, minutes: if day == 0 { 600 } else { 30 }))
   fleet = [trainer(left: 900, interval: 6000)]
+  tally = staggered(Academy(Hangar { bays: 1, inspection_days: 2 }, fleet, lessons))
+  expect tally.canceled.is_empty() and tally.visits.is_empty()
+}
+
+type Ordinary = Int where 30 <= it <= 90
+type AnyLength = Int where 1 <= it <= 6000
+
+test "an aircraft with minutes to spare flies every lesson, however long one of them is" (
+  ordinary: [Ordinary; 12],
+  odd_one: AnyLength,
+  position: Size,
+) {
+  var lengths: List<AnyLength> = ordinary.map(minutes => AnyLength(minutes))
+  lengths.insert(position % 13, odd_one)
+
+  // Each lesson is on the day after the last one lands, so any visit would cancel one.
+  var lessons = List<Lesson>(), day = 0
+  for minutes in lengths {
+    lessons.push(lesson(day, 0, minutes))
+    day += minutes.ceil_div(minutes_per_day)
+  }
+
+  fleet = [trainer(left: lengths.sum() + 90, interval: 8000)]
   tally = staggered(Academy(Hangar { bays: 1, inspection_days: 2 }, fleet, lessons))
   expect tally.canceled.is_empty() and tally.visits.is_empty()
 }

@@ -2,6 +2,7 @@
 """Audits the built program's reports on whole terms."""
 
 import sys
+from itertools import product
 from pathlib import Path
 
 sys.dont_write_bytecode = True
@@ -21,3 +22,14 @@ for aircraft, days in [(6, 90), (12, 90), (30, 180), (100, 365)]:
 overloaded = term(24, 120)
 overloaded["hangar"] = {"bays": 1, "inspection_days": 9}
 assert not Report(overloaded).keeps_old_plan
+
+# One ferry flight is less than an interval's flying. So however long it is, and whenever it is, it
+# may cost one more visit, and shouldn't change how the rest of the term is flown by much.
+plain = Report(term()).new
+for minutes, date in product([600, 1200, 3000], ["2027-01-11", "2027-02-25", "2027-04-10"]):
+    academy = term()
+    academy["lessons"].append({"id": "ferry", "date": date, "start": "08:00", "minutes": minutes})
+    new, unflown = Report(academy).new, "Minutes left unflown at visits"
+    assert new["Lessons canceled"] == plain["Lessons canceled"], (minutes, date, new)
+    assert new["Hangar visits"] <= plain["Hangar visits"] + 1, (minutes, date, new)
+    assert new[unflown] <= 2 * plain[unflown], (minutes, date, new)
