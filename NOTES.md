@@ -22,7 +22,8 @@
 - The hangar works every day. A visit begins at midnight, so an aircraft that's still flying then can't go in until the next day.
 - Visits only begin from the first lesson's day to the last one's, and a plan with any other is invalid.
 - An aircraft may start out past its limit. It's then grounded until it has been inspected.
-- An aircraft is due once it has too few minutes left for the longest lesson that it's equipped for, not counting any that's longer than its whole interval. Both planners send it to the first free bay, and it may fly shorter lessons while it waits. One of those that runs over midnight can make it miss a free bay.
+- An aircraft is due once it has too few minutes left for over a tenth of the lessons that it's equipped for, not counting any that's longer than its whole interval. Both planners send it to the first free bay, and it may fly shorter lessons while it waits. One of those that runs over midnight can make it miss a free bay.
+- The old module sends an aircraft in sooner, once it can't fly the very longest of those lessons. The summary measures both plans alike, so it counts such a visit as early.
 - The summary counts an aircraft that's still due when the plan ends as falling due, and as waiting through the last lesson's day.
 - The search doesn't know what comes after the last lesson, but still leaves the fleet staggered. So a short plan may have early visits that only pay off after it ends.
 - If the search cancels more lessons than a valid old plan, the whole old plan is kept as the new one, unstaggered. On a tie the search's plan is used.

@@ -25,7 +25,7 @@ The second run plans 90 days for 12 made-up trainers, and its report begins:
 
 In the lists, `Logged` is an aircraft's minutes after the flight or at the visit, and `Left` is how many more its limit allows. `Waited` is the days between falling due and getting a bay. An early visit counts as falling due on its own day.
 
-`--beam-width` is how many drafts the search keeps each day, 16 by default. A wider beam is slower, and may find a better plan. A year for 100 aircraft, with 80,000 lessons, takes about 12 seconds and 150 MB.
+`--beam-width` is how many drafts the search keeps each day, 16 by default. A wider beam is slower, and may find a better plan. A year for 100 aircraft, with 80,000 lessons, takes about 12 seconds and 180 MB.
 
 It exits with 1 if the Python matching fails, 2 for a bad option or input, and 3 if the report can't be written.
 
@@ -80,8 +80,8 @@ test/auditor.py checks a printed report against the input alone, and works out a
 
 | 36 fortnights whose fleet is | Old plan kept | Canceled, old | Canceled, new |
 |-|-:|-:|-:|
-| already staggered | 6 | 205 | 93 |
-| all due in the second week | 0 | 1,825 | 784 |
-| all due just after the end | 22 | 30 | 25 |
+| already staggered | 5 | 205 | 87 |
+| all due in the second week | 0 | 1,825 | 794 |
+| all due just after the end | 23 | 30 | 25 |
 
 Staggering can cost a lesson now to save many later, and only lessons in the timetable count. So give it the whole term if you can.

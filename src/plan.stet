@@ -1,5 +1,5 @@
 // What a plan is made of, and what each of its steps does to an aircraft.
-import ./academy { Academy, Aircraft, Day, Hangar, Lesson, dawn_of_time, minutes_per_day }
+import ./academy { Academy, Aircraft, Day, Hangar, Lesson, Span, dawn_of_time, minutes_per_day }
 
 // A plan is a list of these, in the order that they happen. A visit to the hangar begins at the
 // start of its day.
@@ -35,20 +35,21 @@ pub fn Logbook.inspect(edit self, aircraft: Aircraft, hangar: Hangar, day: Day) 
 // The first day on which the aircraft could enter the hangar.
 pub fn Logbook.free_day(self) -> Int { @free_at.ceil_div(minutes_per_day) }
 
-// An aircraft is due once it has fewer minutes left than its reserve, which is the longest lesson
-// that it's equipped for. A lesson that's longer than its whole interval doesn't count, or it would
-// never stop being due.
+// An aircraft is due once it has fewer minutes left than its reserve, which is when over a tenth of
+// the lessons that it's equipped for are too long for it. So a rare long lesson doesn't send it to
+// the hangar early. A lesson that's longer than its whole interval doesn't count, or it would never
+// stop being due.
 pub fn reserves(academy: Academy, matches: [List<Size>]) -> List<Int> {
   claim result.size == academy.fleet.size
 
-  var longest = List.filled(academy.fleet.size, 0)
+  var lengths = List.filled(academy.fleet.size, List<Span>())
   for number, lesson in academy.lessons {
     for aircraft in matches[number] {
       if lesson.minutes <= academy.fleet[aircraft].interval {
-        longest[aircraft] = max(longest[aircraft], lesson.minutes)
+        lengths[aircraft].push(lesson.minutes)
       }
     }
   }
 
-  longest
+  lengths.map(own => if own.is_empty() { 0 } else { own.sorted()[own.size - 1 - own.size / 10] })
 }

@@ -59,12 +59,20 @@ class Term:
         self.lessons = {lesson["id"]: lesson for lesson in in_order}
         days = [day_of(lesson["date"]) for lesson in in_order]
         self.days = range(days[0], days[-1] + 1)
-        self.kinds = {(names(lesson, "needs"), lesson["minutes"]) for lesson in in_order}
+        self.kinds = Counter((names(lesson, "needs"), lesson["minutes"]) for lesson in in_order)
 
     def reserve(self, aircraft):
+        """Returns the fewest minutes that are enough for nine in ten of the aircraft's lessons."""
         equipment, interval = names(aircraft, "equipment"), aircraft["interval_minutes"]
-        fits = (length for needs, length in self.kinds if needs <= equipment and length <= interval)
-        return max(fits, default=0)
+        counts = Counter()
+        for (needs, length), count in self.kinds.items():
+            if needs <= equipment and length <= interval:
+                counts[length] += count
+
+        def is_enough(left):
+            return 10 * sum(counts[length] for length in counts if length > left) <= counts.total()
+
+        return min(filter(is_enough, [0, *counts]))
 
     def days_of(self, wait):
         return range(wait.due_day, wait.visit_day or self.days.stop)

@@ -29,9 +29,9 @@ MEASURES = [
 # measure. The ceilings aren't from the spec. They're today's number of kept plans, and about 2%
 # over today's other totals, so lower them when the search improves.
 FLEETS = {
-    "already staggered": (range(0, 6000, 5), [6, 95, 90, 168, 6800]),
-    "all due in the second week": (range(1500, 1800, 5), [0, 800, 224, 798, 38900]),
-    "all due just after the end": (range(2400, 2700, 5), [22, 26, 60, 39, 17900]),
+    "already staggered": (range(0, 6000, 5), [5, 89, 79, 72, 3720]),
+    "all due in the second week": (range(1500, 1800, 5), [0, 800, 208, 511, 38800]),
+    "all due just after the end": (range(2400, 2700, 5), [23, 26, 38, 8, 14750]),
 }
 
 
