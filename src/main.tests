@@ -1,6 +1,8 @@
 // These tests run the real main on a simulated machine.
 import glue
+import sim
 import server/scenarios { CommandResult, run_command }
+import ./academy { Aircraft, Hangar, Lesson }
 import ./old_module { OldModule }
 
 const week: [u8] = embed "../examples/week.json"
@@ -69,5 +71,44 @@ test "a new plan is still made if the old planner fails" with scenarios {
   with_tool(() => {
     outcome = run_command("week.json")
     expect outcome.exit_code == 0 and outcome.stdout.contains("made no plan: KeyError\n")
+  })
+}
+
+// A call of foreign code panics if its process dies, as it may when memory runs out.
+type DyingPython { survives_matching: Bool }
+
+DyingPython is OldModule {
+  fn match_equipment(self, _fleet: [Aircraft], lessons: [Lesson]) -> OldModule.match_equipment {
+    if not @survives_matching { panic("the library's process ended") }
+    :ok(List.filled(lessons.size, [0]))
+  }
+
+  fn least_flown_plan(
+    self,
+    _hangar: Hangar,
+    _fleet: [Aircraft],
+    _lessons: [Lesson],
+  ) -> OldModule.least_flown_plan {
+    panic("the library's process ended")
+  }
+}
+
+test "nothing is planned if Python dies in the matching"
+    with scenarios, OldModule = DyingPython { survives_matching: false } {
+  sim.allow_panics(1)
+  with_tool(() => {
+    expect run_command("week.json") == CommandResult {
+      exit_code: 1,
+      stderr: "stagger: the old module's matching failed: it crashed\n",
+    }
+  })
+}
+
+test "a new plan is still made if Python dies in the old planner"
+    with scenarios, OldModule = DyingPython { survives_matching: true } {
+  sim.allow_panics(1)
+  with_tool(() => {
+    outcome = run_command("week.json")
+    expect outcome.exit_code == 0 and outcome.stdout.contains("made no plan: it crashed\n")
   })
 }
