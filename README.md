@@ -69,7 +69,7 @@ The proofs take Stet's libraries as given.
 
 ## What's only tested
 
-- **Reading the JSON, and the Python module** with its matching and the code that translates for it.
+- **Reading the JSON, and the Python module** with its matching and the code that passes calls to it.
 - **Turning the rows into text,** the summary, `Waited` and the reason given for a cancellation.
 - **That no lesson is canceled while an aircraft could add it to its day,** and that a due aircraft gets the first free bay. A plan that canceled everything would be valid.
 - **How well the search staggers.** It's a heuristic, and needn't find the best plan.

@@ -79,8 +79,10 @@ fn run(options: Options) {
 
 fn main() -> u8 {
   options = cli.read<Options>("stagger") catch e { return cli.report(e) }
-  run(options) catch failure {
-    return io.report(failure.exit_code, "stagger: {system.unquoted_line(failure.message)}")
+  with OldModule = old_module.Isolated {} {
+    run(options) catch failure {
+      return io.report(failure.exit_code, "stagger: {system.unquoted_line(failure.message)}")
+    }
   }
 
   0

@@ -1,15 +1,38 @@
 // Calls the old Python module, legacy/dispatch.py. old_module.py answers the port.
 import glue
+import tasks
 import ./academy { Academy, Aircraft, Hangar, Lesson }
 import ./plan { Step }
 import ./rules
 
 pub port OldModule {
-  match_equipment(fleet: [Aircraft], lessons: [Lesson]) readonly within forever
+  match_equipment(fleet: [Aircraft], lessons: [Lesson]) within forever
     -> ok(List<List<Size>>) | failed(glue.LibraryError)
 
-  least_flown_plan(hangar: Hangar, fleet: [Aircraft], lessons: [Lesson]) readonly within forever
+  least_flown_plan(hangar: Hangar, fleet: [Aircraft], lessons: [Lesson]) within forever
     -> ok(List<Step>) | failed(glue.LibraryError)
+}
+
+// A call panics if Python's process dies. This passes each call on, and makes that a failure.
+pub data Isolated {}
+
+const crashed = glue.LibraryError { message: "it crashed" }
+
+pub Isolated is OldModule {
+  fn match_equipment(self, fleet: [Aircraft], lessons: [Lesson]) -> OldModule.match_equipment {
+    tasks.isolated(() => OldModule.match_equipment(fleet, lessons)) catch _ { :failed(crashed) }
+  }
+
+  fn least_flown_plan(
+    self,
+    hangar: Hangar,
+    fleet: [Aircraft],
+    lessons: [Lesson],
+  ) -> OldModule.least_flown_plan {
+    tasks.isolated(() => OldModule.least_flown_plan(hangar, fleet, lessons)) catch _ {
+      :failed(crashed)
+    }
+  }
 }
 
 pub data Failed { reason: Text }
