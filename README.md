@@ -76,7 +76,7 @@ The proofs take Stet's libraries as given.
 
 test/auditor.py checks a printed report against the input alone, and works out all of its numbers again. test/audit.py runs it on whole terms, and test/odd_academies.py on overdue aircraft, full hangars, flights that last for days and a kept old plan.
 
-**The search is weakest on short plans.** On the tested terms of 90 days or more, the old plan is never kept. In test/fortnights.py, which fails if the search gets worse, it's kept in 28 of 108:
+**The search can lose to the old plan, most often on short plans.** The old plan is then kept, unstaggered, and the report says so. In a trial of 923 made-up terms of 90 to 180 days, that happened in 18. In test/fortnights.py, which fails if the search gets worse, it happens in 28 of 108:
 
 | 36 fortnights whose fleet is | Old plan kept | Canceled, old | Canceled, new |
 |-|-:|-:|-:|
@@ -84,4 +84,4 @@ test/auditor.py checks a printed report against the input alone, and works out a
 | all due in the second week | 0 | 1,825 | 794 |
 | all due just after the end | 23 | 30 | 25 |
 
-Staggering can cost a lesson now to save many later, and only lessons in the timetable count. So give it the whole term if you can.
+Staggering can cost a lesson now to save many later, and only lessons in the timetable count. So give it the whole term if you can, and try a wider beam if the old plan is kept. A width of 1,024 takes those 28 down to 11.
