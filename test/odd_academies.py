@@ -119,6 +119,18 @@ class OddAcademies(unittest.TestCase):
             school = academy([trainer(left=minutes, interval=3000)], lessons)
             self.assert_both_plans(school, {"L0": "ET-0", "L1": "ET-0"}, [(on(visit_day), "ET-0")])
 
+    def test_one_long_lesson_does_not_ground_an_aircraft_in_a_short_timetable(self):
+        lessons = [lesson(0, minutes=600)] + [lesson(day, minutes=30) for day in range(1, 9)]
+        report = Report(academy([trainer(left=900, interval=6000)], lessons))
+        self.assertEqual(list(report.new.values()), [9, 0, 0, 0, 0, 0])
+        self.assertEqual(list(report.old.values()), [7, 2, 1, 1, 0, 300])
+
+    def test_two_long_lessons_make_an_aircraft_due_in_a_short_timetable(self):
+        lessons = [lesson(0, minutes=300), lesson(3, minutes=30), lesson(4, minutes=300)]
+        school = academy([trainer(left=500, interval=6000)], lessons)
+        flights = {"L0": "ET-0", "L1": "ET-0", "L2": "ET-0"}
+        self.assert_both_plans(school, flights, [(on(1), "ET-0")])
+
     def test_the_first_of_two_lessons_that_start_together_gets_the_aircraft(self):
         school = academy([trainer(left=600)], [lesson(1), lesson(0, minutes=90), lesson(0)])
         self.assert_both_plans(school, {"L1": "ET-0", "L0": "ET-0"}, [])
