@@ -74,8 +74,9 @@ test "an aircraft with minutes to spare flies every lesson, however long one of 
   odd_one: AnyLength,
   position: Size,
 ) {
-  var lengths: List<AnyLength> = ordinary.map(minutes => AnyLength(minutes))
-  lengths.insert(position % 13, odd_one)
+  count = each(1..=12)
+  var lengths: List<AnyLength> = ordinary[..count].map(minutes => AnyLength(minutes))
+  lengths.insert(position % (count + 1), odd_one)
 
   // Each lesson is on the day after the last one lands, so any visit would cancel one.
   var lessons = List<Lesson>(), day = 0

@@ -62,7 +62,7 @@ class Term:
         self.kinds = Counter((names(lesson, "needs"), lesson["minutes"]) for lesson in in_order)
 
     def reserve(self, aircraft):
-        """Returns the fewest minutes that are enough for nine in ten of the aircraft's lessons."""
+        """Returns the fewest minutes that the aircraft can have left without being due."""
         equipment, interval = names(aircraft, "equipment"), aircraft["interval_minutes"]
         counts = Counter()
         for (needs, length), count in self.kinds.items():
@@ -70,7 +70,10 @@ class Term:
                 counts[length] += count
 
         def is_enough(left):
-            return 10 * sum(counts[length] for length in counts if length > left) <= counts.total()
+            too_long = sum(counts[length] for length in counts if length > left)
+            if counts.total() == 1:
+                return too_long == 0
+            return 10 * too_long <= counts.total() or too_long < 2
 
         return min(filter(is_enough, [0, *counts]))
 
