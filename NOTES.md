@@ -17,7 +17,7 @@
 - Visits only begin from the first lesson's day to the last one's, and a plan with any other is invalid.
 - An inspection sets the limit to the minutes logged at that moment plus the aircraft's interval. So minutes that were left are lost.
 - An aircraft may start out past its limit. It's then grounded until it has been inspected.
-- An aircraft is due once it has too few minutes left for over a tenth of the lessons that it's equipped for, not counting any that's longer than its whole interval.
+- An aircraft is due once it has too few minutes left for over a tenth of its lessons, and for at least two of them. If it has only one, that one is enough. Its lessons are all those in the timetable that it's equipped for, not counting any that's longer than its whole interval.
 - In both plans, a due aircraft takes the first free bay, even if it could have flown a shorter lesson. It may fly while it waits, even over midnight, which puts off its visit.
 - An aircraft may be inspected before it's due. The search counts the lost minutes against doing so, and the report shows them.
 - The old module sends an aircraft in sooner, once it can't fly the very longest of its lessons. The summary measures both plans alike, so it counts such a visit as early.

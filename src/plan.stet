@@ -35,9 +35,16 @@ pub fn Logbook.inspect(edit self, aircraft: Aircraft, hangar: Hangar, day: Day) 
 // The first day on which the aircraft could enter the hangar.
 pub fn Logbook.free_day(self) -> Int { @free_at.ceil_div(minutes_per_day) }
 
-// An aircraft is due once it has fewer minutes left than its reserve, which is when over a tenth of
-// the lessons that it's equipped for are too long for it. So a rare long lesson doesn't send it to
-// the hangar early. A lesson that's longer than its whole interval doesn't count, or it would never
+// An aircraft is due once over a tenth of its lessons, and at least two, are too long for it. So a
+// rare long lesson doesn't send it to the hangar early. If it has only one lesson, that's enough.
+fn reserve(lengths: [Span]) -> Int {
+  if lengths.size <= 1 { return lengths.first() else 0 }
+  may_be_too_long = max(1, lengths.size / 10)
+  lengths.sorted()[lengths.size - 1 - may_be_too_long]
+}
+
+// Each aircraft is due once it has fewer minutes left than its reserve. Its lessons are those that
+// it's equipped for. One that's longer than its whole interval doesn't count, or it would never
 // stop being due.
 pub fn reserves(academy: Academy, matches: [List<Size>]) -> List<Int> {
   claim result.size == academy.fleet.size
@@ -51,5 +58,5 @@ pub fn reserves(academy: Academy, matches: [List<Size>]) -> List<Int> {
     }
   }
 
-  lengths.map(own => if own.is_empty() { 0 } else { own.sorted()[own.size - 1 - own.size / 10] })
+  lengths.map(own => reserve(own))
 }

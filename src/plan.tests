@@ -10,11 +10,14 @@ fn reserve_for(short_lessons: Size, long_lessons: Size, long_minutes: Span) -> I
 // The aircraft's interval is 600 minutes.
 test reserve_for {
   0, 0, 300  => 0
-  8, 1, 300  => 300
+  0, 1, 300  => 300
+  1, 1, 300  => 60
+  8, 1, 300  => 60
   9, 1, 300  => 60
+  1, 2, 300  => 300
   17, 2, 300 => 300
   18, 2, 300 => 60
-  1, 1, 600  => 600
-  1, 1, 601  => 60
+  1, 2, 600  => 600
+  1, 2, 601  => 60
   0, 1, 601  => 0
 }

@@ -52,7 +52,7 @@ test "an aircraft that's away for a whole day neither flies nor is inspected unt
   // The first lesson lands at 01:00 on day 2, and leaves the aircraft due.
   lessons = [lesson(0, 23, minutes: 1560), lesson(1), lesson(4)]
   academy =
-    Academy(Hangar { bays: 1, inspection_days: 1 }, [trainer(left: 1620, interval: 1620)], lessons)
+    Academy(Hangar { bays: 1, inspection_days: 1 }, [trainer(left: 1619, interval: 1620)], lessons)
   expected: List<Step> = [:fly(0, 0), :cancel(1), :inspect(0, 3), :fly(2, 0)]
   expect stagger(academy, old_module.matches(academy)) == expected
   expect old_module.least_flown_plan(academy) == expected
