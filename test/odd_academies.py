@@ -102,6 +102,10 @@ class OddAcademies(unittest.TestCase):
         self.assertEqual(listed(report, "New plan"), (flights, visits))
         return report
 
+    def assert_days_waiting(self, report, days):
+        label = "Days waiting for a bay"
+        self.assertIn([label, str(days), str(days)], report.sections["Summary"])
+
     def test_an_aircraft_past_its_limit_is_grounded_until_it_is_inspected(self):
         fleet, lessons = [trainer(left=-1)], [lesson(0), lesson(2)]
         self.assert_both_plans(academy(fleet, lessons), {"L1": "ET-0"}, [(on(0), "ET-0")])
@@ -130,6 +134,26 @@ class OddAcademies(unittest.TestCase):
         school = academy([trainer(left=500, interval=6000)], lessons)
         flights = {"L0": "ET-0", "L1": "ET-0", "L2": "ET-0"}
         self.assert_both_plans(school, flights, [(on(1), "ET-0")])
+
+    def test_night_flights_beside_a_free_bay_are_not_a_wait_for_one(self):
+        # The aircraft falls due on day 2, and is flying as days 2 and 3 begin.
+        nights = [lesson(day, "23:30", minutes) for day, minutes in enumerate([70, 45, 45])]
+        lessons = [lesson(0, minutes=120), *nights, lesson(7, minutes=120)]
+        lessons = [{**each, "needs": ["ifr"]} for each in lessons]
+        flights = {f"L{number}": "ET-0" for number in range(5)}
+        flier = trainer(left=300, interval=6000, equipment=["ifr"])
+        for others, waited in [([], 0), ([trainer(left=6000, back_on=on(3))], 1)]:
+            school = academy([flier, *others], lessons)
+            report = self.assert_both_plans(school, flights, [(on(4), "ET-0")])
+            self.assert_days_waiting(report, waited)
+
+    def test_an_aircraft_that_is_still_due_at_the_end_only_waits_if_no_bay_is_free(self):
+        nights = [lesson(day, "23:30", minutes) for day, minutes in enumerate([70, 45, 45])]
+        lessons = [lesson(0, minutes=120), lesson(0, "12:00", minutes=120), *nights]
+        self.assert_days_waiting(Report(academy([trainer(left=400, interval=6000)], lessons)), 0)
+
+        no_bays = academy([trainer(left=100)], [lesson(0), lesson(1), lesson(3)], bays=0)
+        self.assert_days_waiting(Report(no_bays), 3)
 
     def test_the_first_of_two_lessons_that_start_together_gets_the_aircraft(self):
         school = academy([trainer(left=600)], [lesson(1), lesson(0, minutes=90), lesson(0)])
