@@ -97,6 +97,11 @@ pub spec fn bays_in_use(academy: Academy, steps: [Step], day: Int) -> Int {
     + steps.count(step => is_in_hangar(academy, step, day))
 }
 
+// How many of the days in `first..end` have every bay taken. With no bays, they all do.
+pub spec fn full_days(academy: Academy, steps: [Step], first: Int, end: Int) -> Int {
+  range_list(first, end).count(day => bays_in_use(academy, steps, day) >= academy.hangar.bays)
+}
+
 // True if there's a row for each lesson, and each names only aircraft of the fleet.
 pub spec fn matches_fit(academy: Academy, matches: [List<Size>]) -> Bool {
   matches.size == academy.lessons.size and every row in matches {

@@ -14,7 +14,9 @@ pub data Tally {
   flights: List<Flight> = [],
   visits: List<Visit> = [],
   canceled: List<Size> = [],
-  due_days: List<Int> = [],  // An inspection that's done early falls due on the day that it's done.
+  // The day when each visit fell due, and then each aircraft that's still due when the plan ends.
+  // An inspection that's done early falls due on the day that it's done.
+  due_days: List<Int> = [],
   days_waited: Int = 0,  // This includes the aircraft that are still waiting when the plan ends.
 }
 
@@ -46,6 +48,18 @@ pub spec fn Tally.lists(self, academy: Academy, steps: [Step]) -> Bool {
     and every at, step in steps { @has_row(academy, steps[..at], step) }
 }
 
+// True if each wait counts just the days on which every bay is taken, from the day of falling due
+// until the visit, or else through `last_day`.
+spec fn Tally.counts_full_days(self, academy: Academy, steps: [Step], last_day: Int) -> Bool {
+  @visits.size <= @due_days.size
+    and (every at, visit in @visits {
+      visit.days_waited == rules.full_days(academy, steps, @due_days[at], visit.day)
+    })
+    and @days_waited
+      == @visits.sum(visit => visit.days_waited)
+        + @due_days[@visits.size..].sum(due => rules.full_days(academy, steps, due, last_day + 1))
+}
+
 pub fn Tally.new(academy: Academy, matches: [List<Size>], replay: Replay) -> Tally {
   proved require rules.is_valid(academy, matches, replay.steps)
   claim result.lists(academy, replay.steps)
@@ -55,6 +69,13 @@ pub fn Tally.new(academy: Academy, matches: [List<Size>], replay: Replay) -> Tal
     flight.minutes_left >= 0
       and matches.get(flight.lesson) is some(row)
       and row.has(flight.aircraft)
+  }
+
+  // No day with a free bay is reported as a wait for one, and no day without is left out.
+  claim if academy.lessons.last() is some(last) {
+    result.counts_full_days(academy, replay.steps, last.day)
+  } else {
+    result.days_waited == 0
   }
 
   var tally = Tally {}
@@ -113,15 +134,15 @@ pub fn Tally.new(academy: Academy, matches: [List<Size>], replay: Replay) -> Tal
     }
   }
 
-  tally.due_days.sort()
   tally
 }
 
 // The most inspections that fall due in any seven days in a row.
 pub fn Tally.worst_week(self) -> Int {
+  days = @due_days.sorted()
   var most = 0
-  for at, first in @due_days {
-    most = max(most, @due_days.partition_point(day => day < first + 7) - at)
+  for at, first in days {
+    most = max(most, days.partition_point(day => day < first + 7) - at)
   }
 
   most

@@ -31,7 +31,7 @@ test "a tally has each flight, visit and cancellation, and counts the waits for 
   expect tally.minutes_given_up() == 210
 
   // The last aircraft is due from day 1, and never gets a bay.
-  expect tally.due_days == [1, 1, 1, 8] and tally.days_waited == 2 + 9
+  expect tally.due_days == [1, 1, 8, 1] and tally.days_waited == 2 + 9
 }
 
 fn worst_week_of(due_days: [Int]) -> Int { Tally { due_days }.worst_week() }
@@ -41,4 +41,5 @@ test worst_week_of {
   [1, 7]               => 2
   [1, 8]               => 1
   [0, 5, 9, 9, 11, 12] => 4
+  [9, 12, 0, 11, 5, 9] => 4
 }

@@ -42,6 +42,7 @@ class Event(NamedTuple):
 class Wait(NamedTuple):
     due_day: int
     visit_day: int | None  # This is none if the aircraft is still due when the plan ends.
+    printed: int | None = None  # the visit's `Waited`
 
 
 class State(NamedTuple):
@@ -120,10 +121,10 @@ class Logbook:
 
     def inspect(self, event, interval):
         days = range(event.start // DAY, event.end // DAY)
-        due_day = self.due_day or days.start
-        assert event.numbers == [len(days), days.start - due_day, self.logged, self.left()], event
+        length, waited, *minutes = event.numbers
+        assert (length, minutes) == (len(days), [self.logged, self.left()]), event
         self.hangar_days += days
-        self.waits.append(Wait(due_day, days.start))
+        self.waits.append(Wait(self.due_day or days.start, days.start, waited))
         self.unflown += max(0, self.left())
         self.limit, self.due_day = self.logged + interval, None
 
@@ -183,15 +184,22 @@ def audit_cancellations(term, canceled, logbooks):
 
 
 def audit_hangar(term, logbooks):
+    """Returns the days that the aircraft spent waiting for a bay."""
     bays_in_use = Counter(day for book in logbooks for day in book.hangar_days)
     assert max(bays_in_use.values(), default=0) <= term.hangar["bays"]
 
-    # An aircraft that's due only waits if the hangar is full, or it's still flying at midnight.
+    # An aircraft that's due only stays out if the hangar is full, or it's still flying at midnight.
+    total = 0
     for book in logbooks:
         for wait in book.waits:
+            full_days = 0
             for day in term.days_of(wait):
-                is_flying = book.state_before(day * DAY).free_at > day * DAY
-                assert is_flying or bays_in_use[day] == term.hangar["bays"], wait
+                is_full = bays_in_use[day] == term.hangar["bays"]
+                assert is_full or book.state_before(day * DAY).free_at > day * DAY, wait
+                full_days += is_full
+            assert wait.printed in (None, full_days), wait
+            total += full_days
+    return total
 
 
 def audit_plan(term, flights, visits, canceled, closing):
@@ -199,17 +207,16 @@ def audit_plan(term, flights, visits, canceled, closing):
     audit_lessons(term, flights, canceled)
     logbooks = audit_fleet(term, flights, visits, closing)
     audit_cancellations(term, canceled, logbooks)
-    audit_hangar(term, logbooks)
+    days_waited = audit_hangar(term, logbooks)
 
     waits = [wait for book in logbooks for wait in book.waits]
-    waiting_days = [day for wait in waits for day in term.days_of(wait)]
     due_in_week_from = Counter(wait.due_day - before for wait in waits for before in range(7))
     return {
         "Lessons flown": len(flights),
         "Lessons canceled": len(canceled),
         "Hangar visits": len(visits),
         "Most falling due in 7 days": max(due_in_week_from.values(), default=0),
-        "Days waiting for a bay": len(waiting_days),
+        "Days waiting for a bay": days_waited,
         "Minutes left unflown at visits": sum(book.unflown for book in logbooks),
     }
 
