@@ -7,6 +7,7 @@
 4. The new plan never cancels more lessons than the old plan, if the old plan is valid.
 5. No aircraft is in two places at once, whether on two flights or on a flight and in the hangar.
 6. Every lesson is either canceled or given one aircraft, which the old module matched to it.
+7. No day with a free bay is reported as a wait for one.
 
 ## Other rules
 - Two registrations, or two lesson ids, that differ only in case or in surrounding spaces are the same, and the input is refused.
@@ -21,7 +22,8 @@
 - In both plans, a due aircraft takes the first free bay, even if it could have flown a shorter lesson. It may fly while it waits, even over midnight, which puts off its visit.
 - An aircraft may be inspected before it's due. The search counts the lost minutes against doing so, and the report shows them.
 - The old module sends an aircraft in sooner, once it can't fly the very longest of its lessons. The summary measures both plans alike, so it counts such a visit as early.
-- The summary counts an aircraft that's still due when the plan ends as falling due, and as waiting through the last lesson's day.
+- From the day that an aircraft falls due, a day counts as waiting only if every bay is taken on it, counting visits that begin then. With no bays, every day counts.
+- The summary counts an aircraft that's still due when the plan ends as falling due, and counts its wait through the last lesson's day.
 - A better stagger is never worth a canceled lesson, however short the timetable. Every lesson counts as one, however long it is.
 - The search doesn't know what comes after the last lesson, but still leaves the fleet staggered. So a short plan may have early visits that only pay off after it ends.
 - If the search cancels more lessons than a valid old plan, the whole old plan is kept as the new one, unstaggered. On a tie the search's plan is used.

@@ -23,7 +23,7 @@ The second run plans 90 days for 12 made-up trainers, and its report begins:
     Days waiting for a bay           210     1
     Minutes left unflown at visits   235  1150
 
-In the lists, `Logged` is an aircraft's minutes after the flight or at the visit, and `Left` is how many more its limit allows. `Waited` is the days between falling due and getting a bay. An early visit counts as falling due on its own day.
+In the lists, `Logged` is an aircraft's minutes after the flight or at the visit, and `Left` is how many more its limit allows. `Waited` is the days on which every bay was taken, from falling due until the visit. An early visit counts as falling due on its own day.
 
 `--beam-width` is how many drafts the search keeps each day, 16 by default. A wider beam is slower, and may find a better plan. A year for 100 aircraft, with 80,000 lessons, takes about 12 seconds and 180 MB.
 
@@ -64,13 +64,14 @@ These are proved too, for any academy that has been read:
 - **The old plan** that's listed is the one that the Python side returned for this academy.
 - **The new plan** is valid, and cancels no more lessons than a valid old plan. It's the search's, unless that very old plan cancels fewer and is kept.
 - **The lists** of flights, visits and canceled lessons have a row for each step of their plan, in order, and no others. Each row has the right lesson, aircraft or day, and the right `Logged` and `Left`. This proof stops at the rows' values, before they're turned into text.
+- **The waits.** `Waited`, and the summary's days of waiting, count just the days on which every bay is taken, from each due day until the visit or the plan's end. Finding the due days is only tested, and so is the text.
 
 The proofs take Stet's libraries as given.
 
 ## What's only tested
 
 - **Reading the JSON, and the Python module** with its matching and the code that passes calls to it.
-- **Turning the rows into text,** the summary, `Waited` and the reason given for a cancellation.
+- **Turning the rows into text,** the rest of the summary, when an aircraft falls due, and the reason given for a cancellation.
 - **That no lesson is canceled while an aircraft could add it to its day,** and that a due aircraft gets the first free bay. A plan that canceled everything would be valid.
 - **How well the search staggers.** It's a heuristic, and needn't find the best plan.
 

@@ -1,6 +1,7 @@
 // Carries out a plan step by step, and refuses it if it breaks a rule. The old plan and the new one
 // both come through here, so neither planner has to be trusted.
 import ./academy { Academy, Day, minutes_per_day }
+import ./occupancy { bays_in_use, visit_day, visits_are_counted }
 import ./plan { Logbook, Step }
 import ./rules
 
@@ -30,28 +31,10 @@ pub fn Replay.cancellations(self) -> Int { @steps.count(step => step is :cancel(
 
 type Progress { logbooks: List<Logbook>, visit_days: List<Day> = [], next_lesson: Size = 0 }
 
-spec fn visit_day(step: Step) -> Day? {
-  if step is :inspect(_, day) { day } else { none }
-}
-
 spec fn Progress.follows(self, academy: Academy, steps: [Step]) -> Bool {
   rules.logbooks_follow(academy, steps, @logbooks)
     and @next_lesson == rules.lessons_settled(steps)
     and @visit_days == steps.filter_map(step => visit_day(step))
-}
-
-proof fn visits_are_counted(academy: Academy, steps: [Step], day: Int) {
-  claim steps.count(step => rules.is_in_hangar(academy, step, day))
-    == steps
-      .filter_map(step => visit_day(step))
-      .count(first => first <= day < first + academy.hangar.inspection_days)
-
-  if steps.size > 0 { visits_are_counted(academy, steps[..steps.size - 1], day) }
-}
-
-fn Progress.bays_in_use(self, academy: Academy, day: Day) -> Int {
-  academy.fleet.count(aircraft => aircraft.back_on is some(back_on) and day < back_on)
-    + @visit_days.count(first => first <= day < first + academy.hangar.inspection_days)
 }
 
 fn Progress.fault(self, academy: Academy, matches: [List<Size>], step: Step) -> Fault? {
@@ -78,7 +61,7 @@ fn Progress.fault(self, academy: Academy, matches: [List<Size>], step: Step) -> 
       if logbook.free_at > day * minutes_per_day { return :busy }
 
       // No visit so far begins after this one, so none of its days is fuller than its first.
-      if @bays_in_use(academy, day) >= academy.hangar.bays { return :hangar_full }
+      if bays_in_use(academy, @visit_days, day) >= academy.hangar.bays { return :hangar_full }
     }
   }
 

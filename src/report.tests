@@ -19,7 +19,7 @@ test "a listing has the assignments, the visits, the cancellations and the minut
 
     Plan: hangar visits
     From        Aircraft  Days  Waited  Logged  Left
-    1970-01-03  ET-AAA       2       1    1060    10
+    1970-01-03  ET-AAA       2       0    1060    10
 
     Plan: canceled lessons
     Start             Lesson  Reason

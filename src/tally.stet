@@ -1,5 +1,6 @@
 // Sorts a replayed plan into flights, visits and cancellations, and measures how well it staggers.
 import ./academy { Academy, Day }
+import ./occupancy { FullDays }
 import ./plan { Logbook, Step, reserves }
 import ./replay { Replay }
 import ./rules
@@ -49,15 +50,15 @@ pub spec fn Tally.lists(self, academy: Academy, steps: [Step]) -> Bool {
 }
 
 // True if each wait counts just the days on which every bay is taken, from the day of falling due
-// until the visit, or else through `last_day`.
-spec fn Tally.counts_full_days(self, academy: Academy, steps: [Step], last_day: Int) -> Bool {
+// until the visit, or else until `end`.
+spec fn Tally.counts_full_days(self, academy: Academy, steps: [Step], end: Int) -> Bool {
   @visits.size <= @due_days.size
     and (every at, visit in @visits {
       visit.days_waited == rules.full_days(academy, steps, @due_days[at], visit.day)
     })
     and @days_waited
       == @visits.sum(visit => visit.days_waited)
-        + @due_days[@visits.size..].sum(due => rules.full_days(academy, steps, due, last_day + 1))
+        + @due_days[@visits.size..].sum(due => rules.full_days(academy, steps, due, end))
 }
 
 pub fn Tally.new(academy: Academy, matches: [List<Size>], replay: Replay) -> Tally {
@@ -73,7 +74,7 @@ pub fn Tally.new(academy: Academy, matches: [List<Size>], replay: Replay) -> Tal
 
   // No day with a free bay is reported as a wait for one, and no day without is left out.
   claim if academy.lessons.last() is some(last) {
-    result.counts_full_days(academy, replay.steps, last.day)
+    result.counts_full_days(academy, replay.steps, last.day + 1)
   } else {
     result.days_waited == 0
   }
@@ -82,6 +83,7 @@ pub fn Tally.new(academy: Academy, matches: [List<Size>], replay: Replay) -> Tal
   first_day = (academy.lessons.first() else return tally).day
   last_day = academy.lessons[academy.lessons.size - 1].day
 
+  full_days = FullDays(academy, replay.steps, first_day, last_day)
   reserve = reserves(academy, matches)
   var logbooks = academy.fleet.map(aircraft => Logbook(aircraft))
   var due_since = List<Int?>()
@@ -93,6 +95,9 @@ pub fn Tally.new(academy: Academy, matches: [List<Size>], replay: Replay) -> Tal
   for at, step in replay.steps {
     invariant rules.logbooks_follow(academy, replay.steps[..at], logbooks)
     invariant tally.lists(academy, replay.steps[..at])
+    invariant tally.counts_full_days(academy, replay.steps, last_day + 1)
+    invariant tally.due_days.size == tally.visits.size
+    invariant every since in due_since { (since else first_day) >= first_day }
 
     prove rules.is_allowed(academy, matches, replay.steps[..at], step)
 
@@ -110,7 +115,7 @@ pub fn Tally.new(academy: Academy, matches: [List<Size>], replay: Replay) -> Tal
       :inspect(aircraft, day) => {
         edit logbook = logbooks[aircraft]
         due_day = due_since[aircraft].take() else day
-        days_waited = day - due_day
+        days_waited = full_days.count(due_day, day)
         minutes_left = logbook.minutes_left()
         tally.visits.push(Visit {
           aircraft,
@@ -128,9 +133,11 @@ pub fn Tally.new(academy: Academy, matches: [List<Size>], replay: Replay) -> Tal
   }
 
   for since in due_since {
+    invariant tally.counts_full_days(academy, replay.steps, last_day + 1)
+
     if since is some(due_day) {
       tally.due_days.push(due_day)
-      tally.days_waited += max(0, last_day + 1 - due_day)
+      tally.days_waited += full_days.count(due_day, last_day + 1)
     }
   }
 

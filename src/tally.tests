@@ -30,8 +30,15 @@ test "a tally has each flight, visit and cancellation, and counts the waits for 
   expect tally.canceled == [2]
   expect tally.minutes_given_up() == 210
 
-  // The last aircraft is due from day 1, and never gets a bay.
-  expect tally.due_days == [1, 1, 8, 1] and tally.days_waited == 2 + 9
+  // The last aircraft is due from day 1, and never goes in. The bay is free on days 5 to 7.
+  expect tally.due_days == [1, 1, 8, 1] and tally.days_waited == 2 + 6
+}
+
+test "with no bays every day is a wait, even through a gap of thousands of years" {
+  lessons = [lesson(-719_528), lesson(2_932_896)]
+  academy = Academy(Hangar { bays: 0, inspection_days: 2 }, [trainer(left: 0)], lessons)
+  done = replay.replay(academy, [[0], [0]], [:cancel(0), :cancel(1)])
+  expect Tally(academy, [[0], [0]], done).days_waited == 3_652_425
 }
 
 fn worst_week_of(due_days: [Int]) -> Int { Tally { due_days }.worst_week() }
