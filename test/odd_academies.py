@@ -155,6 +155,12 @@ class OddAcademies(unittest.TestCase):
         no_bays = academy([trainer(left=100)], [lesson(0), lesson(1), lesson(3)], bays=0)
         self.assert_days_waiting(Report(no_bays), 3)
 
+    def test_equipment_matches_however_its_accent_was_typed(self):
+        needs = ["came\u0301ra", " CAME\u0301RA", "camera"]
+        lessons = [lesson(0, f"{10 + 2 * at}:00", needs=[name]) for at, name in enumerate(needs)]
+        school = academy([trainer(left=3000, interval=6000, equipment=["cam\u00e9ra"])], lessons)
+        self.assert_both_plans(school, {"L0": "ET-0", "L1": "ET-0"}, [])
+
     def test_the_first_of_two_lessons_that_start_together_gets_the_aircraft(self):
         school = academy([trainer(left=600)], [lesson(1), lesson(0, minutes=90), lesson(0)])
         self.assert_both_plans(school, {"L1": "ET-0", "L0": "ET-0"}, [])
