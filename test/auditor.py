@@ -12,6 +12,7 @@ from bisect import bisect_left
 from collections import Counter, defaultdict
 from datetime import date
 from typing import NamedTuple
+from unicodedata import normalize
 
 DAY = 24 * 60
 KEPT = "The search canceled more lessons than the old plan, so the new plan is the old one."
@@ -29,7 +30,7 @@ def span_of(lesson):
 
 
 def names(entry, field):
-    return frozenset(name.strip().lower() for name in entry.get(field, []))
+    return frozenset(normalize("NFC", name).strip().lower() for name in entry.get(field, []))
 
 
 class Event(NamedTuple):

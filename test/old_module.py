@@ -2,6 +2,7 @@
 """Tests the old Python module by itself."""
 
 import sys
+import unicodedata
 import unittest
 from pathlib import Path
 
@@ -28,6 +29,26 @@ class OldModule(unittest.TestCase):
         fleet = [trainer(), trainer(equipment=["IFR"]), trainer(equipment=["night", " ifr "])]
         lessons = [lesson(0, needs=n) for n in ([], ["ifr"], ["ifr", "Night"], ["floats"])]
         self.assertEqual(match(fleet, lessons), [[0, 1, 2], [1, 2], [2], []])
+
+    def assert_names_match(self, carried, needed, do_match=True):
+        found = match([trainer(equipment=[carried])], [lesson(0, needs=[needed])])
+        self.assertEqual(found, [[0] if do_match else []], ascii((carried, needed)))
+
+    def test_every_character_matches_its_canonical_parts_and_needs_all_of_them(self):
+        for character in map(chr, range(sys.maxunicode + 1)):
+            parts = unicodedata.normalize("NFD", character)
+            if parts != character:
+                self.assert_names_match(f"x{character}x", f"x{parts}x")
+                self.assert_names_match(f" X{parts.upper()}X", f"x{character}x ")
+                self.assert_names_match(f"x{character}x", f"x{parts[:-1]}x", do_match=False)
+
+    def test_marks_that_do_not_touch_may_be_typed_in_either_order(self):
+        self.assert_names_match("a\u0301\u0323", "A\u0323\u0301")
+        # Folding the case turns this iota below into a letter, which the accent mustn't move to.
+        self.assert_names_match("\u03b1\u0345\u0301", "\u1fb4")
+
+    def test_names_that_are_only_alike_do_not_match(self):
+        self.assert_names_match("mk2", "mk\u00b2", do_match=False)
 
     def test_the_least_flown_aircraft_flies_and_the_first_wins_a_tie(self):
         lessons = [lesson(0), lesson(1), lesson(2)]
