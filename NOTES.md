@@ -10,9 +10,9 @@
 7. No day with a free bay is reported as a wait for one.
 
 ## Other rules
-- Two registrations, or two lesson ids, that differ only in case or in surrounding spaces are the same, and the input is refused.
+- Two registrations, or two lesson ids, that differ only in case, in surrounding spaces or in how an accent was typed are the same, and the input is refused.
 - Lessons that start at the same time are taken in the order of the input.
-- Equipment is matched without regard to case or surrounding spaces.
+- Equipment is matched without regard to case or surrounding spaces, and names that Unicode calls canonically equivalent match. So it doesn't matter how an accent was typed, but `camera` isn't `caméra`.
 - A lesson may start the minute that the aircraft's last one ends, so leave time between lessons for refueling.
 - The hangar works every day. A visit begins at midnight, so an aircraft that's still flying then can't go in until the next day.
 - Visits only begin from the first lesson's day to the last one's, and a plan with any other is invalid.

@@ -6,6 +6,7 @@ lesson is named by its position in its list.
 
 from dataclasses import dataclass
 from typing import NamedTuple
+from unicodedata import normalize
 
 MINUTES_PER_DAY = 24 * 60
 
@@ -41,7 +42,8 @@ class Visit(NamedTuple):
 
 
 def _names(equipment):
-    return {name.strip().casefold() for name in equipment}
+    # This is Unicode's canonical caseless match, which normalizes on both sides of the folding.
+    return {normalize("NFD", normalize("NFD", name.strip()).casefold()) for name in equipment}
 
 
 def match(fleet, lessons):

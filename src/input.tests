@@ -50,3 +50,8 @@ test complaint_after_replacing {
   "1970-01-02", "1970-02-30"      => `"lessons[0].date": must be a date, such as 2026-01-02`
   "needs", "need"                 => `"lessons[0]": line 9: need isn't allowed here. Did you mean needs?`
 }
+
+test "ids that differ only in how an accent was typed are the same" {
+  source = sample.replace("late", "caf\u{e9}").replace("early", "cafe\u{301}")
+  expect parse(source) fails Invalid { message: "lesson cafe\u{301} is listed twice" }
+}
