@@ -4,7 +4,7 @@
 1. No aircraft is given a flight that would take it past its inspection limit.
 2. An aircraft's logged minutes are its starting minutes plus the flights that it was given.
 3. The hangar never holds more aircraft than it has bays.
-4. The new plan never cancels more lessons than the old plan, if the old plan is valid.
+4. Whichever way the new plan was found, it's valid, and never cancels more lessons than a valid old plan.
 5. No aircraft is in two places at once, whether on two flights or on a flight and in the hangar.
 6. Every lesson is either canceled or given one aircraft, which the old module matched to it.
 7. No day with a free bay is reported as a wait for one.
@@ -26,5 +26,5 @@
 - The summary counts an aircraft that's still due when the plan ends as falling due, and counts its wait through the last lesson's day.
 - A better stagger is never worth a canceled lesson, however short the timetable. Every lesson counts as one, however long it is.
 - The search doesn't know what comes after the last lesson, but still leaves the fleet staggered. So a short plan may have early visits that only pay off after it ends.
-- If the search cancels more lessons than a valid old plan, the whole old plan is kept as the new one, unstaggered. On a tie the search's plan is used.
+- If the search cancels more lessons than a valid old plan, a second search looks further, and the run may take up to five times as long. Only if that cancels more too is the whole old plan kept as the new one, unstaggered. On a tie a search's plan is used.
 - An old plan that's invalid, or that the old module fails to make, is explained in the report and isn't listed. The run still succeeds.
