@@ -1,5 +1,6 @@
 // The beam search. For each day in turn, it tries every tactic on each of the best drafts so far,
-// and keeps the best of the results.
+// and keeps the best of the results. It can also look ahead, and judge each result by the lessons
+// that it would go on to cancel.
 import ./academy { Academy, Day }
 import ./draft { Agenda, Draft, EarlyVisits, Order, Preference, Setting, Tactic }
 import ./plan { Step }
@@ -41,8 +42,8 @@ fn tactics() -> List<Tactic> {
   tactics
 }
 
-// Returns the best drafts that are a day longer than those in the beam, with the very best first.
-fn extend(setting: Setting, beam: [Draft], agenda: Agenda, width: Width) -> List<Candidate> {
+// Returns the drafts that are a day longer than those in the beam, with the best first.
+fn extend(setting: Setting, beam: [Draft], agenda: Agenda) -> List<Candidate> {
   proved require every draft in beam { draft.is_ready_for(setting, agenda) }
   claim every candidate in result { candidate.draft.has_planned(setting, agenda) }
   claim every candidate in result { candidate.choice.parent < beam.size }
@@ -63,8 +64,48 @@ fn extend(setting: Setting, beam: [Draft], agenda: Agenda, width: Width) -> List
   // Different tactics often have the same outcome, and so the same score. Such copies would crowd
   // out the alternatives.
   candidates.dedup_by(candidate => (candidate.draft.cancellations, candidate.cost.bits()))
-  candidates.truncate(width)
   candidates
+}
+
+// This gives no thought to staggering, and keeps as many aircraft flying as it can.
+const cautious = Tactic {
+  early_visits: :no_aircraft,
+  order: :fewest_matches,
+  preference: :furthest_from_due,
+}
+
+// Returns how many lessons each candidate would have canceled after some more days of caution.
+// Only days that need planning count.
+fn forecast(setting: Setting, candidates: [Candidate], today: Agenda, days: Size) -> List<Int> {
+  proved require today.is_within(setting.academy) and ends_with_its_day(setting.academy, today)
+  proved require every candidate in candidates { candidate.draft.has_planned(setting, today) }
+  claim result.size == candidates.size
+
+  var trials = candidates.map(candidate => candidate.draft), agenda = today
+  for _ in 0..days {
+    agenda = next_agenda(setting.academy, trials, agenda) else break
+    for edit trial in trials { _ = trial.plan_day(setting, agenda, cautious) }
+  }
+
+  trials.map(trial => trial.cancellations)
+}
+
+// Puts first the candidates that would cancel the fewest lessons, and otherwise keeps their order.
+fn look_ahead(
+  setting: Setting,
+  candidates: [Candidate],
+  today: Agenda,
+  days: Size,
+) -> List<Candidate> {
+  proved require today.is_within(setting.academy) and ends_with_its_day(setting.academy, today)
+  proved require every candidate in candidates { candidate.draft.has_planned(setting, today) }
+  claim result.size == candidates.size
+  claim every candidate in result { candidates.has(candidate) }
+
+  cancellations = forecast(setting, candidates, today, days)
+  var order = List.filled_by(candidates.size, at => at)
+  order.sort_by(at => cancellations[at])
+  order.map(at => candidates[at])
 }
 
 // The lessons before `end_lesson` are just those on or before the agenda's day.
@@ -160,6 +201,7 @@ pub fn stagger(
   academy: Academy,
   matches: [List<Size>],
   width: Width = default_width,
+  days_ahead: Size = 0,
 ) -> List<Step> {
   proved require rules.matches_fit(academy, matches)
   claim never panics
@@ -181,7 +223,9 @@ pub fn stagger(
       agenda.first_lesson == 0
     }
 
-    best = extend(setting, beam, agenda, width)
+    var best = extend(setting, beam, agenda)
+    if days_ahead > 0 { best = look_ahead(setting, best, agenda, days_ahead) }
+    best.truncate(width)
     rounds.push(Round { agenda, choices: best.map(candidate => candidate.choice) })
     beam = best.map(candidate => candidate.draft)
     agenda = next_agenda(academy, beam, agenda) else break

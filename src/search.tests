@@ -9,14 +9,15 @@ fn tally_of(academy: Academy, steps: [Step]) -> Tally {
   Tally(academy, matches, replay(academy, matches, steps))
 }
 
-fn staggered(academy: Academy, width: Width = default_width) -> Tally {
-  tally_of(academy, stagger(academy, old_module.matches(academy), width))
+fn staggered(academy: Academy, width: Width = default_width, days_ahead: Size = 0) -> Tally {
+  tally_of(academy, stagger(academy, old_module.matches(academy), width, days_ahead))
 }
 
 test "the search's plans are valid" (drawn: DrawnAcademy, is_narrow: Bool) {
   academy = drawn.academy()
   matches = old_module.matches(academy)
-  expect replay(academy, matches, stagger(academy, matches, if is_narrow { 1 } else { 4 })) succeeds
+  width = if is_narrow { 1 } else { 4 }
+  expect replay(academy, matches, stagger(academy, matches, width, each(0, 3))) succeeds
 }
 
 test "an evenly flown fleet no longer falls due all at once" {
@@ -32,12 +33,15 @@ test "an evenly flown fleet no longer falls due all at once" {
   expect after.worst_week() <= 2 and after.canceled.is_empty() and after.days_waited == 0
 }
 
-test "a wider beam finds a visit that only pays off days later" {
+test "a wider beam or a look ahead finds a visit that only pays off days later" {
   // The aircraft can't fly both of the last day's lessons unless it's inspected on the quiet days.
   lessons = [lesson(0), lesson(3, 8, minutes: 300), lesson(3, 14, minutes: 300)]
   academy = Academy(Hangar { bays: 1, inspection_days: 2 }, [trainer(left: 500)], lessons)
   expect staggered(academy, width: 1).canceled == [2]
   expect staggered(academy, width: 2).canceled.is_empty()
+
+  // Day 2 needs no planning, so the look from day 1 skips it.
+  expect staggered(academy, width: 1, days_ahead: 1).canceled.is_empty()
 }
 
 test "aircraft queue for the hangar through a gap of thousands of years" {
