@@ -47,9 +47,21 @@ fn run(options: Options) {
       }
   }
 
-  // What's printed is the report on how that plan compares with the search's.
+  // What's printed is the report on how that plan compares with a search's.
   claim before compare(_, _, _, proposed) {
-    last search.stagger returned steps and steps == proposed
+    (last search.search_further returned further and further == proposed)
+      or (search.search_further never called
+        and last search.stagger returned steps
+        and steps == proposed)
+  }
+
+  // The second search is made only if the first has lost, and always before the old plan is kept.
+  claim before search.search_further(_, _, _) {
+    last compare returned compared and compared.keeps_old_plan
+  }
+
+  claim before report.write(_, _, reported) {
+    if reported.keeps_old_plan { search.search_further returned _ }
   }
 
   claim before report.write(_, _, reported) {
@@ -70,8 +82,14 @@ fn run(options: Options) {
   }
 
   proposed = search.stagger(academy, matches, options.beam_width)
-  output =
-    report.write(academy, matches, compare(academy, matches, ask_old_module(academy), proposed))
+  old_answer = ask_old_module(academy)
+  var comparison = compare(academy, matches, old_answer, proposed)
+  if comparison.keeps_old_plan {
+    further = search.search_further(academy, matches, options.beam_width)
+    comparison = compare(academy, matches, old_answer, further)
+  }
+
+  output = report.write(academy, matches, comparison)
   io.write_stdout(output) catch e {
     fail Failure { exit_code: 3, message: "the output is incomplete: {e}" }
   }

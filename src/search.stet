@@ -233,3 +233,16 @@ pub fn stagger(
 
   best_steps(setting, rounds)
 }
+
+// A search for when `stagger` has canceled too many lessons. It trades width for a look ahead, so
+// that it tries at most three times as many days as a full beam of this width does.
+pub fn search_further(academy: Academy, matches: [List<Size>], width: Width) -> List<Step> {
+  proved require rules.matches_fit(academy, matches)
+  claim never panics
+  claim terminates
+  claim rules.is_valid(academy, matches, result)
+
+  // Looking ahead does more good than a wider beam, until it reaches about two weeks.
+  narrowing = min(width, 4)
+  stagger(academy, matches, width / narrowing, days_ahead: 3 * narrowing - 1)
+}

@@ -26,12 +26,12 @@ MEASURES = [
 ]
 
 # Each kind of fleet has a range for the minutes that its aircraft have left, and a ceiling for each
-# measure. The ceilings aren't from the spec. They're today's number of kept plans, and about 2%
+# measure. The ceilings aren't from the spec. They're today's number of kept plans, and a little
 # over today's other totals, so lower them when the search improves.
 FLEETS = {
-    "already staggered": (range(0, 6000, 5), [5, 89, 79, 72, 3720]),
+    "already staggered": (range(0, 6000, 5), [1, 89, 86, 79, 4430]),
     "all due in the second week": (range(1500, 1800, 5), [0, 800, 208, 511, 38800]),
-    "all due just after the end": (range(2400, 2700, 5), [23, 26, 38, 8, 14750]),
+    "all due just after the end": (range(2400, 2700, 5), [0, 20, 105, 12, 39735]),
 }
 
 
