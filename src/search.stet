@@ -90,7 +90,8 @@ fn forecast(setting: Setting, candidates: [Candidate], today: Agenda, days: Size
   trials.map(trial => trial.cancellations)
 }
 
-// Puts first the candidates that would cancel the fewest lessons, and otherwise keeps their order.
+// Puts first the candidates that would cancel the fewest lessons. Among those, each way of filling
+// the hangar takes its turn, since a visit looks costly at first and a narrow beam would drop it.
 fn look_ahead(
   setting: Setting,
   candidates: [Candidate],
@@ -103,8 +104,15 @@ fn look_ahead(
   claim every candidate in result { candidates.has(candidate) }
 
   cancellations = forecast(setting, candidates, today, days)
+  var seen = Map<(Int, List<Int>), Int>(), turns = List<Int>()
+  for at, candidate in candidates {
+    edit turn = seen.get_or_insert((cancellations[at], candidate.draft.bays_free_on), 0)
+    turns.push(turn)
+    turn += 1
+  }
+
   var order = List.filled_by(candidates.size, at => at)
-  order.sort_by(at => cancellations[at])
+  order.sort_by(at => (cancellations[at], turns[at]))
   order.map(at => candidates[at])
 }
 

@@ -29,9 +29,9 @@ MEASURES = [
 # measure. The ceilings aren't from the spec. They're today's number of kept plans, and a little
 # over today's other totals, so lower them when the search improves.
 FLEETS = {
-    "already staggered": (range(0, 6000, 5), [1, 89, 86, 79, 4430]),
+    "already staggered": (range(0, 6000, 5), [0, 89, 85, 78, 6025]),
     "all due in the second week": (range(1500, 1800, 5), [0, 800, 208, 511, 38800]),
-    "all due just after the end": (range(2400, 2700, 5), [0, 20, 105, 12, 39735]),
+    "all due just after the end": (range(2400, 2700, 5), [0, 20, 111, 9, 38290]),
 }
 
 
