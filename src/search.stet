@@ -83,6 +83,10 @@ fn forecast(setting: Setting, candidates: [Candidate], today: Agenda, days: Size
 
   var trials = candidates.map(candidate => candidate.draft), agenda = today
   for _ in 0..days {
+    invariant agenda.is_within(setting.academy) and ends_with_its_day(setting.academy, agenda)
+    invariant trials.size == candidates.size
+    invariant every trial in trials { trial.has_planned(setting, agenda) }
+
     agenda = next_agenda(setting.academy, trials, agenda) else break
     for edit trial in trials { _ = trial.plan_day(setting, agenda, cautious) }
   }
@@ -101,19 +105,23 @@ fn look_ahead(
   proved require today.is_within(setting.academy) and ends_with_its_day(setting.academy, today)
   proved require every candidate in candidates { candidate.draft.has_planned(setting, today) }
   claim result.size == candidates.size
-  claim every candidate in result { candidates.has(candidate) }
+  claim every candidate in result {
+    any given in candidates { identical(given, candidate) }
+  }
 
   cancellations = forecast(setting, candidates, today, days)
-  var seen = Map<(Int, List<Int>), Int>(), turns = List<Int>()
+  var seen = Map<(Int, List<Int>), Int>(), ranks = List<(Int, Int, Size)>()
   for at, candidate in candidates {
+    invariant every _, turns in seen { turns <= at }
+    invariant ranks.size == at and every rank in ranks { rank.2 < at }
+
     edit turn = seen.get_or_insert((cancellations[at], candidate.draft.bays_free_on), 0)
-    turns.push(turn)
+    ranks.push((cancellations[at], turn, at))
     turn += 1
   }
 
-  var order = List.filled_by(candidates.size, at => at)
-  order.sort_by(at => (cancellations[at], turns[at]))
-  order.map(at => candidates[at])
+  ranks.sort()
+  ranks.map(((_, _, at)) => candidates[at])
 }
 
 // The lessons before `end_lesson` are just those on or before the agenda's day.
