@@ -258,7 +258,8 @@ pub fn search_further(academy: Academy, matches: [List<Size>], width: Width) -> 
   claim terminates
   claim rules.is_valid(academy, matches, result)
 
-  // Looking ahead does more good than a wider beam, until it reaches about two weeks.
-  narrowing = min(width, 4)
+  // A wide enough beam becomes a look of 11 to 47 days, which reaches well past the end of a visit.
+  // Any longer would be too slow beside a first search whose beam never filled.
+  narrowing = min(width, (academy.hangar.inspection_days / 2 + 1).clamp(4, 16))
   stagger(academy, matches, width / narrowing, days_ahead: 3 * narrowing - 1)
 }

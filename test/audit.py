@@ -23,6 +23,12 @@ overloaded = term(24, 120)
 overloaded["hangar"] = {"bays": 1, "inspection_days": 9}
 assert not Report(overloaded).keeps_old_plan
 
+# The first search loses on these, and the second has to look past the end of a long visit.
+for aircraft, inspection_days in product([4, 8, 12], [14, 28]):
+    academy = term(aircraft, 28)
+    academy["hangar"] = {"bays": 3, "inspection_days": inspection_days}
+    assert not Report(academy).keeps_old_plan, (aircraft, inspection_days)
+
 # One ferry flight is less than an interval's flying. So however long it is, and whenever it is, it
 # may cost one more visit, and shouldn't change how the rest of the term is flown by much.
 plain = Report(term()).new
