@@ -4,6 +4,8 @@ Flying every trainer equally brings a whole fleet to the hangar in the same week
 
 It asks the academy's old Python module, legacy/dispatch.py, which aircraft are equipped for each lesson, and for its least-flown-first plan. It then makes a new plan by a beam search over the days, replays both, and lists their assignments, hangar visits, canceled lessons and closing minutes.
 
+If the search cancels more lessons than a valid old plan, a second search looks ahead at what each choice would cost, and that run takes two or three times as long. Only if it loses too is the old plan kept.
+
 ## Running it
 
 Building needs Python 3.11 or later and a C compiler. Keep the folder stagger.foreign beside the program.
@@ -60,9 +62,9 @@ Every plan is replayed on every run, and the replay is proved to accept exactly 
 These are proved too, for any academy that has been read:
 
 - **The timetable** keeps every lesson, in order of their start, with ties in the order given.
-- **The search** always ends with a valid plan. Neither it nor the comparison of the two plans can panic, given enough memory and time.
+- **Each search** always ends with a valid plan. Neither a search nor the comparison of the two plans can panic, given enough memory and time.
 - **The old plan** that's listed is the one that the Python side returned for this academy.
-- **The new plan** is valid, and cancels no more lessons than a valid old plan. It's the search's, unless that very old plan cancels fewer and is kept.
+- **The new plan** is valid, and cancels no more lessons than a valid old plan. It's the first search's unless that very old plan cancels fewer, and only then is the second search made. It's then the second's, unless the old plan cancels fewer than that too and is kept.
 - **The lists** of flights, visits and canceled lessons have a row for each step of their plan, in order, and no others. Each row has the right lesson, aircraft or day, and the right `Logged` and `Left`. This proof stops at the rows' values, before they're turned into text.
 - **The waits.** `Waited`, and the summary's days of waiting, count just the days on which every bay is taken, from each due day until the visit or the plan's end. Finding the due days is only tested, and so is the text.
 
@@ -73,16 +75,16 @@ The proofs take Stet's libraries as given.
 - **Reading the JSON, and the Python module** with its matching and the code that passes calls to it.
 - **Turning the rows into text,** the rest of the summary, when an aircraft falls due, and the reason given for a cancellation.
 - **That no lesson is canceled while an aircraft could add it to its day,** and that a due aircraft gets the first free bay. A plan that canceled everything would be valid.
-- **How well the search staggers.** It's a heuristic, and needn't find the best plan.
+- **How well the searches stagger.** They're heuristics, and needn't find the best plan. Their speed is only measured by hand.
 
-test/auditor.py checks a printed report against the input alone, and works out all of its numbers again. test/audit.py runs it on whole terms, and test/odd_academies.py on overdue aircraft, full hangars, flights that last for days and a kept old plan.
+test/auditor.py checks a printed report against the input alone, and works out all of its numbers again. test/audit.py runs it on whole terms, and test/odd_academies.py on overdue aircraft, full hangars, flights that last for days and a kept old plan. test/split_terms.py plans a term's first weeks, and then the rest from where they end.
 
-**The search can lose to the old plan, most often on short plans.** The old plan is then kept, unstaggered, and the report says so. In a trial of 923 made-up terms of 90 to 180 days, that happened in 18. In test/fortnights.py, which fails if the search gets worse, it happens in 28 of 108:
+**Both searches can lose to the old plan.** The old plan is then kept, unstaggered, and the report says so. In trials, that happened in 1 of 624 made-up plans of one to four weeks, and in 2 of 900 terms of 90 to 180 days. In test/fortnights.py, which fails if the searches get worse, it never does:
 
 | 36 fortnights whose fleet is | Old plan kept | Canceled, old | Canceled, new |
 |-|-:|-:|-:|
-| already staggered | 5 | 205 | 87 |
+| already staggered | 0 | 205 | 87 |
 | all due in the second week | 0 | 1,825 | 794 |
-| all due just after the end | 23 | 30 | 25 |
+| all due just after the end | 0 | 30 | 19 |
 
-Staggering can cost a lesson now to save many later, and only lessons in the timetable count. So give it the whole term if you can, and try a wider beam if the old plan is kept. A width of 1,024 takes those 28 down to 11.
+Staggering can cost a lesson now to save many later, and only lessons in the timetable count. So give it the whole term if you can, and try a wider beam if the old plan is kept. A beam narrower than 4 also shortens the second search's look ahead.
