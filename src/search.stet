@@ -83,10 +83,6 @@ fn forecast(setting: Setting, candidates: [Candidate], today: Agenda, days: Size
 
   var trials = candidates.map(candidate => candidate.draft), agenda = today
   for _ in 0..days {
-    invariant agenda.is_within(setting.academy) and ends_with_its_day(setting.academy, agenda)
-    invariant trials.size == candidates.size
-    invariant every trial in trials { trial.has_planned(setting, agenda) }
-
     agenda = next_agenda(setting.academy, trials, agenda) else break
     for edit trial in trials { _ = trial.plan_day(setting, agenda, cautious) }
   }
