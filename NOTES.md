@@ -1,28 +1,41 @@
 # Notes
 
+## Open questions
+- Should a due aircraft stay out if its visit would run into a shutdown? It goes in on the first day that its visit fits, as asked, so it may sit there through the shutdown with minutes that it could have flown.
+- Which bookings are old if there are no lessons? For now none is, so all of them are checked.
+- Do bays count before the first lesson's day? For now they do, for a booking that isn't old, and an aircraft with a `back_on` holds a bay on every day before it. So a refusal may name a date before the first lesson.
+
 ## Rules that must always hold
 1. No aircraft is given a flight that would take it past its inspection limit.
 2. An aircraft's logged minutes are its starting minutes plus the flights that it was given.
-3. The hangar never holds more aircraft than it has bays.
+3. Counting bookings, the hangar never holds more aircraft than it has bays.
 4. Whichever way the new plan was found, it's valid, and never cancels more lessons than a valid old plan.
 5. No aircraft is in two places at once, whether on two flights or on a flight and in the hangar.
 6. Every lesson is either canceled or given one aircraft, which the old module matched to it.
 7. No day with a free bay is reported as a wait for one.
+8. No aircraft leaves an inspection before the hangar has been open for all of its inspection days.
+9. No aircraft flies or is inspected during its own booking.
 
 ## Other rules
 - Two registrations, or two lesson ids, that differ only in case, in surrounding spaces or in how an accent was typed are the same, and the input is refused.
 - Lessons that start at the same time are taken in the order of the input.
 - Equipment is matched without regard to case or surrounding spaces, and names that Unicode calls canonically equivalent match. So it doesn't matter how an accent was typed, but `camera` isn't `caméra`.
 - A lesson may start the minute that the aircraft's last one ends, so leave time between lessons for refueling.
-- The hangar works every day. A visit begins at midnight, so an aircraft that's still flying then can't go in until the next day.
+- A visit begins at the midnight that starts an open day, so an aircraft that's still flying then can't go in until the next open day.
+- A visit keeps its bay over closed days, and ends at the midnight after its last open day. Closed days don't stop lessons, or move a `back_on`.
+- A visit may begin only if all of it fits: a bay on each of its days, even after the last lesson, and no booking of that aircraft.
+- A flight or a visit may end just as its aircraft's booking begins, or begin as it ends.
+- A booking changes no minutes or limit, doesn't move the day that an aircraft falls due, and isn't listed or counted as a visit.
+- A booking whose `back_on` is on or before the first lesson's day is old. It's refused if it doesn't end after it begins, and is otherwise ignored, whatever it overlaps.
 - Visits only begin from the first lesson's day to the last one's, and a plan with any other is invalid.
 - An inspection sets the limit to the minutes logged at that moment plus the aircraft's interval. So minutes that were left are lost.
 - An aircraft may start out past its limit. It's then grounded until it has been inspected.
 - An aircraft is due once it has too few minutes left for over a tenth of its lessons, and for at least two of them. If it has only one, that one is enough. Its lessons are all those in the timetable that it's equipped for, not counting any that's longer than its whole interval.
-- In both plans, a due aircraft takes the first free bay, even if it could have flown a shorter lesson. It may fly while it waits, even over midnight, which puts off its visit.
+- In both plans, a due aircraft goes in on the first day that its visit fits, even if it could have flown a shorter lesson. One that can't doesn't hold up the next. It may fly while it waits, even over midnight, which puts off its visit.
 - An aircraft may be inspected before it's due. The search counts the lost minutes against doing so, and the report shows them.
+- The new plan inspects ahead of a shutdown or a long booking where it finds that that saves lessons. With closed days or bookings, a run may take up to three times as long.
 - The old module sends an aircraft in sooner, once it can't fly the very longest of its lessons. The summary measures both plans alike, so it counts such a visit as early.
-- From the day that an aircraft falls due, a day counts as waiting only if every bay is taken on it, counting visits that begin then. With no bays, every day counts.
+- From the day that an aircraft falls due, a day counts as waiting only if every bay is taken on it, closed or not, counting booked bays and visits that begin then. A day of its own booking never counts. With no bays, every other day does.
 - The summary counts an aircraft that's still due when the plan ends as falling due, and counts its wait through the last lesson's day.
 - A better stagger is never worth a canceled lesson, however short the timetable. Every lesson counts as one, however long it is.
 - The search doesn't know what comes after the last lesson, but still leaves the fleet staggered. So a short plan may have early visits that only pay off after it ends.
