@@ -7,12 +7,20 @@ pub const minutes_per_day = 1440
 pub type Day = time.DayNumber
 pub type MinuteOfDay = Int where 0 <= it < minutes_per_day
 pub const dawn_of_time = -719_528 * minutes_per_day  // the start of the first Day
+pub const end_of_days = 2_932_897                    // the day after the last Day
 
 // These ranges only keep sums from overflowing. A billion minutes is 1,900 years.
 pub type Minutes = Int where 0 <= it <= 1_000_000_000
 pub type Span = Int where 1 <= it <= 1_000_000_000
 
-pub data Hangar { bays: Size, inspection_days: Span }
+pub type Weekday = monday | tuesday | wednesday | thursday | friday | saturday | sunday
+
+pub data Hangar {
+  bays: Size,
+  inspection_days: Span,  // Only open days count.
+  closed_weekdays: List<Weekday> = [],
+  closed_dates: List<Day> = [],
+} where closed_dates.is_sorted() and Weekday.all.any(weekday => not closed_weekdays.has(weekday))
 
 pub data Aircraft {
   registration: Text,

@@ -1,6 +1,6 @@
 // Says what a valid plan is, in terms of its steps alone. Nothing here runs: the replay is proved
 // to accept exactly these plans.
-import ./academy { Academy, dawn_of_time, minutes_per_day }
+import ./academy { Academy, Hangar, Weekday, dawn_of_time, end_of_days, minutes_per_day }
 import ./plan { Logbook, Step }
 
 pub spec fn minutes_flown(academy: Academy, step: Step, aircraft: Int) -> Int {
@@ -27,6 +27,47 @@ pub spec fn limit(academy: Academy, steps: [Step], aircraft: Int) -> Int {
   } else {
     limit(academy, earlier, aircraft)
   }
+}
+
+pub spec fn weekday(day: Int) -> Weekday {
+  match day.floor_mod(7) {
+    0 => :thursday
+    1 => :friday
+    2 => :saturday
+    3 => :sunday
+    4 => :monday
+    5 => :tuesday
+    else => :wednesday
+  }
+}
+
+pub spec fn is_open(hangar: Hangar, day: Int) -> Bool {
+  not hangar.closed_weekdays.has(weekday(day)) and every date in hangar.closed_dates { date != day }
+}
+
+pub spec fn open_days(hangar: Hangar, first: Int, end: Int) -> Int {
+  range_list(first, end).count(day => is_open(hangar, day))
+}
+
+// No date is closed after the last Day, and one of the weekdays is open. This counts down to it.
+spec fn days_until_surely_open(hangar: Hangar, day: Int) -> Int {
+  open_weekday = Weekday.all.find_where(each => not hangar.closed_weekdays.has(each)) else 0
+  from = max(day, end_of_days)
+  from - day + (open_weekday - from - 3).floor_mod(7)
+}
+
+// The day that begins once the hangar has been open for `count` days, from this one on.
+pub spec fn after_open_days(hangar: Hangar, day: Int, count: Int) -> Int {
+  claim day + max(0, count) <= result
+  claim result <= day + days_until_surely_open(hangar, day) + 7 * max(0, count)
+  decreases (count, days_until_surely_open(hangar, day))
+
+  if count <= 0 { return day }
+  after_open_days(hangar, day + 1, count - Int(is_open(hangar, day)))
+}
+
+pub spec fn visit_end(hangar: Hangar, first: Int) -> Int {
+  after_open_days(hangar, first, hangar.inspection_days)
 }
 
 pub spec fn occupies(step: Step, aircraft: Int) -> Bool {
