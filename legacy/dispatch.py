@@ -4,6 +4,7 @@ Days are numbered, and a time is the number of minutes since the start of day 0.
 lesson is named by its position in its list.
 """
 
+from bisect import bisect_left
 from dataclasses import dataclass
 from typing import NamedTuple
 from unicodedata import normalize
@@ -53,10 +54,35 @@ def match(fleet, lessons):
     return [[number for number, has in enumerate(carried) if needs <= has] for needs in needed]
 
 
+class _Calendar:
+    def __init__(self, closed_weekdays, closed_dates):
+        self.open_weekdays = set(range(7)) - set(closed_weekdays)
+        self.closed_dates = sorted(closed_dates)
+
+    def next_closed_date(self, day):
+        at = bisect_left(self.closed_dates, day)
+        return self.closed_dates[at] if at < len(self.closed_dates) else None
+
+    def is_open(self, day):
+        return day % 7 in self.open_weekdays and self.next_closed_date(day) != day
+
+    def after_open_days(self, day, count):
+        """Returns the day that begins after `count` open days, from this one on."""
+        while count > 0:
+            # Weeks that have no closed date are taken together.
+            weeks = (count - 1) // len(self.open_weekdays)
+            if (closed := self.next_closed_date(day)) is not None:
+                weeks = min(weeks, (closed - day) // 7)
+            day += 7 * weeks
+            count -= len(self.open_weekdays) * weeks + self.is_open(day)
+            day += 1
+        return day
+
+
 class _Dispatcher:
-    def __init__(self, fleet, lessons, bays, inspection_days):
+    def __init__(self, fleet, lessons, bays, inspection_days, calendar):
         self.fleet, self.lessons = fleet, lessons
-        self.bays, self.inspection_days = bays, inspection_days
+        self.bays, self.inspection_days, self.calendar = bays, inspection_days, calendar
         self.matches = match(fleet, lessons)
         self.logged = [aircraft.logged for aircraft in fleet]
         self.limit = [aircraft.limit for aircraft in fleet]
@@ -88,10 +114,14 @@ class _Dispatcher:
 
     def fill_hangar(self, day):
         self.hangar = [back_on for back_on in self.hangar if back_on > day]
+        if not self.calendar.is_open(day):
+            return
+
+        end = self.calendar.after_open_days(day, self.inspection_days)
         for number in self.due():
             if len(self.hangar) < self.bays and self.free_at[number] <= day * MINUTES_PER_DAY:
-                self.hangar.append(day + self.inspection_days)
-                self.free_at[number] = (day + self.inspection_days) * MINUTES_PER_DAY
+                self.hangar.append(end)
+                self.free_at[number] = end * MINUTES_PER_DAY
                 self.limit[number] = self.logged[number] + self.fleet[number].interval
                 self.steps.append(Visit(number, day))
 
@@ -101,7 +131,10 @@ class _Dispatcher:
         if not ready or self.bays == 0:
             return lesson_day
         bay_free = min(self.hangar) if len(self.hangar) >= self.bays else day
-        return min(lesson_day, max(day + 1, min(ready), bay_free))
+        day = min(lesson_day, max(day + 1, min(ready), bay_free))
+        while day < lesson_day and not self.calendar.is_open(day):
+            day += 1
+        return day
 
     def assign(self, position):
         lesson = self.lessons[position]
@@ -120,15 +153,17 @@ class _Dispatcher:
         self.steps.append(Flight(position, number))
 
 
-def plan(fleet, lessons, bays, inspection_days):
+def plan(fleet, lessons, bays, inspection_days, closed_weekdays=(), closed_dates=()):
     """Returns the flights, cancellations and hangar visits, in the order that they happen.
 
-    The lessons have to be in order of their start times.
+    The lessons have to be in order of their start times. A day's weekday is its number modulo 7, and
+    at least one weekday has to be open.
     """
     if not lessons:
         return []
 
-    dispatcher = _Dispatcher(fleet, lessons, bays, inspection_days)
+    calendar = _Calendar(closed_weekdays, closed_dates)
+    dispatcher = _Dispatcher(fleet, lessons, bays, inspection_days, calendar)
     day = lessons[0].start // MINUTES_PER_DAY
     dispatcher.fill_hangar(day)
     for position, lesson in enumerate(lessons):

@@ -21,9 +21,10 @@ def lesson(day, hour=8, minutes=60, needs=()):
 
 
 class OldModule(unittest.TestCase):
-    def assert_plan(self, fleet, lessons, expected, bays=1):
+    def assert_plan(self, fleet, lessons, expected, bays=1, **closed):
         # A repr has the kind of step in it, which comparing the tuples would ignore.
-        self.assertEqual(repr(plan(fleet, lessons, bays, inspection_days=2)), repr(expected))
+        steps = plan(fleet, lessons, bays, inspection_days=2, **closed)
+        self.assertEqual(repr(steps), repr(expected))
 
     def test_an_aircraft_needs_all_of_the_equipment_however_it_is_capitalized(self):
         fleet = [trainer(), trainer(equipment=["IFR"]), trainer(equipment=["night", " ifr "])]
@@ -79,6 +80,15 @@ class OldModule(unittest.TestCase):
     def test_nothing_is_inspected_without_a_bay(self):
         expected = [Cancellation(0), Cancellation(1)]
         self.assert_plan([trainer(limit=0)], [lesson(0), lesson(9)], expected, bays=0)
+
+    def test_a_visit_keeps_its_bay_over_closed_days_and_never_begins_on_one(self):
+        fleet, lessons = [trainer(limit=0), trainer(limit=10)], [lesson(2), lesson(4), lesson(5)]
+        expected = [Visit(0, 2), Cancellation(0), Cancellation(1), Flight(2, 0)]
+        closed = {"closed_weekdays": [3], "closed_dates": [6, 5, 6]}
+        self.assert_plan(fleet, lessons, expected, **closed)
+
+        expected += [Visit(1, 7), Flight(3, 1)]
+        self.assert_plan(fleet, [*lessons, lesson(2_000_000)], expected, **closed)
 
     def test_no_lessons_need_no_plan(self):
         self.assert_plan([trainer(limit=0)], [], [])
