@@ -2,6 +2,7 @@
 part draft_rules
 
 import ./academy { Academy, Aircraft, Day, Lesson, minutes_per_day }
+import ./occupancy { Slot }
 import ./plan { Logbook, Step }
 import ./rules
 
@@ -20,8 +21,8 @@ pub fn Setting.new(academy: Academy, matches: [List<Size>]) -> Setting {
   Setting { academy, matches, reserves: plan.reserves(academy, matches) }
 }
 
-// A day and the positions of its lessons, which may be none.
-pub data Agenda { day: Day, first_lesson: Size, end_lesson: Size }
+// A day and the positions of its lessons, which may be none. It has a slot if the hangar is open.
+pub data Agenda { day: Day, first_lesson: Size, end_lesson: Size, slot: Slot? }
 
 // How many aircraft that aren't due yet may take a free bay.
 pub type EarlyVisits = no_aircraft | one_aircraft | every_bay
@@ -103,9 +104,11 @@ fn Draft.fill_hangar(
   edit self,
   setting: Setting,
   day: Day,
+  slot: Slot,
   early_visits: EarlyVisits,
 ) -> List<Step> {
   proved require @is_sound(setting, day) and is_in_term(setting.academy, day)
+  proved require slot.is_for(setting.academy, day)
   claim @steps == old @steps + result
   claim @is_sound(setting, day) and @cancellations == old @cancellations
   claim rules.lessons_settled(@steps) == rules.lessons_settled(old @steps)
@@ -154,8 +157,8 @@ fn Draft.fill_hangar(
     proof rules.flying_takes_time(setting.academy, setting.matches, @steps, aircraft)
     prove rules.is_allowed(setting.academy, setting.matches, @steps, :inspect(aircraft, day))
     @intervals_given_up += max(0.0, share_left)
-    @logbooks[aircraft].inspect(setting.academy.fleet[aircraft], hangar, day)
-    @bays_free_on.push(day + hangar.inspection_days)
+    @logbooks[aircraft].inspect(setting.academy.fleet[aircraft], slot.end)
+    @bays_free_on.push(slot.end)
     visits.push(:inspect(aircraft, day))
     @steps = proof_only(@steps + [:inspect(aircraft, day)])
   }
@@ -276,6 +279,7 @@ pub fn Draft.plan_day(edit self, setting: Setting, agenda: Agenda, tactic: Tacti
   claim @steps == old @steps + result
   claim @has_planned(setting, agenda)
 
-  visits = @fill_hangar(setting, agenda.day, tactic.early_visits)
+  slot = agenda.slot else return @assign(setting, agenda, tactic)
+  visits = @fill_hangar(setting, agenda.day, slot, tactic.early_visits)
   visits + @assign(setting, agenda, tactic)
 }

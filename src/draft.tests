@@ -11,7 +11,13 @@ fn first_day(
 ) -> List<Step> {
   academy = Academy(Hangar { bays: 3, inspection_days: 2 }, fleet, lessons)
   var draft = Draft(academy)
-  agenda = Agenda { day: 0, first_lesson: 0, end_lesson: lessons.size }
+  agenda = Agenda {
+    day: 0,
+    first_lesson: 0,
+    end_lesson: lessons.size,
+    slot: occupancy.slot_on(academy, 0),
+  }
+
   draft.plan_day(Setting(academy, matches), agenda, tactic)
 }
 

@@ -37,7 +37,9 @@ spec fn is_in_term(academy: Academy, day: Day) -> Bool {
 }
 
 pub spec fn Agenda.is_within(self, academy: Academy) -> Bool {
-  is_in_term(academy, @day) and @first_lesson <= @end_lesson <= academy.lessons.size
+  is_in_term(academy, @day)
+    and @first_lesson <= @end_lesson <= academy.lessons.size
+    and if @slot is some(slot) { slot.is_for(academy, @day) }
 }
 
 pub spec fn Draft.is_ready_for(self, setting: Setting, agenda: Agenda) -> Bool {

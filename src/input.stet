@@ -2,12 +2,18 @@
 import json { Json }
 import time
 import unicode
-import ./academy { Academy, Aircraft, Hangar, Lesson, Minutes, Span }
+import ./academy { Academy, Aircraft, Hangar, Lesson, Minutes, Span, Weekday }
 
 type Name = Text where not it.is_blank(), "can't be blank"
 
 data AcademyFile { hangar: HangarEntry, aircraft: List<AircraftEntry>, lessons: List<LessonEntry> }
-data HangarEntry { bays: Size, inspection_days: Span }
+
+data HangarEntry {
+  bays: Size,
+  inspection_days: Span,
+  closed_weekdays: List<Weekday> = [],
+  closed_dates: List<time.Date> = [],
+}
 
 data AircraftEntry {
   registration: Name,
@@ -24,6 +30,20 @@ type Start = time.TimeOfDay where it.second == 0 and it.ms == 0, "has to be a wh
 AcademyFile is Json
 
 pub data Invalid { message: Text }
+
+fn HangarEntry.hangar(self) -> Hangar {
+  closed_weekdays = Weekday.all.filter(weekday => @closed_weekdays.has(weekday))
+  if closed_weekdays.size == Weekday.all.size {
+    fail Invalid { message: "the hangar is closed on all seven weekdays" }
+  }
+
+  Hangar {
+    bays: @bays,
+    inspection_days: @inspection_days,
+    closed_weekdays,
+    closed_dates: @closed_dates.map(date => date.day_number()).sorted(),
+  }
+}
 
 fn AircraftEntry.aircraft(self) -> Aircraft {
   Aircraft {
@@ -57,7 +77,7 @@ fn refuse_repeats(kind: Str, names: [Text]) {
 
 pub fn parse(source: [u8]) -> Academy {
   file = json.decode_strict<AcademyFile>(source) catch e { fail Invalid { message: "{e}" } }
-  hangar = Hangar { bays: file.hangar.bays, inspection_days: file.hangar.inspection_days }
+  hangar = file.hangar.hangar()
   fleet = file.aircraft.map(entry => entry.aircraft())
   lessons = file.lessons.map(entry => entry.lesson())
 

@@ -55,3 +55,25 @@ test "ids that differ only in how an accent was typed are the same" {
   source = sample.replace("late", "caf\u{e9}").replace("early", "cafe\u{301}")
   expect parse(source) fails Invalid { message: "lesson cafe\u{301} is listed twice" }
 }
+
+fn with_closed(lists: Str) -> Text { sample.replace(`"bays": 1`, `"bays": 1, ` + lists) }
+
+test "closed days may be in any order, with repeats" {
+  hangar = parse(with_closed(`"closed_weekdays": ["sunday", "monday", "sunday"]`)).hangar
+  expect hangar.closed_weekdays == [:monday, :sunday]
+
+  dates = `"closed_dates": ["1970-01-09", "1970-01-02", "1970-01-09"]`
+  expect parse(with_closed(dates)).hangar.closed_dates == [1, 8, 8]
+}
+
+test "weekdays have to be known, and can't all be closed" {
+  expect parse(
+    with_closed(`"closed_weekdays": ["x"]`.replace("x", each("Sunday", "sun", "")))
+  ) fails Invalid { .. }
+
+  six = `"closed_weekdays": ["monday", "tuesday", "wednesday", "thursday", "friday", "saturday"`
+  expect parse(with_closed(six + `, "monday"]`)) succeeds
+  expect parse(with_closed(six + `, "sunday"]`)) fails Invalid {
+    message: "the hangar is closed on all seven weekdays",
+  }
+}

@@ -1,33 +1,67 @@
 // Works out how full a plan leaves the hangar.
 import ./academy { Academy, Day }
+import ./calendar
 import ./plan { Step }
 import ./rules
 
-pub fn visit_day(step: Step) -> Day? {
-  if step is :inspect(_, day) { day } else { none }
+// The days in `first..end`. Days are taken in runs, since lessons may be thousands of years apart.
+pub data Run { first: Int, end: Int }
+
+pub fn stay(academy: Academy, first: Day) -> Run {
+  Run { first, end: calendar.visit_end(academy.hangar, first) }
 }
 
-pub fn bays_in_use(academy: Academy, visit_days: [Day], day: Day) -> Int {
+// True if these stays take as many bays on each day as the visits in these steps do.
+pub spec fn stays_follow(academy: Academy, steps: [Step], stays: [Run]) -> Bool {
+  every day: Int {
+    stays.count(run => run.first <= day < run.end)
+      == steps.count(step => rules.is_in_hangar(academy, step, day))
+  }
+}
+
+fn stays_of(academy: Academy, steps: [Step]) -> List<Run> {
+  claim stays_follow(academy, steps, result)
+
+  var stays = List<Run>()
+  for at, step in steps {
+    invariant stays_follow(academy, steps[..at], stays)
+
+    if step is :inspect(_, day) { stays.push(stay(academy, day)) }
+  }
+
+  stays
+}
+
+pub fn bays_in_use(academy: Academy, stays: [Run], day: Int) -> Int {
   academy.fleet.count(aircraft => aircraft.back_on is some(back_on) and day < back_on)
-    + visit_days.count(first => first <= day < first + academy.hangar.inspection_days)
+    + stays.count(run => run.first <= day < run.end)
 }
 
-pub proof fn visits_are_counted(academy: Academy, steps: [Step], day: Int) {
-  claim steps.count(step => rules.is_in_hangar(academy, step, day))
-    == steps
-      .filter_map(step => visit_day(step))
-      .count(first => first <= day < first + academy.hangar.inspection_days)
+// What a visit that begins on some day would take, whatever the plan.
+pub data Slot { end: Int }
 
-  if steps.size > 0 { visits_are_counted(academy, steps[..steps.size - 1], day) }
+pub spec fn Slot.is_for(self, academy: Academy, day: Day) -> Bool {
+  rules.is_open(academy.hangar, day) and @end == rules.visit_end(academy.hangar, day)
+}
+
+pub fn slot_on(academy: Academy, day: Day) -> Slot? {
+  claim if result is some(slot) {
+    slot.is_for(academy, day)
+  } else {
+    not rules.is_open(academy.hangar, day)
+  }
+
+  if not calendar.is_open(academy.hangar, day) { return none }
+  Slot { end: calendar.visit_end(academy.hangar, day) }
 }
 
 // The next day on which an aircraft enters or leaves the hangar, unless `end` comes first.
-fn next_change(academy: Academy, visit_days: [Day], day: Day, end: Int) -> Int {
+fn next_change(academy: Academy, stays: [Run], day: Day, end: Int) -> Int {
   proved require day < end
   claim day < result <= end
   claim every later: Day {
     if day <= later < result {
-      bays_in_use(academy, visit_days, later) == bays_in_use(academy, visit_days, day)
+      bays_in_use(academy, stays, later) == bays_in_use(academy, stays, day)
     }
   }
 
@@ -36,16 +70,13 @@ fn next_change(academy: Academy, visit_days: [Day], day: Day, end: Int) -> Int {
     if aircraft.back_on is some(back_on) and day < back_on { next = min(next, back_on) }
   }
 
-  for first in visit_days {
-    change = if day < first { Int(first) } else { first + academy.hangar.inspection_days }
+  for run in stays {
+    change = if day < run.first { run.first } else { run.end }
     if day < change { next = min(next, change) }
   }
 
   next
 }
-
-// The days in `first..end`. Days are taken in runs, since lessons may be thousands of years apart.
-data Run { first: Int, end: Int }
 
 // The days on which every bay is taken.
 pub type FullDays { runs: List<Run> }
@@ -71,18 +102,16 @@ pub spec fn FullDays.cover(
 pub fn FullDays.new(academy: Academy, steps: [Step], first_day: Day, last_day: Day) -> FullDays {
   claim result.cover(academy, steps, first_day, last_day + 1)
 
-  visit_days = steps.filter_map(step => visit_day(step))
+  stays = stays_of(academy, steps)
   var full = FullDays { runs: [] }, day: Int = first_day
   while day <= last_day {
     invariant first_day <= day <= max(first_day, last_day + 1)
     invariant full.cover(academy, steps, first_day, day)
 
-    end = next_change(academy, visit_days, day, last_day + 1)
-    is_full = bays_in_use(academy, visit_days, day) >= academy.hangar.bays
+    end = next_change(academy, stays, day, last_day + 1)
+    is_full = bays_in_use(academy, stays, day) >= academy.hangar.bays
     prove every later in day..end {
       (rules.bays_in_use(academy, steps, later) >= academy.hangar.bays) == is_full
-    } by {
-      visits_are_counted(academy, steps, later)
     }
 
     prove every from: Int, to: Int {

@@ -1,7 +1,7 @@
 """The Python side of old_module.stet, which translates for legacy/dispatch.py."""
 
 import dispatch
-from stet import Step
+from stet import Step, Weekday
 
 
 def _fleet(fleet):
@@ -13,6 +13,11 @@ def _lessons(lessons):
         dispatch.Lesson(each.needs, each.day * dispatch.MINUTES_PER_DAY + each.minute, each.minutes)
         for each in lessons
     ]
+
+
+def _weekday(weekday):
+    weekdays = list(Weekday)
+    return (weekdays.index(weekday) - weekdays.index(Weekday.thursday)) % 7  # Day 0 was a Thursday.
 
 
 def _step(step):
@@ -31,5 +36,12 @@ def match_equipment(fleet, lessons):
 
 
 def least_flown_plan(hangar, fleet, lessons):
-    steps = dispatch.plan(_fleet(fleet), _lessons(lessons), hangar.bays, hangar.inspection_days)
+    steps = dispatch.plan(
+        _fleet(fleet),
+        _lessons(lessons),
+        hangar.bays,
+        hangar.inspection_days,
+        [_weekday(weekday) for weekday in hangar.closed_weekdays],
+        hangar.closed_dates,
+    )
     return [_step(step) for step in steps]

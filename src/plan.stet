@@ -1,5 +1,5 @@
 // What a plan is made of, and what each of its steps does to an aircraft.
-import ./academy { Academy, Aircraft, Day, Hangar, Lesson, Span, dawn_of_time, minutes_per_day }
+import ./academy { Academy, Aircraft, Day, Lesson, Span, dawn_of_time, minutes_per_day }
 
 // A plan is a list of these, in the order that they happen. A visit to the hangar begins at the
 // start of its day.
@@ -27,9 +27,10 @@ pub fn Logbook.fly(edit self, lesson: Lesson) {
   @free_at = max(@free_at, lesson.end())
 }
 
-pub fn Logbook.inspect(edit self, aircraft: Aircraft, hangar: Hangar, day: Day) {
+// `end` is the day on which the aircraft is out again.
+pub fn Logbook.inspect(edit self, aircraft: Aircraft, end: Int) {
   @limit = @logged + aircraft.interval
-  @free_at = (day + hangar.inspection_days) * minutes_per_day
+  @free_at = end * minutes_per_day
 }
 
 // The first day on which the aircraft could enter the hangar.

@@ -1,3 +1,4 @@
+import ./academy { Hangar }
 import ./samples { lesson, trainer }
 
 fn reserve_for(short_lessons: Size, long_lessons: Size, long_minutes: Span) -> Int {

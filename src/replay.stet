@@ -1,7 +1,8 @@
 // Carries out a plan step by step, and refuses it if it breaks a rule. The old plan and the new one
 // both come through here, so neither planner has to be trusted.
-import ./academy { Academy, Day, minutes_per_day }
-import ./occupancy { bays_in_use, visit_day, visits_are_counted }
+import ./academy { Academy, minutes_per_day }
+import ./calendar
+import ./occupancy { Run, bays_in_use, stays_follow }
 import ./plan { Logbook, Step }
 import ./rules
 
@@ -13,6 +14,7 @@ pub table Fault     | text: Str {
   past_limit        | "the flight would take the aircraft past its inspection limit"
   visit_in_the_past | "the visit is before the first lesson's day, or before an earlier visit"
   visit_too_late    | "the visit is after the last lesson's day"
+  hangar_closed     | "the visit begins on a closed day"
   hangar_full       | "the hangar is full"
   unfinished        | "the plan ends before the lessons do"
 }
@@ -29,12 +31,16 @@ pub spec fn Replay.is_of(self, academy: Academy, steps: [Step]) -> Bool {
 
 pub fn Replay.cancellations(self) -> Int { @steps.count(step => step is :cancel(_)) }
 
-type Progress { logbooks: List<Logbook>, visit_days: List<Day> = [], next_lesson: Size = 0 }
+type Progress { logbooks: List<Logbook>, stays: List<Run> = [], next_lesson: Size = 0 }
 
 spec fn Progress.follows(self, academy: Academy, steps: [Step]) -> Bool {
   rules.logbooks_follow(academy, steps, @logbooks)
     and @next_lesson == rules.lessons_settled(steps)
-    and @visit_days == steps.filter_map(step => visit_day(step))
+    and stays_follow(academy, steps, @stays)
+    and every day: Int {
+      @stays.count(stay => day < stay.first)
+        == steps.count(step => step is :inspect(_, first) and day < first)
+    }
 }
 
 fn Progress.fault(self, academy: Academy, matches: [List<Size>], step: Step) -> Fault? {
@@ -53,15 +59,16 @@ fn Progress.fault(self, academy: Academy, matches: [List<Size>], step: Step) -> 
     :inspect(aircraft, day) => {
       logbook = @logbooks.get(aircraft) else return :no_such_aircraft
       first_lesson = academy.lessons.first() else return :visit_in_the_past
-      if day < first_lesson.day or @visit_days.any(other => day < other) {
+      if day < first_lesson.day or @stays.any(stay => day < stay.first) {
         return :visit_in_the_past
       }
 
       if day > academy.lessons[academy.lessons.size - 1].day { return :visit_too_late }
       if logbook.free_at > day * minutes_per_day { return :busy }
+      if not calendar.is_open(academy.hangar, day) { return :hangar_closed }
 
       // No visit so far begins after this one, so none of its days is fuller than its first.
-      if bays_in_use(academy, @visit_days, day) >= academy.hangar.bays { return :hangar_full }
+      if bays_in_use(academy, @stays, day) >= academy.hangar.bays { return :hangar_full }
     }
   }
 
@@ -76,8 +83,9 @@ fn Progress.apply(edit self, academy: Academy, step: Step) {
       @next_lesson += 1
     }
     :inspect(aircraft, day) => {
-      @logbooks[aircraft].inspect(academy.fleet[aircraft], academy.hangar, day)
-      @visit_days.push(day)
+      stay = occupancy.stay(academy, day)
+      @logbooks[aircraft].inspect(academy.fleet[aircraft], stay.end)
+      @stays.push(stay)
     }
   }
 }
@@ -93,9 +101,8 @@ pub fn replay(academy: Academy, matches: [List<Size>], steps: [Step]) -> Replay 
     invariant progress.follows(academy, steps[..at])
     invariant rules.all_allowed(academy, matches, steps[..at])
 
-    if step is :inspect(aircraft, day) {
+    if step is :inspect(aircraft, _) {
       proof rules.flying_takes_time(academy, matches, steps[..at], aircraft)
-      proof visits_are_counted(academy, steps[..at], day)
     }
 
     found = progress.fault(academy, matches, step)

@@ -44,3 +44,20 @@ test first_fault {
   [:inspect(0, -2)]                                    => (0, :visit_in_the_past)
   [:inspect(0, 4)]                                     => (0, :visit_too_late)
 }
+
+// Day 3 is a Sunday.
+fn fault_with_calendar(steps: [Step]) -> Fault? {
+  hangar = Hangar { bays: 1, inspection_days: 2, closed_weekdays: [:sunday], closed_dates: [0] }
+  academy =
+    Academy(hangar, [trainer(left: 600), trainer(left: 600)], [lesson(0), lesson(3), lesson(4)])
+  _ = replay(academy, [[0, 1], [0, 1], [0, 1]], steps) catch refusal { return refusal.fault }
+  none
+}
+
+test fault_with_calendar {
+  [:fly(0, 0), :inspect(0, 1), :fly(1, 0), :inspect(1, 4), :fly(2, 0)] => none
+  [:inspect(0, 0)]                                     => :hangar_closed
+  [:inspect(0, 3)]                                     => :hangar_closed
+  [:inspect(0, 2), :inspect(1, 4)]                     => :hangar_full
+  [:cancel(0), :inspect(0, 2), :cancel(1), :fly(2, 0)] => :busy
+}

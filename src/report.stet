@@ -47,7 +47,7 @@ fn visits(name: Str, academy: Academy, tally: Tally) -> Text {
     row: List<Text> = [
       date(visit.day),
       academy.fleet[visit.aircraft].registration,
-      "{academy.hangar.inspection_days}",
+      "{visit.days}",
       "{visit.days_waited}",
       "{visit.logged}",
       "{visit.minutes_left}",

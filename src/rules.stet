@@ -94,7 +94,7 @@ pub spec fn ends(academy: Academy, step: Step) -> Int {
       lesson = academy.lessons.get(number) else return 0
       begins(academy, step) + lesson.minutes
     }
-    :inspect(_, day) => (day + academy.hangar.inspection_days) * minutes_per_day
+    :inspect(_, day) => visit_end(academy.hangar, day) * minutes_per_day
   }
 }
 
@@ -130,7 +130,7 @@ pub spec fn logbooks_follow(academy: Academy, steps: [Step], logbooks: [Logbook]
 }
 
 pub spec fn is_in_hangar(academy: Academy, step: Step, day: Int) -> Bool {
-  step is :inspect(_, first) and first <= day < first + academy.hangar.inspection_days
+  step is :inspect(_, first) and first <= day < visit_end(academy.hangar, first)
 }
 
 pub spec fn bays_in_use(academy: Academy, steps: [Step], day: Int) -> Int {
@@ -179,6 +179,7 @@ pub spec fn is_allowed(
         if other is :inspect(_, other_day) { other_day <= day }
       })
       and free_at(academy, earlier, aircraft) <= begins(academy, step)
+      and is_open(academy.hangar, day)
       and bays_in_use(academy, earlier, day) < academy.hangar.bays
   }
 }
@@ -245,6 +246,18 @@ spec fn only_visits_in_term(academy: Academy, steps: [Step]) -> Bool {
   }
 }
 
+// Each visit has just its inspection's number of open days, among them its first day and its last.
+spec fn gives_visits_their_days(academy: Academy, steps: [Step]) -> Bool {
+  every step in steps {
+    if step is :inspect(_, first) {
+      end = ends(academy, step) / minutes_per_day
+      open_days(academy.hangar, first, end) == academy.hangar.inspection_days
+        and is_open(academy.hangar, first)
+        and is_open(academy.hangar, end - 1)
+    }
+  }
+}
+
 pub spec fn does_no_harm(academy: Academy, matches: [List<Size>], steps: [Step]) -> Bool {
   stays_within_limits(academy, steps)
     and never_overbooks(academy, steps)
@@ -252,6 +265,18 @@ pub spec fn does_no_harm(academy: Academy, matches: [List<Size>], steps: [Step])
     and settles_each_lesson_once(academy, steps)
     and only_flies_matches(matches, steps)
     and only_visits_in_term(academy, steps)
+    and gives_visits_their_days(academy, steps)
+}
+
+proof fn open_days_are_counted(hangar: Hangar, day: Int, count: Int) {
+  require count >= 0
+  claim open_days(hangar, day, after_open_days(hangar, day, count)) == count
+  claim if count > 0 { is_open(hangar, after_open_days(hangar, day, count) - 1) }
+  decreases after_open_days(hangar, day, count) - day
+
+  if count > 0 {
+    open_days_are_counted(hangar, day + 1, count - Int(is_open(hangar, day)))
+  }
 }
 
 proof fn hangar_has_room(academy: Academy, matches: [List<Size>], steps: [Step], day: Int) {
@@ -300,7 +325,15 @@ pub proof fn valid_plans_do_no_harm(academy: Academy, matches: [List<Size>], ste
   require is_valid(academy, matches, steps)
   claim does_no_harm(academy, matches, steps)
 
-  // These two need induction. The others follow from the rule for each step.
+  // These three need induction. The others follow from the rule for each step.
+  hangar = academy.hangar
+  prove every day: Int {
+    open_days(hangar, day, visit_end(hangar, day)) == hangar.inspection_days
+      and is_open(hangar, visit_end(hangar, day) - 1)
+  } by {
+    open_days_are_counted(hangar, day, hangar.inspection_days)
+  }
+
   prove every day: Int { bays_in_use(academy, steps, day) <= academy.hangar.bays } by {
     hangar_has_room(academy, matches, steps, day)
   }

@@ -1,5 +1,5 @@
 // Builds small academies for the tests.
-import ./academy { Academy, Aircraft, Day, Hangar, Lesson, Minutes, Span, minutes_per_day }
+import ./academy { Academy, Aircraft, Day, Hangar, Lesson, Minutes, Span, Weekday, minutes_per_day }
 
 // An aircraft that has logged 1,000 minutes, and has `left` more before it's due.
 pub fn trainer(left: Minutes, interval: Span = 600, back_on: Day? = none) -> Aircraft {
@@ -27,6 +27,8 @@ pub data DrawnLesson { needs_ifr: Bool, day: Several, slot: Few, length: Few, wh
 pub data DrawnAcademy {
   bays: Few,
   extra_days: Few,
+  closed_weekdays: [Weekday?; 3],
+  closed_dates: [Several?; 3],
   fleet: List<DrawnAircraft>,
   lessons: List<DrawnLesson>,
 }
@@ -60,5 +62,12 @@ pub fn DrawnAcademy.academy(self) -> Academy {
     lessons.push(Lesson { ..timed, id: "L{number}", needs: ifr_if(drawn.needs_ifr) })
   }
 
-  Academy(Hangar { bays: @bays, inspection_days: 1 + @extra_days }, fleet, lessons)
+  hangar = Hangar {
+    bays: @bays,
+    inspection_days: 1 + @extra_days,
+    closed_weekdays: @closed_weekdays.filter_map(weekday => weekday),
+    closed_dates: @closed_dates.filter_map(date => date.map(day => Day(day))).sorted(),
+  }
+
+  Academy(hangar, fleet, lessons)
 }

@@ -2,7 +2,9 @@
 // and keeps the best of the results. It can also look ahead, and judge each result by the lessons
 // that it would go on to cancel.
 import ./academy { Academy, Day }
+import ./calendar
 import ./draft { Agenda, Draft, EarlyVisits, Order, Preference, Setting, Tactic }
+import ./occupancy
 import ./plan { Step }
 import ./rules
 
@@ -158,10 +160,12 @@ fn agenda_for(academy: Academy, day: Day, first_lesson: Size) -> Agenda {
     day,
     first_lesson,
     end_lesson: academy.lessons.partition_point(lesson => lesson.day <= day),
+    slot: occupancy.slot_on(academy, day),
   }
 }
 
-// A day with no lessons only needs planning if an aircraft or a bay has just come free.
+// A day with no lessons only needs planning if it's the first open one since an aircraft or a bay
+// came free. That may have been on or before a closed day that was planned for its lessons.
 fn next_agenda(academy: Academy, beam: [Draft], done: Agenda) -> Agenda? {
   proved require done.is_within(academy) and ends_with_its_day(academy, done)
   claim if result is some(next) {
@@ -170,13 +174,15 @@ fn next_agenda(academy: Academy, beam: [Draft], done: Agenda) -> Agenda? {
     done.end_lesson == academy.lessons.size
   }
 
-  var day: Int = (try academy.lessons.get(done.end_lesson)).day
+  lesson_day = (try academy.lessons.get(done.end_lesson)).day
+  var day: Int = if done.slot is none { done.day + 1 } else { lesson_day }
   for draft in beam {
     for logbook in draft.logbooks {
       if logbook.free_day() > done.day { day = min(day, logbook.free_day()) }
     }
   }
 
+  while day < lesson_day and not calendar.is_open(academy.hangar, day) { day += 1 }
   agenda_for(academy, day, done.end_lesson)
 }
 

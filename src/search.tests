@@ -93,3 +93,11 @@ test "an aircraft with minutes to spare flies every lesson, however long one of 
   tally = staggered(Academy(Hangar { bays: 1, inspection_days: 2 }, fleet, lessons))
   expect tally.canceled.is_empty() and tally.visits.is_empty()
 }
+
+test "an aircraft that's due on a closed day goes in on the next open one, which has no lesson" {
+  hangar = Hangar { bays: 1, inspection_days: 2, closed_weekdays: [:sunday], closed_dates: [4] }
+  academy = Academy(hangar, [trainer(left: 0)], [lesson(3), lesson(2_932_896)])
+  expected: List<Step> = [:cancel(0), :inspect(0, 5), :fly(1, 0)]
+  expect stagger(academy, old_module.matches(academy)) == expected
+  expect old_module.least_flown_plan(academy) == expected
+}

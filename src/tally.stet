@@ -1,5 +1,6 @@
 // Sorts a replayed plan into flights, visits and cancellations, and measures how well it staggers.
 import ./academy { Academy, Day }
+import ./calendar
 import ./occupancy { FullDays }
 import ./plan { Logbook, Step, reserves }
 import ./replay { Replay }
@@ -8,8 +9,15 @@ import ./rules
 // `minutes_left` is as of the landing.
 pub data Flight { lesson: Size, aircraft: Size, logged: Int, minutes_left: Int }
 
-// `minutes_left` is as of entering the hangar.
-pub data Visit { aircraft: Size, day: Day, days_waited: Int, logged: Int, minutes_left: Int }
+// `days` includes closed days. `minutes_left` is as of entering the hangar.
+pub data Visit {
+  aircraft: Size,
+  day: Day,
+  days: Int,
+  days_waited: Int,
+  logged: Int,
+  minutes_left: Int,
+}
 
 pub data Tally {
   flights: List<Flight> = [],
@@ -33,6 +41,7 @@ spec fn Tally.has_row(self, academy: Academy, earlier: [Step], step: Step) -> Bo
     :inspect(aircraft, day) => @visits.get(visit_count(earlier)) is some(visit)
       and visit.aircraft == aircraft
       and visit.day == day
+      and visit.days == rules.visit_end(academy.hangar, day) - day
       and visit.logged == rules.logged(academy, earlier, aircraft)
       and visit.minutes_left == rules.limit(academy, earlier, aircraft) - visit.logged
   }
@@ -114,12 +123,14 @@ pub fn Tally.new(academy: Academy, matches: [List<Size>], replay: Replay) -> Tal
       }
       :inspect(aircraft, day) => {
         edit logbook = logbooks[aircraft]
+        end = calendar.visit_end(academy.hangar, day)
         due_day = due_since[aircraft].take() else day
         days_waited = full_days.count(due_day, day)
         minutes_left = logbook.minutes_left()
         tally.visits.push(Visit {
           aircraft,
           day,
+          days: end - day,
           days_waited,
           logged: logbook.logged,
           minutes_left,
@@ -127,7 +138,7 @@ pub fn Tally.new(academy: Academy, matches: [List<Size>], replay: Replay) -> Tal
 
         tally.due_days.push(due_day)
         tally.days_waited += days_waited
-        logbook.inspect(academy.fleet[aircraft], academy.hangar, day)
+        logbook.inspect(academy.fleet[aircraft], end)
       }
     }
   }

@@ -23,9 +23,9 @@ test "a tally has each flight, visit and cancellation, and counts the waits for 
     Flight { lesson: 3, aircraft: 0, logged: 1120, minutes_left: 540 },
   ]
   expect tally.visits == [
-    Visit { aircraft: 0, day: 1, days_waited: 0, logged: 1060, minutes_left: 10 },
-    Visit { aircraft: 1, day: 3, days_waited: 2, logged: 1060, minutes_left: 0 },
-    Visit { aircraft: 2, day: 8, days_waited: 0, logged: 1000, minutes_left: 200 },
+    Visit { aircraft: 0, day: 1, days: 2, days_waited: 0, logged: 1060, minutes_left: 10 },
+    Visit { aircraft: 1, day: 3, days: 2, days_waited: 2, logged: 1060, minutes_left: 0 },
+    Visit { aircraft: 2, day: 8, days: 2, days_waited: 0, logged: 1000, minutes_left: 200 },
   ]
   expect tally.canceled == [2]
   expect tally.minutes_given_up() == 210

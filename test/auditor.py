@@ -11,12 +11,14 @@ import subprocess
 from bisect import bisect_left
 from collections import Counter, defaultdict
 from datetime import date
+from itertools import count as count_from, islice
 from typing import NamedTuple
 from unicodedata import normalize
 
 DAY = 24 * 60
 KEPT = "The search canceled more lessons than the old plan, so the new plan is the old one."
 LISTS = ["assignments", "hangar visits", "canceled lessons", "minutes at the end"]
+WEEKDAYS = ["monday", "tuesday", "wednesday", "thursday", "friday", "saturday", "sunday"]
 
 
 def day_of(text):
@@ -62,6 +64,15 @@ class Term:
         days = [day_of(lesson["date"]) for lesson in in_order]
         self.days = range(days[0], days[-1] + 1)
         self.kinds = Counter((names(lesson, "needs"), lesson["minutes"]) for lesson in in_order)
+        self.closed_dates = set(map(day_of, self.hangar.get("closed_dates", [])))
+
+    def is_open(self, day):
+        weekday = WEEKDAYS[date.fromordinal(day).weekday()]
+        return weekday not in self.hangar.get("closed_weekdays", []) and day not in self.closed_dates
+
+    def visit_days(self, first):
+        *_, last = islice(filter(self.is_open, count_from(first)), self.hangar["inspection_days"])
+        return range(first, last + 1)
 
     def reserve(self, aircraft):
         """Returns the fewest minutes that the aircraft can have left without being due."""
@@ -158,9 +169,9 @@ def audit_fleet(term, flights, visits, closing):
         events[registration].append(Event(*span_of(lesson), lesson, list(map(int, numbers))))
 
     for first_day, registration, *numbers in visits:
-        assert day_of(first_day) in term.days, first_day
-        start = day_of(first_day) * DAY
-        end = start + term.hangar["inspection_days"] * DAY
+        assert day_of(first_day) in term.days and term.is_open(day_of(first_day)), first_day
+        days = term.visit_days(day_of(first_day))
+        start, end = days.start * DAY, days.stop * DAY
         events[registration].append(Event(start, end, None, list(map(int, numbers))))
 
     logbooks = []
@@ -189,15 +200,20 @@ def audit_hangar(term, logbooks):
     bays_in_use = Counter(day for book in logbooks for day in book.hangar_days)
     assert max(bays_in_use.values(), default=0) <= term.hangar["bays"]
 
-    # An aircraft that's due only stays out if the hangar is full, or it's still flying at midnight.
+    def visit_fits(book, first):
+        return (
+            term.is_open(first)
+            and book.state_before(first * DAY).free_at <= first * DAY
+            and all(bays_in_use[day] < term.hangar["bays"] for day in term.visit_days(first))
+        )
+
     total = 0
     for book in logbooks:
         for wait in book.waits:
             full_days = 0
             for day in term.days_of(wait):
-                is_full = bays_in_use[day] == term.hangar["bays"]
-                assert is_full or book.state_before(day * DAY).free_at > day * DAY, wait
-                full_days += is_full
+                assert not visit_fits(book, day), wait
+                full_days += bays_in_use[day] == term.hangar["bays"]
             assert wait.printed in (None, full_days), wait
             total += full_days
     return total

@@ -11,7 +11,7 @@ sys.dont_write_bytecode = True
 sys.path.insert(0, str(Path(__file__).resolve().parent.parent / "legacy"))
 
 import dispatch
-from auditor import Report, Term, day_of, span_of
+from auditor import WEEKDAYS, Report, Term, day_of, span_of
 
 
 def on(day):
@@ -27,9 +27,9 @@ def lesson(day, start="08:00", minutes=60, **more):
     return {"date": on(day), "start": start, "minutes": minutes, **more}
 
 
-def academy(fleet, lessons, bays=1, inspection_days=2):
+def academy(fleet, lessons, bays=1, inspection_days=2, **closed):
     return {
-        "hangar": {"bays": bays, "inspection_days": inspection_days},
+        "hangar": {"bays": bays, "inspection_days": inspection_days, **closed},
         "aircraft": [{"registration": f"ET-{at}", **each} for at, each in enumerate(fleet)],
         "lessons": [{"id": f"L{at}", **each} for at, each in enumerate(lessons)],
     }
@@ -63,6 +63,18 @@ def drawn_academy(rng):
     return academy(fleet, lessons, bays, inspection_days=rng.randint(1, 4))
 
 
+def with_drawn_calendar(school, rng):
+    """Spreads some timetables out, so that things happen on days with no lessons."""
+    spacing = rng.choice([1, 1, 3, 9])
+    for each in school["lessons"]:
+        each["date"] = on((day_of(each["date"]) - day_of(on(0))) * spacing)
+
+    days = range(-3, 12 * spacing + 6)
+    school["hangar"]["closed_weekdays"] = rng.choices(WEEKDAYS, k=rng.choice([0, 1, 2, 6]))
+    school["hangar"]["closed_dates"] = list(map(on, rng.choices(days, k=rng.choice([0, 2, 12]))))
+    return school
+
+
 def listed(report, plan):
     """Returns the aircraft of each flown lesson, and the day and aircraft of each visit."""
     flights, visits, _, _ = report.lists(plan)
@@ -84,8 +96,12 @@ def dispatched(school):
     ]
     timed = [dispatch.Lesson(each["needs"], span_of(each)[0], each["minutes"]) for each in lessons]
 
+    hangar = {"closed_weekdays": [], "closed_dates": [], **school["hangar"]}
+    hangar["closed_weekdays"] = [(WEEKDAYS.index(day) + 1) % 7 for day in hangar["closed_weekdays"]]
+    hangar["closed_dates"] = list(map(day_of, hangar["closed_dates"]))
+
     flights, visits = {}, []
-    for step in dispatch.plan(fleet, timed, **school["hangar"]):
+    for step in dispatch.plan(fleet, timed, **hangar):
         match step:
             case dispatch.Flight(number, aircraft):
                 flights[lessons[number]["id"]] = f"ET-{aircraft}"
@@ -186,6 +202,13 @@ class OddAcademies(unittest.TestCase):
         for seed in range(200):
             with self.subTest(seed=seed):
                 school = drawn_academy(random.Random(seed))
+                self.assertEqual(listed(Report(school), "Old plan"), dispatched(school))
+
+    def test_so_do_drawn_academies_that_have_calendars(self):
+        for seed in range(200):
+            with self.subTest(seed=seed):
+                rng = random.Random(seed)
+                school = with_drawn_calendar(drawn_academy(rng), rng)
                 self.assertEqual(listed(Report(school), "Old plan"), dispatched(school))
 
 

@@ -24,6 +24,11 @@ expect_exit 0 "$PROGRAM" "$examples/week.json"
 expect_text out 'New plan: hangar visits'
 expect_text out 'Old plan: hangar visits'
 
+for academy in "$(dirname "$0")"/reports/*.json; do
+  expect_exit 0 "$PROGRAM" "$academy"
+  diff -u "${academy%.json}.txt" out
+done
+
 expect_exit 2 "$PROGRAM" missing
 expect_text err 'no such file or folder'
 
