@@ -174,9 +174,9 @@ fn Draft.is_due(self, setting: Setting, aircraft: Size) -> Bool {
 
 // When an aircraft is taken during one day. A Logbook can't say, since lessons may choose out of
 // order.
-data Bookings { free_from: Int, flights: List<(Int, Int)> = [] }
+data Schedule { free_from: Int, flights: List<(Int, Int)> = [] }
 
-fn Bookings.has_room_for(self, lesson: Lesson) -> Bool {
+fn Schedule.has_room_for(self, lesson: Lesson) -> Bool {
   @free_from <= lesson.start()
     and @flights.all(((start, end)) => end <= lesson.start() or lesson.end() <= start)
 }
@@ -187,18 +187,18 @@ fn Draft.choose_aircraft(
   number: Size,
   preference: Preference,
   targets: [F64],
-  bookings: [Bookings],
+  schedules: [Schedule],
 ) -> Size? {
   proved require @has_fleet_of(setting) and number < setting.academy.lessons.size
-  proved require targets.size == @logbooks.size and bookings.size == @logbooks.size
+  proved require targets.size == @logbooks.size and schedules.size == @logbooks.size
   claim if result is some(aircraft) {
     number < setting.matches.size
       and setting.matches[number].has(aircraft)
       and aircraft < @logbooks.size
-      and aircraft < bookings.size
+      and aircraft < schedules.size
       and setting.academy.lessons[number].minutes
         <= @logbooks[aircraft].limit - @logbooks[aircraft].logged
-      and bookings[aircraft].has_room_for(setting.academy.lessons[number])
+      and schedules[aircraft].has_room_for(setting.academy.lessons[number])
   }
 
   lesson = setting.academy.lessons[number]
@@ -211,7 +211,7 @@ fn Draft.choose_aircraft(
       :furthest_from_due => @share_left(setting, aircraft)
     }
 
-    if appeal > best_appeal and bookings[aircraft].has_room_for(lesson) {
+    if appeal > best_appeal and schedules[aircraft].has_room_for(lesson) {
       chosen = aircraft
       best_appeal = appeal
     }
@@ -243,7 +243,7 @@ fn Draft.assign(edit self, setting: Setting, agenda: Agenda, tactic: Tactic) -> 
   prove every turn in turns { agenda.first_lesson <= turn < agenda.end_lesson }
 
   targets = @targets(setting)
-  var bookings = @logbooks.map(logbook => Bookings { free_from: logbook.free_at })
+  var schedules = @logbooks.map(logbook => Schedule { free_from: logbook.free_at })
   for at, number in turns {
     invariant steps.size == agenda.end_lesson - agenda.first_lesson
     invariant every later in at..turns.size {
@@ -255,12 +255,12 @@ fn Draft.assign(edit self, setting: Setting, agenda: Agenda, tactic: Tactic) -> 
     invariant can_fly(setting, @steps, steps)
     invariant has_no_clash(setting.academy, steps)
     invariant is_logged(setting.academy, @steps, steps, @logbooks)
-    invariant is_booked(setting.academy, @steps, steps, bookings)
+    invariant is_scheduled(setting.academy, @steps, steps, schedules)
 
     lesson = setting.academy.lessons[number]
-    if @choose_aircraft(setting, number, tactic.preference, targets, bookings) is some(aircraft) {
+    if @choose_aircraft(setting, number, tactic.preference, targets, schedules) is some(aircraft) {
       @logbooks[aircraft].fly(lesson)
-      bookings[aircraft].flights.push((lesson.start(), lesson.end()))
+      schedules[aircraft].flights.push((lesson.start(), lesson.end()))
       steps[number - agenda.first_lesson] = :fly(number, aircraft)
     } else {
       @cancellations += 1

@@ -122,14 +122,19 @@ spec fn is_logged(academy: Academy, earlier: [Step], today: [Step], logbooks: [L
   }
 }
 
-spec fn is_booked(academy: Academy, earlier: [Step], today: [Step], bookings: [Bookings]) -> Bool {
-  bookings.size == academy.fleet.size
-    and (every aircraft, booked in bookings {
-      rules.free_at(academy, earlier, aircraft) <= booked.free_from
+spec fn is_scheduled(
+  academy: Academy,
+  earlier: [Step],
+  today: [Step],
+  schedules: [Schedule],
+) -> Bool {
+  schedules.size == academy.fleet.size
+    and (every aircraft, schedule in schedules {
+      rules.free_at(academy, earlier, aircraft) <= schedule.free_from
     })
     and every step in today {
       if step is :fly(_, aircraft) {
-        aircraft < bookings.size and any flight in bookings[aircraft].flights {
+        aircraft < schedules.size and any flight in schedules[aircraft].flights {
           flight.0 == rules.begins(academy, step) and flight.1 == rules.ends(academy, step)
         }
       }
