@@ -4,12 +4,19 @@ Days are numbered, and a time is the number of minutes since the start of day 0.
 lesson is named by its position in its list.
 """
 
-from bisect import bisect_left
-from dataclasses import dataclass
+from bisect import bisect_left, bisect_right
+from dataclasses import dataclass, field
+from math import inf
 from typing import NamedTuple
 from unicodedata import normalize
 
 MINUTES_PER_DAY = 24 * 60
+
+
+class Booking(NamedTuple):
+    first_day: int
+    back_on: int
+    needs_bay: bool = True
 
 
 @dataclass
@@ -19,6 +26,7 @@ class Aircraft:
     limit: int  # It may not log more minutes than this before it's inspected.
     interval: int  # An inspection allows this many more minutes.
     back_on: int | None = None  # If it's in the hangar, this is the day when it flies again.
+    bookings: list[Booking] = field(default_factory=list)  # These mustn't overlap.
 
 
 @dataclass
@@ -79,10 +87,39 @@ class _Calendar:
         return day
 
 
+class _Bookings:
+    def __init__(self, fleet):
+        in_bays = [each for aircraft in fleet for each in aircraft.bookings if each.needs_bay]
+        self.bays_taken_on = sorted(each.first_day for each in in_bays)
+        self.bays_freed_on = sorted(each.back_on for each in in_bays)
+
+        # Each aircraft's next booking is last in its list, and begins at its `away_at`.
+        self.coming = [sorted(aircraft.bookings, reverse=True) for aircraft in fleet]
+        self.away_at = [inf] * len(fleet)
+
+    def drop_finished(self, day):
+        for number, own in enumerate(self.coming):
+            while own and own[-1].back_on <= day:
+                own.pop()
+            self.away_at[number] = own[-1].first_day * MINUTES_PER_DAY if own else inf
+
+    def next_return(self):
+        return min((own[-1].back_on for own in self.coming if own), default=inf)
+
+    def bays_on(self, day):
+        return bisect_right(self.bays_taken_on, day) - bisect_right(self.bays_freed_on, day)
+
+    def arrivals(self, first, end):
+        """Returns the days from `first` until `end` on which a booking takes a bay."""
+        days = self.bays_taken_on
+        return days[bisect_left(days, first) : bisect_left(days, end)]
+
+
 class _Dispatcher:
     def __init__(self, fleet, lessons, bays, inspection_days, calendar):
         self.fleet, self.lessons = fleet, lessons
         self.bays, self.inspection_days, self.calendar = bays, inspection_days, calendar
+        self.bookings = _Bookings(fleet)
         self.matches = match(fleet, lessons)
         self.logged = [aircraft.logged for aircraft in fleet]
         self.limit = [aircraft.limit for aircraft in fleet]
@@ -112,14 +149,24 @@ class _Dispatcher:
         numbers = (n for n, reserve in enumerate(self.reserve) if self.minutes_left(n) < reserve)
         return sorted(numbers, key=self.minutes_left)
 
+    def free_bays(self, day):
+        return self.bays - self.bookings.bays_on(day) - sum(day < end for end in self.hangar)
+
     def fill_hangar(self, day):
+        self.bookings.drop_finished(day)
         self.hangar = [back_on for back_on in self.hangar if back_on > day]
         if not self.calendar.is_open(day):
             return
 
         end = self.calendar.after_open_days(day, self.inspection_days)
+        free_bays = min(map(self.free_bays, {day, *self.bookings.arrivals(day, end)}))
         for number in self.due():
-            if len(self.hangar) < self.bays and self.free_at[number] <= day * MINUTES_PER_DAY:
+            if (
+                free_bays > 0
+                and self.free_at[number] <= day * MINUTES_PER_DAY
+                and end * MINUTES_PER_DAY <= self.bookings.away_at[number]
+            ):
+                free_bays -= 1
                 self.hangar.append(end)
                 self.free_at[number] = end * MINUTES_PER_DAY
                 self.limit[number] = self.logged[number] + self.fleet[number].interval
@@ -130,18 +177,23 @@ class _Dispatcher:
         ready = [-(-self.free_at[number] // MINUTES_PER_DAY) for number in self.due()]
         if not ready or self.bays == 0:
             return lesson_day
-        bay_free = min(self.hangar) if len(self.hangar) >= self.bays else day
-        day = min(lesson_day, max(day + 1, min(ready), bay_free))
+
+        # A visit that didn't fit on an open day won't until an aircraft or a bay comes free.
+        changes = [lesson_day, *ready, *self.hangar, self.bookings.next_return()]
+        day = min(each for each in changes if each > day) if self.calendar.is_open(day) else day + 1
         while day < lesson_day and not self.calendar.is_open(day):
             day += 1
         return day
 
     def assign(self, position):
         lesson = self.lessons[position]
+        end, away_at = lesson.start + lesson.minutes, self.bookings.away_at
         able = [
             number
             for number in self.matches[position]
-            if self.free_at[number] <= lesson.start and self.minutes_left(number) >= lesson.minutes
+            if self.free_at[number] <= lesson.start
+            and self.minutes_left(number) >= lesson.minutes
+            and end <= away_at[number]
         ]
         if not able:
             self.steps.append(Cancellation(position))
@@ -149,7 +201,7 @@ class _Dispatcher:
 
         number = min(able, key=self.logged.__getitem__)
         self.logged[number] += lesson.minutes
-        self.free_at[number] = lesson.start + lesson.minutes
+        self.free_at[number] = end
         self.steps.append(Flight(position, number))
 
 

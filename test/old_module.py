@@ -9,11 +9,11 @@ from pathlib import Path
 sys.dont_write_bytecode = True
 sys.path.insert(0, str(Path(__file__).resolve().parent.parent / "legacy"))
 
-from dispatch import Aircraft, Cancellation, Flight, Lesson, Visit, match, plan
+from dispatch import Aircraft, Booking, Cancellation, Flight, Lesson, Visit, match, plan
 
 
-def trainer(logged=0, limit=6000, equipment=(), back_on=None):
-    return Aircraft(list(equipment), logged, limit, interval=6000, back_on=back_on)
+def trainer(logged=0, limit=6000, equipment=(), back_on=None, bookings=()):
+    return Aircraft(list(equipment), logged, limit, 6000, back_on, list(bookings))
 
 
 def lesson(day, hour=8, minutes=60, needs=()):
@@ -89,6 +89,21 @@ class OldModule(unittest.TestCase):
 
         expected += [Visit(1, 7), Flight(3, 1)]
         self.assert_plan(fleet, [*lessons, lesson(2_000_000)], expected, **closed)
+
+    def test_the_least_flown_aircraft_is_passed_over_if_it_would_land_in_its_booking(self):
+        fleet = [trainer(bookings=[Booking(3, 4), Booking(1, 2)]), trainer(logged=600)]
+        lessons = [lesson(0, 23), lesson(1), lesson(2, 0), lesson(2, 23, minutes=61)]
+        self.assert_plan(fleet, lessons, [Flight(0, 0), Flight(1, 1), Flight(2, 0), Flight(3, 1)])
+
+    def test_a_visit_needs_a_bay_on_each_day_even_after_the_last_lesson(self):
+        fleet = [trainer(limit=0), trainer(bookings=[Booking(1, 3)])]
+        self.assert_plan(fleet, [lesson(0)], [Flight(0, 1)])
+        self.assert_plan(fleet, [lesson(0), lesson(9)], [Flight(0, 1), Visit(0, 3), Flight(1, 0)])
+
+    def test_an_aircraft_whose_visit_does_not_fit_does_not_hold_up_the_next(self):
+        fleet = [trainer(limit=0, bookings=[Booking(1, 4, needs_bay=False)]), trainer(limit=10)]
+        expected = [Visit(1, 0), Cancellation(0), Visit(0, 4), Flight(1, 0)]
+        self.assert_plan(fleet, [lesson(0), lesson(9)], expected)
 
     def test_no_lessons_need_no_plan(self):
         self.assert_plan([trainer(limit=0)], [], [])
