@@ -1,5 +1,7 @@
 // The fleet, the hangar and the timetable that a plan is made for.
 import time
+import ./bookings { first_overbooked_day }
+import ./rules
 
 pub const minutes_per_day = 1440
 
@@ -22,6 +24,11 @@ pub data Hangar {
   closed_dates: List<Day> = [],
 } where closed_dates.is_sorted() and Weekday.all.any(weekday => not closed_weekdays.has(weekday))
 
+// The aircraft is away for other work, from the start of one day until the start of another.
+pub data Booking { from: Day, back_on: Day, needs_bay: Bool = true } where from < back_on
+
+pub type Bookings = List<Booking> where every at in 1..it.size { it[at - 1].back_on <= it[at].from }
+
 pub data Aircraft {
   registration: Text,
   equipment: List<Text> = [],
@@ -29,6 +36,7 @@ pub data Aircraft {
   limit: Minutes,        // It may not log more than this before it's inspected.
   interval: Span,        // An inspection allows this many more minutes.
   back_on: Day? = none,  // If it starts in the hangar, this is the day when it leaves.
+  bookings: Bookings = [],
 }
 
 pub data Lesson { id: Text, needs: List<Text> = [], day: Day, minute: MinuteOfDay, minutes: Span }
@@ -43,6 +51,7 @@ pub type Academy {
   pub readonly lessons: List<Lesson>,
 }
   claim @fleet.count(aircraft => aircraft.back_on is not none) <= @hangar.bays
+  claim every day: Int { rules.bays_held(@fleet, day) <= @hangar.bays }
   // Both planners rely on the lessons being in order.
   claim @lessons.sorted((a, b) => starts_before(a, b))
 
@@ -50,10 +59,12 @@ pub spec fn starts_before(a: Lesson, b: Lesson) -> Bool {
   a.day < b.day or (a.day == b.day and a.minute < b.minute)
 }
 
-pub data HangarStartsOverbooked {}
+pub type Overbooked = at_the_start | first_on(Day)
 
 pub fn Academy.new(hangar: Hangar, take fleet: List<Aircraft>, lessons: [Lesson]) -> Academy {
-  claim fails == ((old fleet).count(aircraft => aircraft.back_on is not none) > hangar.bays)
+  claim succeeds
+    == ((old fleet).count(aircraft => aircraft.back_on is not none) <= hangar.bays
+      and every day: Int { rules.bays_held(old fleet, day) <= hangar.bays })
   claim if succeeds { result.hangar == hangar and result.fleet == old fleet }
 
   // No lesson is lost or repeated, and those that start together stay in the order given.
@@ -63,8 +74,10 @@ pub fn Academy.new(hangar: Hangar, take fleet: List<Aircraft>, lessons: [Lesson]
   }
 
   if fleet.count(aircraft => aircraft.back_on is not none) > hangar.bays {
-    fail HangarStartsOverbooked {}
+    fail Overbooked.at_the_start
   }
+
+  if first_overbooked_day(fleet, hangar.bays) is some(day) { fail Overbooked.first_on(day) }
 
   Academy { hangar, fleet, lessons: lessons.sorted_by(lesson => lesson.start()) }
 }

@@ -83,7 +83,13 @@ pub fn parse(source: [u8]) -> Academy {
 
   refuse_repeats("aircraft", fleet.map(aircraft => aircraft.registration))
   refuse_repeats("lesson", lessons.map(lesson => lesson.id))
-  Academy(hangar, fleet, lessons) catch _ {
-    fail Invalid { message: "more aircraft start in the hangar than it has bays" }
+  Academy(hangar, fleet, lessons) catch overbooked {
+    message: Text = match overbooked {
+      :at_the_start => "more aircraft start in the hangar than it has bays"
+      :first_on(day) =>
+        "bookings need more bays than the hangar has on {time.Date.from_day_number(day)}"
+    }
+
+    fail Invalid { message }
   }
 }

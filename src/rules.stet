@@ -1,6 +1,6 @@
 // Says what a valid plan is, in terms of its steps alone. Nothing here runs: the replay is proved
 // to accept exactly these plans.
-import ./academy { Academy, Hangar, Weekday, dawn_of_time, end_of_days, minutes_per_day }
+import ./academy { Academy, Aircraft, Hangar, Weekday, dawn_of_time, end_of_days, minutes_per_day }
 import ./plan { Logbook, Step }
 
 pub spec fn minutes_flown(academy: Academy, step: Step, aircraft: Int) -> Int {
@@ -131,6 +131,27 @@ pub spec fn logbooks_follow(academy: Academy, steps: [Step], logbooks: [Logbook]
 
 pub spec fn is_in_hangar(academy: Academy, step: Step, day: Int) -> Bool {
   step is :inspect(_, first) and first <= day < visit_end(academy.hangar, first)
+}
+
+// True if none of the aircraft's bookings overlaps the time from `start` until `end`.
+pub spec fn is_clear(aircraft: Aircraft, start: Int, end: Int) -> Bool {
+  every booking in aircraft.bookings {
+    end <= booking.from * minutes_per_day or booking.back_on * minutes_per_day <= start
+  }
+}
+
+pub spec fn holds_booked_bay(aircraft: Aircraft, day: Int) -> Bool {
+  any booking in aircraft.bookings { booking.needs_bay and booking.from <= day < booking.back_on }
+}
+
+pub spec fn booked_bays(fleet: [Aircraft], day: Int) -> Int {
+  fleet.count(aircraft => holds_booked_bay(aircraft, day))
+}
+
+// The bays that are taken whatever the plan.
+pub spec fn bays_held(fleet: [Aircraft], day: Int) -> Int {
+  fleet.count(aircraft => aircraft.back_on is some(back_on) and day < back_on)
+    + booked_bays(fleet, day)
 }
 
 pub spec fn bays_in_use(academy: Academy, steps: [Step], day: Int) -> Int {

@@ -1,9 +1,16 @@
 // Builds small academies for the tests.
-import ./academy { Academy, Aircraft, Day, Hangar, Lesson, Minutes, Span, Weekday, minutes_per_day }
+import ./academy {
+  Academy, Aircraft, Bookings, Day, Hangar, Lesson, Minutes, Span, Weekday, minutes_per_day,
+}
 
 // An aircraft that has logged 1,000 minutes, and has `left` more before it's due.
-pub fn trainer(left: Minutes, interval: Span = 600, back_on: Day? = none) -> Aircraft {
-  Aircraft { registration: "ET-AAA", logged: 1000, limit: 1000 + left, interval, back_on }
+pub fn trainer(
+  left: Minutes,
+  interval: Span = 600,
+  back_on: Day? = none,
+  bookings: Bookings = [],
+) -> Aircraft {
+  Aircraft { registration: "ET-AAA", logged: 1000, limit: 1000 + left, interval, back_on, bookings }
 }
 
 pub fn lesson(day: Day, hour: Int = 8, minutes: Span = 60) -> Lesson {
