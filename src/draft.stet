@@ -1,7 +1,8 @@
 // A plan that's being built a day at a time, and the ways to plan its next day.
 part draft_rules
 
-import ./academy { Academy, Aircraft, Day, Lesson, minutes_per_day }
+import ./academy { Academy, Aircraft, Day, Hangar, Lesson, minutes_per_day }
+import ./bookings { is_clear }
 import ./occupancy { Slot }
 import ./plan { Logbook, Step }
 import ./rules
@@ -37,7 +38,7 @@ pub data Tactic { early_visits: EarlyVisits, order: Order, preference: Preferenc
 
 pub data Draft {
   logbooks: List<Logbook>,
-  bays_free_on: List<Int>,  // one for each aircraft in the hangar
+  bays_free_on: List<Int>,  // one for each aircraft in the hangar, unless it's booked there
   cancellations: Int = 0,
   waits: F64 = 0.0,  // how many times an aircraft that was due has found the hangar full
   intervals_given_up: F64 = 0.0,  // Each visit adds the share of its interval that went unflown.
@@ -100,6 +101,21 @@ pub fn Draft.bunching(self, setting: Setting) -> F64 {
   total
 }
 
+// How many more visits would have a bay throughout this slot.
+fn Draft.free_bays(self, hangar: Hangar, slot: Slot) -> Int {
+  claim every peak in slot.peaks {
+    peak.booked_bays + @bays_free_on.count(free_on => free_on > peak.day) + result <= hangar.bays
+  }
+
+  var most_in_use = 0
+  for peak in slot.peaks {
+    in_use = peak.booked_bays + @bays_free_on.count(free_on => free_on > peak.day)
+    most_in_use = max(most_in_use, in_use)
+  }
+
+  hangar.bays - most_in_use
+}
+
 fn Draft.fill_hangar(
   edit self,
   setting: Setting,
@@ -133,16 +149,20 @@ fn Draft.fill_hangar(
 
   queue.sort_by(aircraft => (not @is_due(setting, aircraft), @share_left(setting, aircraft)))
 
+  free_bays = @free_bays(hangar, slot)
+  proof occupancy.peaks_are_fullest(setting.academy, @steps, day, slot, free_bays)
   var visits = List<Step>()
   for at, aircraft in queue {
     invariant @steps == old @steps + visits
     invariant @is_sound(setting, day)
     invariant rules.lessons_settled(@steps) == rules.lessons_settled(old @steps)
+    invariant rules.has_free_bays(setting.academy, @steps, day, free_bays - visits.size)
     invariant every later in at..queue.size {
       @logbooks[queue[later]].free_at <= day * minutes_per_day
     }
 
-    if @bays_free_on.size >= hangar.bays {
+    if not is_clear(setting.academy.fleet[aircraft], day, slot.end * minutes_per_day) { continue }
+    if visits.size >= free_bays {
       if @is_due(setting, aircraft) { @waits += 1.0 }
       continue
     }
@@ -199,6 +219,11 @@ fn Draft.choose_aircraft(
       and setting.academy.lessons[number].minutes
         <= @logbooks[aircraft].limit - @logbooks[aircraft].logged
       and schedules[aircraft].has_room_for(setting.academy.lessons[number])
+      and rules.is_clear(
+        setting.academy.fleet[aircraft],
+        setting.academy.lessons[number].start(),
+        setting.academy.lessons[number].end(),
+      )
   }
 
   lesson = setting.academy.lessons[number]
@@ -211,7 +236,9 @@ fn Draft.choose_aircraft(
       :furthest_from_due => @share_left(setting, aircraft)
     }
 
-    if appeal > best_appeal and schedules[aircraft].has_room_for(lesson) {
+    if appeal > best_appeal
+        and schedules[aircraft].has_room_for(lesson)
+        and is_clear(setting.academy.fleet[aircraft], lesson.day, lesson.end()) {
       chosen = aircraft
       best_appeal = appeal
     }

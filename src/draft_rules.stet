@@ -11,9 +11,11 @@ pub spec fn Draft.follows_its_steps(self, academy: Academy, day: Day) -> Bool {
     and (every step in @steps {
       if step is :inspect(_, first) { first <= day }
     })
-    and every later: Day {
+    and every later: Int {
       if day <= later {
-        rules.bays_in_use(academy, @steps, later) == @bays_free_on.count(free_on => free_on > later)
+        rules.bays_in_use(academy, @steps, later)
+          == rules.booked_bays(academy.fleet, later)
+            + @bays_free_on.count(free_on => free_on > later)
       }
     }
 }
@@ -56,7 +58,7 @@ pub spec fn Draft.has_planned(self, setting: Setting, agenda: Agenda) -> Bool {
 }
 
 proof fn returns_are_counted(fleet: [Aircraft]) {
-  claim every day: Day {
+  claim every day: Int {
     fleet.count(aircraft => aircraft.back_on is some(back_on) and day < back_on)
       == fleet
         .filter_map(aircraft => aircraft.back_on.map(back_on => Int(back_on)))
@@ -86,6 +88,11 @@ spec fn can_fly(setting: Setting, earlier: [Step], today: [Step]) -> Bool {
         and lesson < setting.matches.size
         and setting.matches[lesson].has(aircraft)
         and rules.free_at(academy, earlier, aircraft) <= rules.begins(academy, step)
+        and rules.is_clear(
+          academy.fleet[aircraft],
+          rules.begins(academy, step),
+          rules.ends(academy, step),
+        )
         and rules.logged(academy, earlier, aircraft) + flown(academy, today, aircraft)
           <= rules.limit(academy, earlier, aircraft)
     }
@@ -162,7 +169,7 @@ proof fn lands_by(academy: Academy, earlier: [Step], today: [Step], aircraft: In
 proof fn flights_are_logged(setting: Setting, earlier: [Step], today: [Step], logbooks: [Logbook]) {
   require is_in_turn(setting, earlier, today), is_logged(setting.academy, earlier, today, logbooks)
   claim logbooks_cover(setting.academy, earlier + today, logbooks)
-  claim every day: Day {
+  claim every day: Int {
     rules.bays_in_use(setting.academy, earlier + today, day)
       == rules.bays_in_use(setting.academy, earlier, day)
   }

@@ -1,5 +1,6 @@
 // Works out how full a plan leaves the hangar.
 import ./academy { Academy, Day }
+import ./bookings
 import ./calendar
 import ./plan { Step }
 import ./rules
@@ -33,26 +34,76 @@ fn stays_of(academy: Academy, steps: [Step]) -> List<Run> {
 }
 
 pub fn bays_in_use(academy: Academy, stays: [Run], day: Int) -> Int {
-  academy.fleet.count(aircraft => aircraft.back_on is some(back_on) and day < back_on)
-    + stays.count(run => run.first <= day < run.end)
+  bookings.bays_held(academy.fleet, day) + stays.count(run => run.first <= day < run.end)
 }
 
-// What a visit that begins on some day would take, whatever the plan.
-pub data Slot { end: Int }
+// What a visit that begins on some day would take, whatever the plan. Its peaks are its first day,
+// and each later one that has more booked bays than any before. Visits that began earlier only
+// leave, so the hangar is fullest on one of those.
+pub data Slot { end: Int, peaks: List<Peak> }
+pub data Peak { day: Int, booked_bays: Size }
+
+spec fn are_peaks(academy: Academy, peaks: [Peak], first: Int, end: Int) -> Bool {
+  (every peak in peaks {
+    first <= peak.day < end and peak.booked_bays == rules.booked_bays(academy.fleet, peak.day)
+  })
+    and every day in first..end {
+      any peak in peaks {
+        peak.day <= day and rules.booked_bays(academy.fleet, day) <= peak.booked_bays
+      }
+    }
+}
 
 pub spec fn Slot.is_for(self, academy: Academy, day: Day) -> Bool {
-  rules.is_open(academy.hangar, day) and @end == rules.visit_end(academy.hangar, day)
+  rules.is_open(academy.hangar, day)
+    and @end == rules.visit_end(academy.hangar, day)
+    and are_peaks(academy, @peaks, day, @end)
 }
 
-pub fn slot_on(academy: Academy, day: Day) -> Slot? {
+pub fn slot_on(academy: Academy, first: Day) -> Slot? {
   claim if result is some(slot) {
-    slot.is_for(academy, day)
+    slot.is_for(academy, first)
   } else {
-    not rules.is_open(academy.hangar, day)
+    not rules.is_open(academy.hangar, first)
   }
 
-  if not calendar.is_open(academy.hangar, day) { return none }
-  Slot { end: calendar.visit_end(academy.hangar, day) }
+  if not calendar.is_open(academy.hangar, first) { return none }
+  end = calendar.visit_end(academy.hangar, first)
+  var peaks = List<Peak>(), day: Int = first
+  while day < end {
+    invariant first <= day <= end and are_peaks(academy, peaks, first, day)
+
+    booked_bays = bookings.booked_bays(academy.fleet, day)
+    if peaks.all(peak => peak.booked_bays < booked_bays) { peaks.push(Peak { day, booked_bays }) }
+    day = bookings.next_change(academy.fleet, day, end)
+  }
+
+  Slot { end, peaks }
+}
+
+pub proof fn peaks_are_fullest(
+  academy: Academy,
+  steps: [Step],
+  first: Day,
+  slot: Slot,
+  count: Int,
+) {
+  require slot.is_for(academy, first)
+  require every step in steps {
+    if step is :inspect(_, day) { day <= first }
+  }
+
+  claim rules.has_free_bays(academy, steps, first, count) == every peak in slot.peaks {
+    rules.bays_in_use(academy, steps, peak.day) + count <= academy.hangar.bays
+  }
+
+  prove every day in first..slot.end {
+    every peak in slot.peaks {
+      if peak.day <= day and rules.booked_bays(academy.fleet, day) <= peak.booked_bays {
+        rules.bays_in_use(academy, steps, day) <= rules.bays_in_use(academy, steps, peak.day)
+      }
+    }
+  }
 }
 
 // The next day on which an aircraft enters or leaves the hangar, unless `end` comes first.
@@ -65,7 +116,7 @@ fn next_change(academy: Academy, stays: [Run], day: Day, end: Int) -> Int {
     }
   }
 
-  var next = end
+  var next = bookings.next_change(academy.fleet, day, end)
   for aircraft in academy.fleet {
     if aircraft.back_on is some(back_on) and day < back_on { next = min(next, back_on) }
   }

@@ -4,8 +4,17 @@ import dispatch
 from stet import Step, Weekday
 
 
+def _bookings(bookings):
+    return [dispatch.Booking(each.from_, each.back_on, each.needs_bay) for each in bookings]
+
+
 def _fleet(fleet):
-    return [dispatch.Aircraft(a.equipment, a.logged, a.limit, a.interval, a.back_on) for a in fleet]
+    return [
+        dispatch.Aircraft(
+            a.equipment, a.logged, a.limit, a.interval, a.back_on, _bookings(a.bookings)
+        )
+        for a in fleet
+    ]
 
 
 def _lessons(lessons):

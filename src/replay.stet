@@ -1,7 +1,7 @@
 // Carries out a plan step by step, and refuses it if it breaks a rule. The old plan and the new one
 // both come through here, so neither planner has to be trusted.
 import ./academy { Academy, minutes_per_day }
-import ./calendar
+import ./bookings { is_clear }
 import ./occupancy { Run, bays_in_use, stays_follow }
 import ./plan { Logbook, Step }
 import ./rules
@@ -11,6 +11,7 @@ pub table Fault     | text: Str {
   no_such_aircraft  | "the aircraft doesn't exist"
   not_matched       | "the aircraft isn't equipped for the lesson"
   busy              | "the aircraft is in the air or in the hangar"
+  booked            | "the aircraft is booked for other work"
   past_limit        | "the flight would take the aircraft past its inspection limit"
   visit_in_the_past | "the visit is before the first lesson's day, or before an earlier visit"
   visit_too_late    | "the visit is after the last lesson's day"
@@ -54,6 +55,7 @@ fn Progress.fault(self, academy: Academy, matches: [List<Size>], step: Step) -> 
       logbook = @logbooks.get(aircraft) else return :no_such_aircraft
       if not matches[number].has(aircraft) { return :not_matched }
       if logbook.free_at > lesson.start() { return :busy }
+      if not is_clear(academy.fleet[aircraft], lesson.day, lesson.end()) { return :booked }
       if logbook.minutes_left() < lesson.minutes { return :past_limit }
     }
     :inspect(aircraft, day) => {
@@ -65,10 +67,12 @@ fn Progress.fault(self, academy: Academy, matches: [List<Size>], step: Step) -> 
 
       if day > academy.lessons[academy.lessons.size - 1].day { return :visit_too_late }
       if logbook.free_at > day * minutes_per_day { return :busy }
-      if not calendar.is_open(academy.hangar, day) { return :hangar_closed }
 
-      // No visit so far begins after this one, so none of its days is fuller than its first.
-      if bays_in_use(academy, @stays, day) >= academy.hangar.bays { return :hangar_full }
+      slot = occupancy.slot_on(academy, day) else return :hangar_closed
+      if not is_clear(academy.fleet[aircraft], day, slot.end * minutes_per_day) { return :booked }
+      if slot.peaks.any(peak => bays_in_use(academy, @stays, peak.day) >= academy.hangar.bays) {
+        return :hangar_full
+      }
     }
   }
 

@@ -1,4 +1,4 @@
-import ./academy { Hangar }
+import ./academy { Booking, Hangar }
 import ./samples { lesson, trainer }
 
 // Aircraft 2 is in the only bay until day 1, and is the only one that isn't equipped for lesson 3.
@@ -60,4 +60,24 @@ test fault_with_calendar {
   [:inspect(0, 3)]                                     => :hangar_closed
   [:inspect(0, 2), :inspect(1, 4)]                     => :hangar_full
   [:cancel(0), :inspect(0, 2), :cancel(1), :fly(2, 0)] => :busy
+}
+
+// Aircraft 0 is booked for days 3 and 6. The second lesson lands as day 3 begins.
+fn fault_with_bookings(needs_bay: Bool, steps: [Step]) -> Fault? {
+  bookings = [3, 6].map(from => Booking { from, back_on: from + 1, needs_bay })
+  fleet = [trainer(left: 600, bookings: bookings), trainer(left: 600)]
+  lessons = [lesson(0), lesson(2, 23), lesson(2, 23, minutes: 61), lesson(4, 0), lesson(5)]
+  academy = Academy(Hangar { bays: 1, inspection_days: 2 }, fleet, lessons)
+  _ = replay(academy, List.filled(5, [0, 1]), steps) catch refusal { return refusal.fault }
+  none
+}
+
+test fault_with_bookings {
+  true, [:cancel(0), :fly(1, 0), :cancel(2), :fly(3, 0), :cancel(4)] => none
+  false, [:cancel(0), :cancel(1), :fly(2, 0)] => :booked
+  true, [:inspect(0, 1), :inspect(0, 4)]      => :unfinished
+  false, [:inspect(0, 2)]                     => :booked
+  false, [:inspect(1, 2)]                     => :unfinished
+  true, [:inspect(1, 2)]                      => :hangar_full
+  true, [:inspect(1, 5)]                      => :hangar_full
 }

@@ -140,6 +140,10 @@ pub spec fn is_clear(aircraft: Aircraft, start: Int, end: Int) -> Bool {
   }
 }
 
+pub spec fn is_booked(aircraft: Aircraft, day: Int) -> Bool {
+  any booking in aircraft.bookings { booking.from <= day < booking.back_on }
+}
+
 pub spec fn holds_booked_bay(aircraft: Aircraft, day: Int) -> Bool {
   any booking in aircraft.bookings { booking.needs_bay and booking.from <= day < booking.back_on }
 }
@@ -155,8 +159,14 @@ pub spec fn bays_held(fleet: [Aircraft], day: Int) -> Int {
 }
 
 pub spec fn bays_in_use(academy: Academy, steps: [Step], day: Int) -> Int {
-  academy.fleet.count(aircraft => aircraft.back_on is some(back_on) and day < back_on)
-    + steps.count(step => is_in_hangar(academy, step, day))
+  bays_held(academy.fleet, day) + steps.count(step => is_in_hangar(academy, step, day))
+}
+
+// True if there's room for this many more visits that begin on the day `first`.
+pub spec fn has_free_bays(academy: Academy, steps: [Step], first: Int, count: Int) -> Bool {
+  every day in first..visit_end(academy.hangar, first) {
+    bays_in_use(academy, steps, day) + count <= academy.hangar.bays
+  }
 }
 
 // How many of the days in `first..end` have every bay taken. With no bays, they all do.
@@ -191,6 +201,7 @@ pub spec fn is_allowed(
       and number < matches.size
       and matches[number].has(aircraft)
       and free_at(academy, earlier, aircraft) <= begins(academy, step)
+      and is_clear(academy.fleet[aircraft], begins(academy, step), ends(academy, step))
       and logged(academy, earlier, aircraft) + academy.lessons[number].minutes
         <= limit(academy, earlier, aircraft)
     :inspect(aircraft, day) => aircraft < academy.fleet.size
@@ -200,8 +211,9 @@ pub spec fn is_allowed(
         if other is :inspect(_, other_day) { other_day <= day }
       })
       and free_at(academy, earlier, aircraft) <= begins(academy, step)
+      and is_clear(academy.fleet[aircraft], begins(academy, step), ends(academy, step))
       and is_open(academy.hangar, day)
-      and bays_in_use(academy, earlier, day) < academy.hangar.bays
+      and has_free_bays(academy, earlier, day, 1)
   }
 }
 
@@ -279,6 +291,17 @@ spec fn gives_visits_their_days(academy: Academy, steps: [Step]) -> Bool {
   }
 }
 
+// No minute of a flight or a visit is on a day that its aircraft is booked for.
+spec fn honors_bookings(academy: Academy, steps: [Step]) -> Bool {
+  every step in steps {
+    every aircraft, craft in academy.fleet {
+      every minute in begins(academy, step)..ends(academy, step) {
+        not (occupies(step, aircraft) and is_booked(craft, minute.floor_div(minutes_per_day)))
+      }
+    }
+  }
+}
+
 pub spec fn does_no_harm(academy: Academy, matches: [List<Size>], steps: [Step]) -> Bool {
   stays_within_limits(academy, steps)
     and never_overbooks(academy, steps)
@@ -287,6 +310,7 @@ pub spec fn does_no_harm(academy: Academy, matches: [List<Size>], steps: [Step])
     and only_flies_matches(matches, steps)
     and only_visits_in_term(academy, steps)
     and gives_visits_their_days(academy, steps)
+    and honors_bookings(academy, steps)
 }
 
 proof fn open_days_are_counted(hangar: Hangar, day: Int, count: Int) {
@@ -308,9 +332,6 @@ proof fn hangar_has_room(academy: Academy, matches: [List<Size>], steps: [Step],
   earlier = steps[..steps.size - 1]
   hangar_has_room(academy, matches, earlier, day)
   prove is_allowed(academy, matches, earlier, last)
-  if last is :inspect(_, first) and first <= day {
-    prove bays_in_use(academy, earlier, day) <= bays_in_use(academy, earlier, first)
-  }
 }
 
 proof fn lessons_come_in_turn(academy: Academy, matches: [List<Size>], steps: [Step], lesson: Int) {

@@ -1,6 +1,7 @@
 // Builds small academies for the tests.
 import ./academy {
-  Academy, Aircraft, Bookings, Day, Hangar, Lesson, Minutes, Span, Weekday, minutes_per_day,
+  Academy, Aircraft, Booking, Bookings, Day, Hangar, Lesson, Minutes, Span, Weekday,
+  minutes_per_day,
 }
 
 // An aircraft that has logged 1,000 minutes, and has `left` more before it's due.
@@ -27,7 +28,10 @@ pub data DrawnAircraft {
   interval: Several,
   whole_days: Few?,  // These are added to its limit and its interval, so it can fly long lessons.
   back_on: Few?,
+  bookings: [DrawnBooking?; 2],
 }
+
+pub data DrawnBooking { gap: Several, extra_days: Few, needs_bay: Bool }
 
 pub data DrawnLesson { needs_ifr: Bool, day: Several, slot: Few, length: Few, whole_days: Few? }
 
@@ -50,7 +54,18 @@ pub fn DrawnAcademy.academy(self) -> Academy {
   var fleet = List<Aircraft>(), free_bays = @bays
   for number, drawn in @fleet {
     starts_in_hangar = drawn.back_on is not none and free_bays > 0
-    if starts_in_hangar { free_bays -= 1 }
+    var bookings = List<Booking>(), free_on: Day = drawn.back_on else 0
+    for booking in drawn.bookings.filter_map(booking => booking) {
+      from = free_on + booking.gap
+      free_on = from + 1 + booking.extra_days
+      bookings.push(Booking {
+        from,
+        back_on: free_on,
+        needs_bay: booking.needs_bay and free_bays > 0,
+      })
+    }
+
+    if starts_in_hangar or bookings.any(booking => booking.needs_bay) { free_bays -= 1 }
     long_haul = (drawn.whole_days else 0) * minutes_per_day
     fleet.push(Aircraft {
       registration: "ET-{number}",
@@ -59,6 +74,7 @@ pub fn DrawnAcademy.academy(self) -> Academy {
       limit: 970 + number + 30 * drawn.half_hours_left + long_haul,  // It may be overdue.
       interval: 30 + 45 * drawn.interval + long_haul,
       back_on: if starts_in_hangar { drawn.back_on } else { none },
+      bookings,
     })
   }
 

@@ -2,6 +2,7 @@
 // and keeps the best of the results. It can also look ahead, and judge each result by the lessons
 // that it would go on to cancel.
 import ./academy { Academy, Day }
+import ./bookings
 import ./calendar
 import ./draft { Agenda, Draft, EarlyVisits, Order, Preference, Setting, Tactic }
 import ./occupancy
@@ -175,7 +176,8 @@ fn next_agenda(academy: Academy, beam: [Draft], done: Agenda) -> Agenda? {
   }
 
   lesson_day = (try academy.lessons.get(done.end_lesson)).day
-  var day: Int = if done.slot is none { done.day + 1 } else { lesson_day }
+  var day = bookings.next_change(academy.fleet, done.day, lesson_day)
+  if done.slot is none { day = done.day + 1 }
   for draft in beam {
     for logbook in draft.logbooks {
       if logbook.free_day() > done.day { day = min(day, logbook.free_day()) }

@@ -1,4 +1,4 @@
-import ./academy { Hangar, Lesson, minutes_per_day }
+import ./academy { Booking, Hangar, Lesson, minutes_per_day }
 import ./old_module
 import ./replay { replay }
 import ./samples { DrawnAcademy, lesson, trainer }
@@ -98,6 +98,15 @@ test "an aircraft that's due on a closed day goes in on the next open one, which
   hangar = Hangar { bays: 1, inspection_days: 2, closed_weekdays: [:sunday], closed_dates: [4] }
   academy = Academy(hangar, [trainer(left: 0)], [lesson(3), lesson(2_932_896)])
   expected: List<Step> = [:cancel(0), :inspect(0, 5), :fly(1, 0)]
+  expect stagger(academy, old_module.matches(academy)) == expected
+  expect old_module.least_flown_plan(academy) == expected
+}
+
+test "a visit waits for a booking that ends years from any lesson, and doesn't hold up the next" {
+  away = Booking { from: 1, back_on: 1_000_000, needs_bay: false }
+  fleet = [trainer(left: 0, bookings: [away]), trainer(left: 10)]
+  academy = Academy(Hangar { bays: 1, inspection_days: 2 }, fleet, [lesson(0), lesson(2_000_000)])
+  expected: List<Step> = [:inspect(1, 0), :cancel(0), :inspect(0, 1_000_000), :fly(1, 0)]
   expect stagger(academy, old_module.matches(academy)) == expected
   expect old_module.least_flown_plan(academy) == expected
 }
