@@ -181,10 +181,39 @@ pub fn FullDays.new(academy: Academy, steps: [Step], first_day: Day, last_day: D
 }
 
 // How many of these days are in `first..end`.
-pub fn FullDays.count(self, first: Int, end: Int) -> Int {
+fn FullDays.count(self, first: Int, end: Int) -> Int {
   claim result == overlap(@runs, first, end)
 
   @runs.sum(run => max(0, min(run.end, end) - max(run.first, first)))
+}
+
+// The same, leaving out the days of this aircraft's own bookings.
+pub fn FullDays.wait_of(
+  self,
+  academy: Academy,
+  steps: [Step],
+  aircraft: Size,
+  first: Int,
+  end: Int,
+) -> Int {
+  proved require every from: Int, to: Int {
+    if first <= from and to <= end {
+      overlap(@runs, from, to) == rules.full_days(academy, steps, from, to)
+    }
+  }
+
+  claim result == rules.waiting_days(academy, steps, aircraft, first, end)
+
+  var total = 0, day = first
+  while bookings.next_booking(academy.fleet[aircraft], day) is some(next) and next.from < end {
+    invariant first <= day
+      and total == rules.waiting_days(academy, steps, aircraft, first, min(day, end))
+
+    total += @count(day, next.from)
+    day = next.back_on
+  }
+
+  total + @count(day, end)
 }
 
 proof fn runs_add_up(academy: Academy, steps: [Step], from: Int, to: Int, day: Int, is_full: Bool) {

@@ -174,6 +174,20 @@ pub spec fn full_days(academy: Academy, steps: [Step], first: Int, end: Int) -> 
   range_list(first, end).count(day => bays_in_use(academy, steps, day) >= academy.hangar.bays)
 }
 
+// How many of those days aren't in one of this aircraft's own bookings.
+pub spec fn waiting_days(
+  academy: Academy,
+  steps: [Step],
+  aircraft: Int,
+  first: Int,
+  end: Int,
+) -> Int {
+  craft = academy.fleet.get(aircraft) else return 0
+  range_list(first, end).count(
+    day => bays_in_use(academy, steps, day) >= academy.hangar.bays and not is_booked(craft, day)
+  )
+}
+
 // True if there's a row for each lesson, and each names only aircraft of the fleet.
 pub spec fn matches_fit(academy: Academy, matches: [List<Size>]) -> Bool {
   matches.size == academy.lessons.size and every row in matches {

@@ -26,6 +26,7 @@ pub data Tally {
   // The day when each visit fell due, and then each aircraft that's still due when the plan ends.
   // An inspection that's done early falls due on the day that it's done.
   due_days: List<Int> = [],
+  still_due: List<Size> = [],  // those last aircraft
   days_waited: Int = 0,  // This includes the aircraft that are still waiting when the plan ends.
 }
 
@@ -58,16 +59,18 @@ pub spec fn Tally.lists(self, academy: Academy, steps: [Step]) -> Bool {
     and every at, step in steps { @has_row(academy, steps[..at], step) }
 }
 
-// True if each wait counts just the days on which every bay is taken, from the day of falling due
-// until the visit, or else until `end`.
+// True if each wait counts just the days on which every bay is taken and its aircraft isn't booked,
+// from the day of falling due until the visit, or else until `end`.
 spec fn Tally.counts_full_days(self, academy: Academy, steps: [Step], end: Int) -> Bool {
-  @visits.size <= @due_days.size
+  @visits.size + @still_due.size == @due_days.size
     and (every at, visit in @visits {
-      visit.days_waited == rules.full_days(academy, steps, @due_days[at], visit.day)
+      visit.days_waited
+        == rules.waiting_days(academy, steps, visit.aircraft, @due_days[at], visit.day)
     })
     and @days_waited
-      == @visits.sum(visit => visit.days_waited)
-        + @due_days[@visits.size..].sum(due => rules.full_days(academy, steps, due, end))
+      == @visits.sum(visit => visit.days_waited) + range_list(0, @still_due.size).sum(
+        at => rules.waiting_days(academy, steps, @still_due[at], @due_days[@visits.size + at], end)
+      )
 }
 
 pub fn Tally.new(academy: Academy, matches: [List<Size>], replay: Replay) -> Tally {
@@ -81,7 +84,7 @@ pub fn Tally.new(academy: Academy, matches: [List<Size>], replay: Replay) -> Tal
       and row.has(flight.aircraft)
   }
 
-  // No day with a free bay is reported as a wait for one, and no day without is left out.
+  // No day with a free bay is reported as a wait for one, and only booked days are left out.
   claim if academy.lessons.last() is some(last) {
     result.counts_full_days(academy, replay.steps, last.day + 1)
   } else {
@@ -105,7 +108,7 @@ pub fn Tally.new(academy: Academy, matches: [List<Size>], replay: Replay) -> Tal
     invariant rules.logbooks_follow(academy, replay.steps[..at], logbooks)
     invariant tally.lists(academy, replay.steps[..at])
     invariant tally.counts_full_days(academy, replay.steps, last_day + 1)
-    invariant tally.due_days.size == tally.visits.size
+    invariant tally.still_due.is_empty()
     invariant every since in due_since { (since else first_day) >= first_day }
 
     prove rules.is_allowed(academy, matches, replay.steps[..at], step)
@@ -125,7 +128,7 @@ pub fn Tally.new(academy: Academy, matches: [List<Size>], replay: Replay) -> Tal
         edit logbook = logbooks[aircraft]
         end = calendar.visit_end(academy.hangar, day)
         due_day = due_since[aircraft].take() else day
-        days_waited = full_days.count(due_day, day)
+        days_waited = full_days.wait_of(academy, replay.steps, aircraft, due_day, day)
         minutes_left = logbook.minutes_left()
         tally.visits.push(Visit {
           aircraft,
@@ -143,12 +146,13 @@ pub fn Tally.new(academy: Academy, matches: [List<Size>], replay: Replay) -> Tal
     }
   }
 
-  for since in due_since {
+  for aircraft, since in due_since {
     invariant tally.counts_full_days(academy, replay.steps, last_day + 1)
 
     if since is some(due_day) {
       tally.due_days.push(due_day)
-      tally.days_waited += full_days.count(due_day, last_day + 1)
+      tally.still_due.push(aircraft)
+      tally.days_waited += full_days.wait_of(academy, replay.steps, aircraft, due_day, last_day + 1)
     }
   }
 

@@ -1,4 +1,4 @@
-import ./academy { Hangar }
+import ./academy { Booking, Hangar }
 import ./samples { lesson, trainer }
 
 test "a tally has each flight, visit and cancellation, and counts the waits for a bay" {
@@ -39,6 +39,22 @@ test "with no bays every day is a wait, even through a gap of thousands of years
   academy = Academy(Hangar { bays: 0, inspection_days: 2 }, [trainer(left: 0)], lessons)
   done = replay.replay(academy, [[0], [0]], [:cancel(0), :cancel(1)])
   expect Tally(academy, [[0], [0]], done).days_waited == 3_652_425
+}
+
+test "a booked bay is taken, closed or not, but an aircraft doesn't wait during its own booking" {
+  own = [Booking { from: -1, back_on: 1 }, Booking { from: 4, back_on: 6, needs_bay: false }]
+  fleet = [
+    trainer(left: 0, bookings: own),
+    trainer(left: 600, bookings: [Booking { from: 2, back_on: 8 }]),
+  ]
+  hangar = Hangar { bays: 1, inspection_days: 2, closed_weekdays: [:sunday] }
+  academy = Academy(hangar, fleet, [lesson(0), lesson(8)])
+  var steps: List<Step> = [:cancel(0), :cancel(1)]
+  if each(false, true) { steps.insert(1, :inspect(0, 8)) }
+
+  // It waits on days 2, 3, 6 and 7.
+  tally = Tally(academy, [[0], [0]], replay.replay(academy, [[0], [0]], steps))
+  expect tally.due_days == [0] and tally.days_waited == 4
 }
 
 fn worst_week_of(due_days: [Int]) -> Int { Tally { due_days }.worst_week() }
