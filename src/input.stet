@@ -2,7 +2,9 @@
 import json { Json }
 import time
 import unicode
-import ./academy { Academy, Aircraft, Hangar, Lesson, Minutes, Span, Weekday }
+import ./academy {
+  Academy, Aircraft, Booking, Bookings, Day, Hangar, Lesson, Minutes, Span, Weekday,
+}
 
 type Name = Text where not it.is_blank(), "can't be blank"
 
@@ -22,7 +24,10 @@ data AircraftEntry {
   limit_minutes: Minutes,
   interval_minutes: Span,
   back_on: time.Date?,
+  bookings: List<BookingEntry> = [],
 }
+
+data BookingEntry { from: time.Date, back_on: time.Date, needs_bay: Bool = true }
 
 data LessonEntry { id: Name, date: time.Date, start: Start, minutes: Span, needs: List<Name> = [] }
 type Start = time.TimeOfDay where it.second == 0 and it.ms == 0, "has to be a whole minute"
@@ -45,7 +50,33 @@ fn HangarEntry.hangar(self) -> Hangar {
   }
 }
 
-fn AircraftEntry.aircraft(self) -> Aircraft {
+// Leaves out those that are over by `first_day`, which is the first lesson's.
+fn AircraftEntry.current_bookings(self, first_day: Day?) -> Bookings {
+  var current = List<Booking>()
+  for entry in @bookings.sorted_by(entry => entry.from) {
+    (from, back_on) = (entry.from.day_number(), entry.back_on.day_number())
+    if back_on <= from { fail @refusal(entry, "doesn't end after it begins") }
+    if first_day is some(day) and back_on <= day { continue }
+
+    if @back_on is some(date) and entry.from < date {
+      fail @refusal(entry, "begins before it's back from the hangar")
+    }
+
+    if current.last() is some(last) and from < last.back_on {
+      fail @refusal(entry, "overlaps another")
+    }
+
+    current.push(Booking { from, back_on, needs_bay: entry.needs_bay })
+  }
+
+  current
+}
+
+fn AircraftEntry.refusal(self, booking: BookingEntry, problem: Str) -> Invalid {
+  Invalid { message: "aircraft {@registration} has a booking from {booking.from} that {problem}" }
+}
+
+fn AircraftEntry.aircraft(self, first_day: Day?) -> Aircraft {
   Aircraft {
     registration: @registration,
     equipment: @equipment.map(name => copy name),
@@ -53,6 +84,7 @@ fn AircraftEntry.aircraft(self) -> Aircraft {
     limit: @limit_minutes,
     interval: @interval_minutes,
     back_on: @back_on.map(date => date.day_number()),
+    bookings: @current_bookings(first_day),
   }
 }
 
@@ -78,8 +110,9 @@ fn refuse_repeats(kind: Str, names: [Text]) {
 pub fn parse(source: [u8]) -> Academy {
   file = json.decode_strict<AcademyFile>(source) catch e { fail Invalid { message: "{e}" } }
   hangar = file.hangar.hangar()
-  fleet = file.aircraft.map(entry => entry.aircraft())
   lessons = file.lessons.map(entry => entry.lesson())
+  first_day = lessons.map(lesson => lesson.day).min()
+  fleet = file.aircraft.map(entry => entry.aircraft(first_day))
 
   refuse_repeats("aircraft", fleet.map(aircraft => aircraft.registration))
   refuse_repeats("lesson", lessons.map(lesson => lesson.id))

@@ -77,3 +77,45 @@ test "weekdays have to be known, and can't all be closed" {
     message: "the hangar is closed on all seven weekdays",
   }
 }
+
+// Books an aircraft between days of January. The lessons are on the 10th and the 11th, and ET-AAA
+// is in the only bay until the 12th.
+fn with_bookings(registration: Str, days: [(Int, Int)]) -> Text {
+  entries = days.map(
+    ((
+      from,
+      back_on,
+    )) => "\{\"from\": \"1970-01-{from.zero_pad(2)}\", \"back_on\": \"1970-01-{back_on.zero_pad(2)}\"}"
+  )
+  sample
+    .replace("01-01", "01-10")
+    .replace("01-02", "01-11")
+    .replace("01-03", "01-12")
+    .replace("{registration}\"", "{registration}\", \"bookings\": [{entries.join(", ")}]")
+}
+
+test "bookings are put in order, and old ones are left out" {
+  source = with_bookings("ET-AAB", [(14, 15), (2, 10), (12, 14)])
+  expect parse(source.replace(`15"`, `15", "needs_bay": false`)).fleet[1].bookings == [
+    Booking { from: 11, back_on: 13, needs_bay: true },
+    Booking { from: 13, back_on: 14, needs_bay: false },
+  ]
+}
+
+fn booking_complaint(registration: Str, days: [(Int, Int)]) -> Text {
+  _ = parse(with_bookings(registration, days)) catch e {
+    return e.message.trim_prefix("aircraft {registration} has a booking from ")
+  }
+
+  "accepted"
+}
+
+test booking_complaint {
+  "ET-AAA", [(12, 13), (1, 10), (2, 9)] => "accepted"
+  "ET-AAB", [(20, 20)]                  => "1970-01-20 that doesn't end after it begins"
+  "ET-AAB", [(3, 2)]                    => "1970-01-03 that doesn't end after it begins"
+  "ET-AAB", [(22, 23), (20, 25)]        => "1970-01-22 that overlaps another"
+  "ET-AAB", [(20, 21), (20, 21)]        => "1970-01-20 that overlaps another"
+  "ET-AAA", [(11, 13)]                  => "1970-01-11 that begins before it's back from the hangar"
+  "ET-AAB", [(10, 11)]                  => "bookings need more bays than the hangar has on 1970-01-10"
+}

@@ -42,6 +42,28 @@ test "input that's missing or wrong is refused" with scenarios {
   })
 }
 
+const double_booked = `
+  {
+    "hangar": {"bays": 1, "inspection_days": 2},
+    "aircraft": [
+      {"registration": "ET-AAA", "logged_minutes": 9000, "limit_minutes": 12000,
+       "interval_minutes": 6000, "bookings": [{"from": "2027-01-12", "back_on": "2027-01-15"}]},
+      {"registration": "ET-AAB", "logged_minutes": 9000, "limit_minutes": 12000,
+       "interval_minutes": 6000, "bookings": [{"from": "2027-01-14", "back_on": "2027-01-16"}]}
+    ],
+    "lessons": [{"id": "mon", "date": "2027-01-11", "start": "08:00", "minutes": 60}]
+  }
+  `
+
+test "bookings that need more bays than there are get no report" with scenarios {
+  with_tool(() => {
+    expect run_command("", input: double_booked) == CommandResult {
+      exit_code: 2,
+      stderr: "stagger: bookings need more bays than the hangar has on 2027-01-14\n",
+    }
+  })
+}
+
 test "a beam has to hold at least one draft" with scenarios {
   with_tool(() => {
     expect run_command("--beam-width 0 week.json").exit_code == 2

@@ -102,12 +102,18 @@ class Logbook:
         self.equipment, self.reserve = names(aircraft, "equipment"), term.reserve(aircraft)
         back_on = day_of(aircraft["back_on"]) if "back_on" in aircraft else term.days.start
         self.free_at = max(back_on, term.days.start) * DAY
-        self.hangar_days = list(range(term.days.start, back_on))
+        self.held_days = list(range(term.days.start, back_on))  # in a bay, but not for a visit
+        self.booked_days, self.visits = set(), []
+        for booking in aircraft.get("bookings", []):
+            days = range(max(term.days.start, day_of(booking["from"])), day_of(booking["back_on"]))
+            self.booked_days.update(days)
+            if booking.get("needs_bay", True):
+                self.held_days += days
         self.due_day, self.waits, self.states, self.unflown = None, [], [], 0
 
         self.note_state(since=0)
         for event in events:
-            assert self.free_at <= event.start, event
+            assert self.free_at <= event.start and self.is_clear(event.start, event.end), event
             self.free_at = event.end
             if event.lesson:
                 self.fly(event)
@@ -120,6 +126,9 @@ class Logbook:
 
     def left(self):
         return self.limit - self.logged
+
+    def is_clear(self, start, end):
+        return self.booked_days.isdisjoint(range(start // DAY, -(-end // DAY)))
 
     def note_state(self, since):
         self.states.append(State(since, self.free_at, self.left()))
@@ -135,7 +144,7 @@ class Logbook:
         days = range(event.start // DAY, event.end // DAY)
         length, waited, *minutes = event.numbers
         assert (length, minutes) == (len(days), [self.logged, self.left()]), event
-        self.hangar_days += days
+        self.visits.append(days)
         self.waits.append(Wait(self.due_day or days.start, days.start, waited))
         self.unflown += max(0, self.left())
         self.limit, self.due_day = self.logged + interval, None
@@ -146,7 +155,7 @@ class Logbook:
     def has_room_for(self, start, end):
         """Could it fly such a lesson as well as the others that it has that day?"""
         midnight = (start // DAY + 1) * DAY
-        is_idle = self.state_before(end).free_at <= start
+        is_idle = self.state_before(end).free_at <= start and self.is_clear(start, end)
         return is_idle and self.state_before(midnight).left >= end - start
 
 
@@ -197,14 +206,24 @@ def audit_cancellations(term, canceled, logbooks):
 
 def audit_hangar(term, logbooks):
     """Returns the days that the aircraft spent waiting for a bay."""
-    bays_in_use = Counter(day for book in logbooks for day in book.hangar_days)
+    taken_since = defaultdict(list)  # when each of a day's bays was spoken for
+    for book in logbooks:
+        for since, days in [(0, book.held_days), *((days.start, days) for days in book.visits)]:
+            for day in days:
+                taken_since[day].append(since)
+
+    bays_in_use = Counter({day: len(taken) for day, taken in taken_since.items()})
     assert max(bays_in_use.values(), default=0) <= term.hangar["bays"]
 
     def visit_fits(book, first):
+        """A visit that began later is no reason to have kept this one out."""
+        days = term.visit_days(first)
+        fullest = max(sum(since <= first for since in taken_since[day]) for day in days)
         return (
             term.is_open(first)
             and book.state_before(first * DAY).free_at <= first * DAY
-            and all(bays_in_use[day] < term.hangar["bays"] for day in term.visit_days(first))
+            and book.is_clear(days.start * DAY, days.stop * DAY)
+            and fullest < term.hangar["bays"]
         )
 
     total = 0
@@ -213,7 +232,8 @@ def audit_hangar(term, logbooks):
             full_days = 0
             for day in term.days_of(wait):
                 assert not visit_fits(book, day), wait
-                full_days += bays_in_use[day] == term.hangar["bays"]
+                is_full = bays_in_use[day] == term.hangar["bays"]
+                full_days += is_full and day not in book.booked_days
             assert wait.printed in (None, full_days), wait
             total += full_days
     return total

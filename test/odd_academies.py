@@ -4,7 +4,9 @@
 import random
 import sys
 import unittest
+from collections import Counter
 from datetime import date, timedelta
+from itertools import pairwise
 from pathlib import Path
 
 sys.dont_write_bytecode = True
@@ -25,6 +27,10 @@ def trainer(left, interval=600, logged=1000, **more):
 
 def lesson(day, start="08:00", minutes=60, **more):
     return {"date": on(day), "start": start, "minutes": minutes, **more}
+
+
+def booking(first, end, **more):
+    return {"from": on(first), "back_on": on(end), **more}
 
 
 def academy(fleet, lessons, bays=1, inspection_days=2, **closed):
@@ -72,6 +78,17 @@ def with_drawn_calendar(school, rng):
     days = range(-3, 12 * spacing + 6)
     school["hangar"]["closed_weekdays"] = rng.choices(WEEKDAYS, k=rng.choice([0, 1, 2, 6]))
     school["hangar"]["closed_dates"] = list(map(on, rng.choices(days, k=rng.choice([0, 2, 12]))))
+
+    held = Counter(d for each in school["aircraft"] for d in days if on(d) < each.get("back_on", ""))
+    for aircraft in school["aircraft"]:
+        aircraft["bookings"] = [booking(-9, 0)]  # This one is old, so it may clash.
+        for first, end in pairwise(sorted(rng.sample(days, rng.choice([0, 2, 6])))):
+            if on(first) >= aircraft.get("back_on", "") and rng.random() < 0.6:
+                has_bay = all(held[day] < school["hangar"]["bays"] for day in range(first, end))
+                needs_bay = has_bay and rng.random() < 0.7
+                held.update(range(first, end) if needs_bay else [])
+                aircraft["bookings"].append(booking(first, end, needs_bay=needs_bay))
+        rng.shuffle(aircraft["bookings"])
     return school
 
 
@@ -91,6 +108,11 @@ def dispatched(school):
             limit=each["limit_minutes"],
             interval=each["interval_minutes"],
             back_on=day_of(each["back_on"]) if "back_on" in each else None,
+            bookings=[
+                dispatch.Booking(day_of(own["from"]), day_of(own["back_on"]), own["needs_bay"])
+                for own in each.get("bookings", [])
+                if own["back_on"] > lessons[0]["date"]
+            ],
         )
         for each in school["aircraft"]
     ]
