@@ -55,6 +55,12 @@ pub type Academy {
   // Both planners rely on the lessons being in order.
   claim @lessons.sorted((a, b) => starts_before(a, b))
 
+// True if there are closed days or bookings to plan around.
+pub fn Academy.has_calendar(self) -> Bool {
+  @hangar.closed_weekdays.size + @hangar.closed_dates.size > 0
+    or @fleet.any(aircraft => aircraft.bookings.size > 0)
+}
+
 pub spec fn starts_before(a: Lesson, b: Lesson) -> Bool {
   a.day < b.day or (a.day == b.day and a.minute < b.minute)
 }

@@ -10,6 +10,7 @@ import ./input
 import ./old_module { OldModule }
 import ./report
 import ./search
+import ./rules
 
 // Assigns training aircraft to lessons so that their inspections fall due at different times.
 data Options {
@@ -55,9 +56,17 @@ fn run(options: Options) {
         and steps == proposed)
   }
 
-  // The second search is made only if the first has lost, and always before the old plan is kept.
-  claim before search.search_further(_, _, _) {
-    last compare returned compared and compared.keeps_old_plan
+  // The second search is made only if the first has lost, or has canceled a lesson with closed days
+  // or bookings to plan around. It's always made before the old plan is kept, and costs no lesson.
+  claim before search.search_further(academy, _, _, _) {
+    last compare returned compared
+      and (compared.keeps_old_plan
+        or (academy.has_calendar() and rules.cancellations(compared.new_plan.steps) > 0))
+  }
+
+  claim before report.write(_, _, reported) {
+    last search.stagger returned steps
+      and rules.cancellations(reported.new_plan.steps) <= rules.cancellations(steps)
   }
 
   claim before report.write(_, _, reported) {
@@ -84,9 +93,16 @@ fn run(options: Options) {
   proposed = search.stagger(academy, matches, options.beam_width)
   old_answer = ask_old_module(academy)
   var comparison = compare(academy, matches, old_answer, proposed)
+  at_risk = search.lessons_at_risk(academy, matches, proposed)
   if comparison.keeps_old_plan {
-    further = search.search_further(academy, matches, options.beam_width)
+    further = search.search_further(academy, matches, options.beam_width, at_risk)
     comparison = compare(academy, matches, old_answer, further)
+  } else if not at_risk.is_empty() and options.beam_width > 1 {
+    // Half of the width keeps the run well within three times as long as the first search alone.
+    further = search.search_further(academy, matches, options.beam_width / 2, at_risk)
+    if further.count(step => step is :cancel(_)) < comparison.new_plan.cancellations() {
+      comparison = compare(academy, matches, old_answer, further)
+    }
   }
 
   output = report.write(academy, matches, comparison)

@@ -217,11 +217,25 @@ fn best_steps(setting: Setting, rounds: [Round]) -> List<Step> {
   steps
 }
 
+// The backlog from a shutdown or a long booking takes weeks of early visits to avoid. So the look
+// ahead is longer while this many lessons are at risk within so many days. These were tuned on
+// made-up terms. A longer look did worse, and one that's always this long wastes many minutes.
+const backlog_lessons = 8
+const backlog_notice = 35
+const backlog_look = 23
+
+fn backlog_is_near(at_risk: [Day], today: Day) -> Bool {
+  next = at_risk.partition_point(day => day < today)
+  at_risk.get(next + backlog_lessons - 1) is some(day) and day <= today + backlog_notice
+}
+
+// `at_risk` has the day of each lesson that an earlier search canceled, in order.
 pub fn stagger(
   academy: Academy,
   matches: [List<Size>],
   width: Width = default_width,
   days_ahead: Size = 0,
+  at_risk: [Day] = [],
 ) -> List<Step> {
   proved require rules.matches_fit(academy, matches)
   claim never panics
@@ -244,8 +258,12 @@ pub fn stagger(
     }
 
     var best = extend(setting, beam, agenda)
-    if days_ahead > 0 { best = look_ahead(setting, best, agenda, days_ahead) }
-    best.truncate(width)
+
+    // Half of the beam pays for looking up to twice as far.
+    looks_further = width > 1 and days_ahead < backlog_look and backlog_is_near(at_risk, agenda.day)
+    look = if looks_further { min(2 * days_ahead + 1, backlog_look) } else { days_ahead }
+    if look > 0 { best = look_ahead(setting, best, agenda, look) }
+    best.truncate(if looks_further { width / 2 } else { width })
     rounds.push(Round { agenda, choices: best.map(candidate => candidate.choice) })
     beam = best.map(candidate => candidate.draft)
     agenda = next_agenda(academy, beam, agenda) else break
@@ -254,9 +272,29 @@ pub fn stagger(
   best_steps(setting, rounds)
 }
 
+// The days of the lessons that these steps cancel, if closed days or bookings may be to blame.
+pub fn lessons_at_risk(academy: Academy, matches: [List<Size>], steps: [Step]) -> List<Day> {
+  claim result.is_empty() or (academy.has_calendar() and rules.cancellations(steps) > 0)
+
+  var days = List<Day>()
+  if not academy.has_calendar() { return days }
+  for step in steps {
+    if step is :cancel(number) and not matches[number].is_empty() {
+      days.push(academy.lessons[number].day)
+    }
+  }
+
+  days
+}
+
 // A search for when `stagger` has canceled too many lessons. It trades width for a look ahead, so
 // that it tries at most three times as many days as a full beam of this width does.
-pub fn search_further(academy: Academy, matches: [List<Size>], width: Width) -> List<Step> {
+pub fn search_further(
+  academy: Academy,
+  matches: [List<Size>],
+  width: Width,
+  at_risk: [Day],
+) -> List<Step> {
   proved require rules.matches_fit(academy, matches)
   claim never panics
   claim terminates
@@ -265,5 +303,5 @@ pub fn search_further(academy: Academy, matches: [List<Size>], width: Width) -> 
   // A wide enough beam becomes a look of 11 to 47 days, which reaches well past the end of a visit.
   // Any longer would be too slow beside a first search whose beam never filled.
   narrowing = min(width, (academy.hangar.inspection_days / 2 + 1).clamp(4, 16))
-  stagger(academy, matches, width / narrowing, days_ahead: 3 * narrowing - 1)
+  stagger(academy, matches, width / narrowing, days_ahead: 3 * narrowing - 1, at_risk: at_risk)
 }
