@@ -77,6 +77,25 @@ const cautious = Tactic {
   preference: :furthest_from_due,
 }
 
+// False if the hangar is closed, or bookings leave no bay for a visit.
+fn takes_visits(academy: Academy, agenda: Agenda) -> Bool {
+  agenda.slot is some(slot) and slot.peaks.all(peak => peak.booked_bays < academy.hangar.bays)
+}
+
+// A fleet may only run out late in a long shutdown, when it's too late to inspect it. So a forecast
+// that has run into one goes on until it ends, or until every trial has met a backlog.
+fn must_look_on(
+  academy: Academy,
+  trials: [Draft],
+  today: Agenda,
+  reached: Agenda,
+  canceled_so_far: Int,
+) -> Bool {
+  takes_visits(academy, today)
+    and not takes_visits(academy, reached)
+    and trials.any(trial => trial.cancellations < canceled_so_far + backlog_lessons)
+}
+
 // Returns how many lessons each candidate would have canceled after some more days of caution.
 // Only days that need planning count.
 fn forecast(setting: Setting, candidates: [Candidate], today: Agenda, days: Size) -> List<Int> {
@@ -84,8 +103,10 @@ fn forecast(setting: Setting, candidates: [Candidate], today: Agenda, days: Size
   proved require every candidate in candidates { candidate.draft.has_planned(setting, today) }
   claim result.size == candidates.size
 
-  var trials = candidates.map(candidate => candidate.draft), agenda = today
-  for _ in 0..days {
+  so_far = (candidates.first() else return []).draft.cancellations
+  var trials = candidates.map(candidate => candidate.draft), agenda = today, days_left = days
+  while days_left > 0 or must_look_on(setting.academy, trials, today, agenda, so_far) {
+    if days_left > 0 { days_left -= 1 }
     agenda = next_agenda(setting.academy, trials, agenda) else break
     for edit trial in trials { _ = trial.plan_day(setting, agenda, cautious) }
   }
@@ -288,7 +309,7 @@ pub fn lessons_at_risk(academy: Academy, matches: [List<Size>], steps: [Step]) -
 }
 
 // A search for when `stagger` has canceled too many lessons. It trades width for a look ahead, so
-// that it tries at most three times as many days as a full beam of this width does.
+// that it tries up to about three times as many days as a full beam of this width does.
 pub fn search_further(
   academy: Academy,
   matches: [List<Size>],

@@ -31,7 +31,7 @@ def booked(academy, first, end):
 
 def assert_cancels_at_most(ceiling, academy):
     report = Report(academy)
-    assert report.new[CANCELED] <= ceiling, (academy["hangar"], report.old, report.new)
+    assert report.new[CANCELED] <= ceiling, (report.old, report.new)
     return report
 
 
@@ -45,6 +45,22 @@ for seed in range(2, 8):
 
 # A booking that holds the only bay is as bad as a shutdown.
 assert_cancels_at_most(40, booked(term(6), 49, 62))
+
+
+def quiet_term():
+    """Left alone, this fleet runs out on day 60."""
+    academy = term(6, days=0)
+    for aircraft in academy["aircraft"]:
+        aircraft["logged_minutes"] = aircraft["limit_minutes"] - 1800
+    academy["lessons"] = [
+        {"id": f"L{at}", "date": on(at // 3), "start": "08:00", "minutes": 60} for at in range(300)
+    ]
+    return academy
+
+
+# That's six weeks after the last chance of a visit. The old plan cancels over 100 lessons.
+assert_cancels_at_most(5, closed(quiet_term(), [on(day) for day in range(18, 95)]))
+assert_cancels_at_most(5, booked(quiet_term(), 18, 95))
 
 # Old bookings change nothing.
 assert Report(booked(term(6), -30, 0)).sections == Report(term(6)).sections
