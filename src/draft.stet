@@ -192,6 +192,12 @@ fn Draft.is_due(self, setting: Setting, aircraft: Size) -> Bool {
   @logbooks[aircraft].minutes_left() < setting.reserves[aircraft]
 }
 
+pub fn Draft.has_due_aircraft(self, setting: Setting) -> Bool {
+  proved require @has_fleet_of(setting)
+
+  any aircraft in 0..@logbooks.size { @is_due(setting, aircraft) }
+}
+
 // When an aircraft is taken during one day. A Logbook can't say, since lessons may choose out of
 // order.
 data Schedule { free_from: Int, flights: List<(Int, Int)> = [] }

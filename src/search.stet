@@ -62,7 +62,14 @@ fn extend(setting: Setting, beam: [Draft], agenda: Agenda) -> List<Candidate> {
     }
   }
 
-  candidates.sort_by(candidate => (candidate.draft.cancellations, candidate.cost))
+  // Of two drafts with the same score, the one whose latest visit ends sooner comes first, or a
+  // visit would slide along idle days into a shutdown. Plans with no calendar have to stay as they
+  // were.
+  has_calendar = setting.academy.has_calendar()
+  candidates.sort_by(candidate => {
+    out_on = if has_calendar { candidate.draft.bays_free_on.last() else agenda.day } else { 0 }
+    (candidate.draft.cancellations, candidate.cost, out_on)
+  })
 
   // Different tactics often have the same outcome, and so the same score. Such copies would crowd
   // out the alternatives.
@@ -107,7 +114,7 @@ fn forecast(setting: Setting, candidates: [Candidate], today: Agenda, days: Size
   var trials = candidates.map(candidate => candidate.draft), agenda = today, days_left = days
   while days_left > 0 or must_look_on(setting.academy, trials, today, agenda, so_far) {
     if days_left > 0 { days_left -= 1 }
-    agenda = next_agenda(setting.academy, trials, agenda) else break
+    agenda = next_agenda(setting, trials, agenda) else break
     for edit trial in trials { _ = trial.plan_day(setting, agenda, cautious) }
   }
 
@@ -186,16 +193,34 @@ fn agenda_for(academy: Academy, day: Day, first_lesson: Size) -> Agenda {
   }
 }
 
+const idle_days = 35
+
+// A calendar can offer days for early visits all through a gap of years. So once no aircraft is
+// due, the search skips the visits that would be over `idle_days` from any lesson.
+fn is_idling(setting: Setting, beam: [Draft], done: Agenda) -> Bool {
+  proved require done.is_within(setting.academy) and ends_with_its_day(setting.academy, done)
+  proved require every draft in beam { draft.has_fleet_of(setting) }
+
+  academy = setting.academy
+  done.day > academy.lessons[done.end_lesson - 1].day + idle_days
+    and academy.has_calendar()
+    and (academy.hangar.bays == 0 or not beam.any(draft => draft.has_due_aircraft(setting)))
+}
+
 // A day with no lessons only needs planning if it's the first open one since an aircraft or a bay
 // came free. That may have been on or before a closed day that was planned for its lessons.
-fn next_agenda(academy: Academy, beam: [Draft], done: Agenda) -> Agenda? {
-  proved require done.is_within(academy) and ends_with_its_day(academy, done)
+fn next_agenda(setting: Setting, beam: [Draft], done: Agenda) -> Agenda? {
+  proved require done.is_within(setting.academy) and ends_with_its_day(setting.academy, done)
+  proved require every draft in beam { draft.has_fleet_of(setting) }
   claim if result is some(next) {
-    comes_next(done, next) and next.is_within(academy) and ends_with_its_day(academy, next)
+    comes_next(done, next)
+      and next.is_within(setting.academy)
+      and ends_with_its_day(setting.academy, next)
   } else {
-    done.end_lesson == academy.lessons.size
+    done.end_lesson == setting.academy.lessons.size
   }
 
+  academy = setting.academy
   lesson_day = (try academy.lessons.get(done.end_lesson)).day
   var day = bookings.next_change(academy.fleet, done.day, lesson_day)
   if done.slot is none { day = done.day + 1 }
@@ -203,6 +228,10 @@ fn next_agenda(academy: Academy, beam: [Draft], done: Agenda) -> Agenda? {
     for logbook in draft.logbooks {
       if logbook.free_day() > done.day { day = min(day, logbook.free_day()) }
     }
+  }
+
+  if is_idling(setting, beam, done) {
+    day = max(day, lesson_day - academy.hangar.inspection_days - idle_days)
   }
 
   while day < lesson_day and not calendar.is_open(academy.hangar, day) { day += 1 }
@@ -287,7 +316,7 @@ pub fn stagger(
     best.truncate(if looks_further { width / 2 } else { width })
     rounds.push(Round { agenda, choices: best.map(candidate => candidate.choice) })
     beam = best.map(candidate => candidate.draft)
-    agenda = next_agenda(academy, beam, agenda) else break
+    agenda = next_agenda(setting, beam, agenda) else break
   }
 
   best_steps(setting, rounds)

@@ -110,3 +110,11 @@ test "a visit waits for a booking that ends years from any lesson, and doesn't h
   expect stagger(academy, old_module.matches(academy)) == expected
   expect old_module.least_flown_plan(academy) == expected
 }
+
+test "an early visit fits between a long booking and the lessons that follow a long gap" {
+  bookings = [0, 100].map(from => Booking { from, back_on: from + 100 })
+  lessons = [lesson(0), lesson(900, 8, minutes: 300), lesson(900, 14, minutes: 300)]
+  fleet = [trainer(left: 500, bookings: bookings)]
+  tally = staggered(Academy(Hangar { bays: 1, inspection_days: 2 }, fleet, lessons))
+  expect tally.canceled == [0] and tally.visits.size == 1
+}

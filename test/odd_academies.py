@@ -71,7 +71,7 @@ def drawn_academy(rng):
 
 def with_drawn_calendar(school, rng):
     """Spreads some timetables out, so that things happen on days with no lessons."""
-    spacing = rng.choice([1, 1, 3, 9])
+    spacing = rng.choice([1, 1, 3, 9, 50])
     for each in school["lessons"]:
         each["date"] = on((day_of(each["date"]) - day_of(on(0))) * spacing)
 
