@@ -25,6 +25,7 @@ pub fn visit_end(hangar: Hangar, first: Day) -> Int {
   claim never panics
   claim terminates
   claim result == rules.visit_end(hangar, first)
+  claim first < result <= academy.end_of_days + 7 * (hangar.inspection_days + 1)
 
   open_per_week = Weekday.all.count(each => not hangar.closed_weekdays.has(each))
   var day: Int = first, days_left: Int = hangar.inspection_days

@@ -117,13 +117,34 @@ fn next_change(academy: Academy, stays: [Run], day: Day, end: Int) -> Int {
   }
 
   var next = bookings.next_change(academy.fleet, day, end)
-  for aircraft in academy.fleet {
+  spec booking_change = next
+  for at, aircraft in academy.fleet {
+    invariant day < next <= booking_change
+    invariant every other in academy.fleet[..at] {
+      not (other.back_on is some(back_on) and day < back_on < next)
+    }
+
     if aircraft.back_on is some(back_on) and day < back_on { next = min(next, back_on) }
   }
 
-  for run in stays {
+  spec fleet_change = next
+  for at, run in stays {
+    invariant day < next <= fleet_change
+    invariant every other in stays[..at] {
+      not day < other.first < next and not other.first <= day < other.end < next
+    }
+
     change = if day < run.first { run.first } else { run.end }
     if day < change { next = min(next, change) }
+  }
+
+  prove every later in day..next {
+    rules.bays_held(academy.fleet, later) == rules.bays_held(academy.fleet, day)
+  }
+
+  prove every later in day..next {
+    stays.count(run => run.first <= later < run.end)
+      == stays.count(run => run.first <= day < run.end)
   }
 
   next
@@ -209,11 +230,46 @@ pub fn FullDays.wait_of(
     invariant first <= day
       and total == rules.waiting_days(academy, steps, aircraft, first, min(day, end))
 
+    proof waits_add_up(
+      academy,
+      steps,
+      aircraft,
+      first,
+      min(day, end),
+      max(min(day, end), next.from),
+      min(next.back_on, end),
+    )
     total += @count(day, next.from)
     day = next.back_on
   }
 
+  proof waits_add_up(academy, steps, aircraft, first, min(day, end), end, end)
   total + @count(day, end)
+}
+
+// The aircraft has no booking in `day..away`, and is booked for all of `away..end`.
+proof fn waits_add_up(
+  academy: Academy,
+  steps: [Step],
+  aircraft: Size,
+  first: Int,
+  day: Int,
+  away: Int,
+  end: Int,
+) {
+  require aircraft < academy.fleet.size and min(first, end) <= day <= away <= end
+  require every later in day..end {
+    rules.is_booked(academy.fleet[aircraft], later) == (away <= later)
+  }
+
+  claim rules.waiting_days(academy, steps, aircraft, first, end)
+    == rules.waiting_days(academy, steps, aircraft, first, day)
+      + rules.full_days(academy, steps, day, away)
+  decreases end - day
+
+  if day < end {
+    waits_add_up(academy, steps, aircraft, first, day, min(away, end - 1), end - 1)
+  }
 }
 
 proof fn runs_add_up(academy: Academy, steps: [Step], from: Int, to: Int, day: Int, is_full: Bool) {

@@ -34,14 +34,15 @@ pub fn Replay.cancellations(self) -> Int { @steps.count(step => step is :cancel(
 
 type Progress { logbooks: List<Logbook>, stays: List<Run> = [], next_lesson: Size = 0 }
 
+spec fn visit_day(step: Step) -> Int? {
+  if step is :inspect(_, day) { Int(day) } else { none }
+}
+
 spec fn Progress.follows(self, academy: Academy, steps: [Step]) -> Bool {
   rules.logbooks_follow(academy, steps, @logbooks)
     and @next_lesson == rules.lessons_settled(steps)
     and stays_follow(academy, steps, @stays)
-    and every day: Int {
-      @stays.count(stay => day < stay.first)
-        == steps.count(step => step is :inspect(_, first) and day < first)
-    }
+    and @stays.map(stay => stay.first) == steps.filter_map(step => visit_day(step))
 }
 
 fn Progress.fault(self, academy: Academy, matches: [List<Size>], step: Step) -> Fault? {
@@ -97,6 +98,7 @@ fn Progress.apply(edit self, academy: Academy, step: Step) {
 // `matches` lists the aircraft that are equipped for each lesson.
 pub fn replay(academy: Academy, matches: [List<Size>], steps: [Step]) -> Replay {
   require matches.size == academy.lessons.size
+  claim never panics
   claim succeeds == rules.is_valid(academy, matches, steps)
   claim if succeeds { result.is_of(academy, steps) }
 
@@ -105,8 +107,17 @@ pub fn replay(academy: Academy, matches: [List<Size>], steps: [Step]) -> Replay 
     invariant progress.follows(academy, steps[..at])
     invariant rules.all_allowed(academy, matches, steps[..at])
 
-    if step is :inspect(aircraft, _) {
+    if step is :inspect(aircraft, day) {
       proof rules.flying_takes_time(academy, matches, steps[..at], aircraft)
+      prove every slot: occupancy.Slot {
+        if slot.is_for(academy, day) and not progress.stays.any(stay => day < stay.first) {
+          rules.has_free_bays(academy, steps[..at], day, 1) == every peak in slot.peaks {
+            rules.bays_in_use(academy, steps[..at], peak.day) + 1 <= academy.hangar.bays
+          }
+        }
+      } by {
+        occupancy.peaks_are_fullest(academy, steps[..at], day, slot, 1)
+      }
     }
 
     found = progress.fault(academy, matches, step)
