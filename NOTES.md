@@ -33,7 +33,7 @@
 - An aircraft is due once it has too few minutes left for over a tenth of its lessons, and for at least two of them. If it has only one, that one is enough. Its lessons are all those in the timetable that it's equipped for, not counting any that's longer than its whole interval.
 - In both plans, a due aircraft goes in on the first day that its visit fits, even if it could have flown a shorter lesson. One that can't doesn't hold up the next. It may fly while it waits, even over midnight, which puts off its visit.
 - An aircraft may be inspected before it's due. The search counts the lost minutes against doing so, and the report shows them.
-- The new plan inspects ahead of a shutdown or a long booking where it finds that that saves lessons. With closed days or bookings, a run may take up to three times as long.
+- The new plan inspects ahead of a shutdown or a long booking where it finds that that saves lessons, however many minutes it gives up. That takes a second search, which a beam width of 1 leaves out unless the old plan would win. With closed days or bookings, a run may take up to three times as long.
 - The old module sends an aircraft in sooner, once it can't fly the very longest of its lessons. The summary measures both plans alike, so it counts such a visit as early.
 - From the day that an aircraft falls due, a day counts as waiting only if every bay is taken on it, closed or not, counting booked bays and visits that begin then. A day of its own booking never counts. With no bays, every other day does.
 - The summary counts an aircraft that's still due when the plan ends as falling due, and counts its wait through the last lesson's day.

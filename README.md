@@ -6,6 +6,8 @@ It asks the academy's old Python module, legacy/dispatch.py, which aircraft are 
 
 If the search cancels more lessons than a valid old plan, a second search looks ahead at what each choice would cost, and that run takes two or three times as long. Only if it loses too is the old plan kept.
 
+Both plans work around the hangar's closed days and the aircraft's bookings. With those, the second search is also made if the first cancels a lesson, so as to inspect ahead of a shutdown or a long booking. Its plan is used if it cancels fewer.
+
 ## Running it
 
 Building needs Python 3.11 or later and a C compiler. Keep the folder stagger.foreign beside the program.
@@ -25,7 +27,7 @@ The second run plans 90 days for 12 made-up trainers, and its report begins:
     Days waiting for a bay           210     1
     Minutes left unflown at visits   235  1150
 
-In the lists, `Logged` is an aircraft's minutes after the flight or at the visit, and `Left` is how many more its limit allows. `Waited` is the days on which every bay was taken, from falling due until the visit. An early visit counts as falling due on its own day.
+In the lists, `Logged` is an aircraft's minutes after the flight or at the visit, and `Left` is how many more its limit allows. `Days` is the calendar days that a visit takes. `Waited` is the days on which every bay was taken, from falling due until the visit, leaving out the aircraft's own bookings. An early visit counts as falling due on its own day.
 
 `--beam-width` is how many drafts the search keeps each day, 16 by default. A wider beam is slower, and may find a better plan. A year for 100 aircraft, with 80,000 lessons, takes about 12 seconds and 180 MB.
 
@@ -44,9 +46,36 @@ It exits with 1 if the Python matching fails, 2 for a bad option or input, and 3
       ]
     }
 
-- `limit_minutes` is the most that the aircraft may have logged before its next inspection. An inspection takes one bay for `inspection_days`, and then allows `interval_minutes` more.
+- `limit_minutes` is the most that the aircraft may have logged before its next inspection. An inspection takes one bay until the hangar has been open for `inspection_days`, and then allows `interval_minutes` more.
 - `back_on` is only for an aircraft that's in the hangar now. It holds a bay until that day, and its limit is the one that it comes out with.
 - `equipment` and `needs` may be left out. Lessons may be in any order, and no number of minutes or days may be over a billion.
+
+### Closed days
+
+The hangar may have either of these lists or both, in any order, with repeats:
+
+    "hangar": {"bays": 2, "inspection_days": 4,
+               "closed_weekdays": ["sunday"], "closed_dates": ["2027-01-19"]}
+
+Weekdays are `monday` to `sunday`, in lower case, and one has to stay open. No visit begins on a closed day. A visit keeps its bay over closed days, and ends with its last open day. Lessons are flown as usual, and no `back_on` moves.
+
+| The 90-day term above, closed on | Canceled, old | Canceled, new | Minutes left unflown, new |
+|-|-:|-:|-:|
+| no days | 508 | 0 | 1,150 |
+| Sundays | 551 | 0 | 1,075 |
+| Sundays, and 1 to 13 March 2027 | 438 | 28 | 9,790 |
+
+### Bookings
+
+An aircraft that's booked for other work has a list, in any order:
+
+    "bookings": [{"from": "2027-02-01", "back_on": "2027-02-04", "needs_bay": false}]
+
+It's away from the start of `from` until the start of `back_on`, whether the hangar is open or not. It holds a bay unless `needs_bay` is false. A booking changes no minutes or limit, and isn't a visit.
+
+Every booking has to end after it begins. One whose `back_on` is on or before the first lesson's day is then ignored. The rest are refused if two of one aircraft's overlap, if one begins before its aircraft's own `back_on`, or if they need more bays than there are, counting aircraft that start in the hangar.
+
+With closed days or bookings, a run may take up to three times as long. The 100-aircraft year takes about twice as long, which slow/calendar_year.py checks. It can be slower if thousands of bookings or closed dates meet inspections that last many months, or a gap of decades between lessons.
 
 ## What's proved
 
@@ -54,7 +83,9 @@ Every plan is replayed on every run, and the replay is proved to accept exactly 
 
 - No flight takes an aircraft past its inspection limit.
 - Each aircraft's closing minutes are its starting minutes plus its flights.
-- On no day does the hangar hold more aircraft than it has bays.
+- On no day does the hangar hold more aircraft than it has bays, counting bookings.
+- No aircraft leaves an inspection before the hangar has been open for all of its inspection days. A visit's first and last days are open ones.
+- No aircraft flies or is inspected during its own booking.
 - No aircraft has two flights or visits that overlap.
 - Each lesson is either canceled or flown once, by an aircraft that the old module matched to it.
 - No visit begins before the first lesson's day, or after the last one's.
@@ -64,22 +95,23 @@ These are proved too, for any academy that has been read:
 - **The timetable** keeps every lesson, in order of their start, with ties in the order given.
 - **Each search** always ends with a valid plan. Neither a search nor the comparison of the two plans can panic, given enough memory and time.
 - **The old plan** that's listed is the one that the Python side returned for this academy.
-- **The new plan** is valid, and cancels no more lessons than a valid old plan. It's the first search's unless that very old plan cancels fewer, and only then is the second search made. It's then the second's, unless the old plan cancels fewer than that too and is kept.
-- **The lists** of flights, visits and canceled lessons have a row for each step of their plan, in order, and no others. Each row has the right lesson, aircraft or day, and the right `Logged` and `Left`. This proof stops at the rows' values, before they're turned into text.
-- **The waits.** `Waited`, and the summary's days of waiting, count just the days on which every bay is taken, from each due day until the visit or the plan's end. Finding the due days is only tested, and so is the text.
+- **The new plan** is valid, and cancels no more lessons than a valid old plan, or than the first search's. The second search is made only if that very old plan cancels fewer than the first, or if the first cancels a lesson and there are closed days or bookings. The old plan is kept only if it cancels fewer than the second. Otherwise the new plan is a search's.
+- **The lists** of flights, visits and canceled lessons have a row for each step of their plan, in order, and no others. Each row has the right lesson, aircraft or day, and the right `Days`, `Logged` and `Left`. This proof stops at the rows' values, before they're turned into text.
+- **The waits.** `Waited`, and the summary's days of waiting, count just the days on which every bay is taken and the aircraft isn't booked, from each due day until the visit or the plan's end. Finding which aircraft are due, and since when, is only tested, and so is the text.
 
 The proofs take Stet's libraries as given.
 
 ## What's only tested
 
-- **Reading the JSON, and the Python module** with its matching and the code that passes calls to it.
+- **Reading the JSON,** which includes leaving out old bookings and refusing an aircraft's bad ones.
+- **The Python module,** with its matching and the code that passes calls to it.
 - **Turning the rows into text,** the rest of the summary, when an aircraft falls due, and the reason given for a cancellation.
-- **That no lesson is canceled while an aircraft could add it to its day,** and that a due aircraft gets the first free bay. A plan that canceled everything would be valid.
-- **How well the searches stagger.** They're heuristics, and needn't find the best plan. Their speed is only measured by hand.
+- **That no lesson is canceled while an aircraft could add it to its day,** and that a due aircraft goes in on the first day that its visit fits. A plan that canceled everything would be valid.
+- **How well the searches stagger, and inspect ahead.** They're heuristics, and needn't find the best plan. Their speed is only measured by hand.
 
-test/auditor.py checks a printed report against the input alone, and works out all of its numbers again. test/audit.py runs it on whole terms, and test/odd_academies.py on overdue aircraft, full hangars, flights that last for days and a kept old plan. test/split_terms.py plans a term's first weeks, and then the rest from where they end.
+test/auditor.py checks a printed report against the input alone, and works out all of its numbers again. test/audit.py runs it on whole terms, and test/odd_academies.py on overdue aircraft, full hangars, flights that last for days, odd calendars and a kept old plan. test/shutdowns.py limits what's canceled around shutdowns and long bookings, and test/reports/ has whole reports to match. test/split_terms.py plans a term's first weeks, and then the rest from where they end.
 
-**Both searches can lose to the old plan.** The old plan is then kept, unstaggered, and the report says so. In trials, that happened in 1 of 624 made-up plans of one to four weeks, and in 2 of 900 terms of 90 to 180 days. In test/fortnights.py, which fails if the searches get worse, it never does:
+**Both searches can lose to the old plan.** The old plan is then kept, unstaggered, and the report says so. In trials with no closed days or bookings, that happened in 1 of 624 made-up plans of one to four weeks, and in 2 of 900 terms of 90 to 180 days. In test/fortnights.py, which fails if the searches get worse, it never does:
 
 | 36 fortnights whose fleet is | Old plan kept | Canceled, old | Canceled, new |
 |-|-:|-:|-:|
