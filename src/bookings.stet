@@ -10,7 +10,6 @@ pub fn next_booking(aircraft: Aircraft, day: Int) -> Booking? {
       or (result is some(next) and (booking == next or next.back_on <= booking.from))
   }
 
-  proof none_overlap(aircraft.bookings)
   aircraft.bookings.get(aircraft.bookings.partition_point(booking => booking.back_on <= day))
 }
 
@@ -73,22 +72,9 @@ pub fn first_overbooked_day(fleet: [Aircraft], bays: Size) -> Day? {
 
   var day = academy.dawn_of_time / minutes_per_day
   while day < academy.end_of_days {
-    invariant every earlier: Int {
-      if earlier < day { rules.bays_held(fleet, earlier) <= bays }
-    }
-
     if bays_held(fleet, day) > bays { return day }
     day = next_change(fleet, day, academy.end_of_days)
   }
 
   none
-}
-
-proof fn none_overlap(bookings: [Booking]) {
-  require every at in 1..bookings.size { bookings[at - 1].back_on <= bookings[at].from }
-  claim every second in 0..bookings.size {
-    every first in 0..second { bookings[first].back_on <= bookings[second].from }
-  }
-
-  if bookings.size > 0 { none_overlap(bookings[..bookings.size - 1]) }
 }

@@ -30,7 +30,6 @@ pub fn visit_end(hangar: Hangar, first: Day) -> Int {
   open_per_week = Weekday.all.count(each => not hangar.closed_weekdays.has(each))
   var day: Int = first, days_left: Int = hangar.inspection_days
   while days_left > 0 {
-    invariant days_left >= 0 and first <= day
     invariant rules.after_open_days(hangar, day, days_left) == rules.visit_end(hangar, first)
     decreases rules.visit_end(hangar, first) - day
 

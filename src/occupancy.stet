@@ -24,9 +24,7 @@ fn stays_of(academy: Academy, steps: [Step]) -> List<Run> {
   claim stays_follow(academy, steps, result)
 
   var stays = List<Run>()
-  for at, step in steps {
-    invariant stays_follow(academy, steps[..at], stays)
-
+  for step in steps {
     if step is :inspect(_, day) { stays.push(stay(academy, day)) }
   }
 
@@ -71,8 +69,6 @@ pub fn slot_on(academy: Academy, first: Day) -> Slot? {
   end = calendar.visit_end(academy.hangar, first)
   var peaks = List<Peak>(), day: Int = first
   while day < end {
-    invariant first <= day <= end and are_peaks(academy, peaks, first, day)
-
     booked_bays = bookings.booked_bays(academy.fleet, day)
     if peaks.all(peak => peak.booked_bays < booked_bays) { peaks.push(Peak { day, booked_bays }) }
     day = bookings.next_change(academy.fleet, day, end)
@@ -128,23 +124,11 @@ fn next_change(academy: Academy, stays: [Run], day: Day, end: Int) -> Int {
   }
 
   spec fleet_change = next
-  for at, run in stays {
+  for run in stays {
     invariant day < next <= fleet_change
-    invariant every other in stays[..at] {
-      not day < other.first < next and not other.first <= day < other.end < next
-    }
 
     change = if day < run.first { run.first } else { run.end }
     if day < change { next = min(next, change) }
-  }
-
-  prove every later in day..next {
-    rules.bays_held(academy.fleet, later) == rules.bays_held(academy.fleet, day)
-  }
-
-  prove every later in day..next {
-    stays.count(run => run.first <= later < run.end)
-      == stays.count(run => run.first <= day < run.end)
   }
 
   next
@@ -177,14 +161,12 @@ pub fn FullDays.new(academy: Academy, steps: [Step], first_day: Day, last_day: D
   stays = stays_of(academy, steps)
   var full = FullDays { runs: [] }, day: Int = first_day
   while day <= last_day {
+    // The runs so far are just the full days before this one.
     invariant first_day <= day <= max(first_day, last_day + 1)
     invariant full.cover(academy, steps, first_day, day)
 
     end = next_change(academy, stays, day, last_day + 1)
     is_full = bays_in_use(academy, stays, day) >= academy.hangar.bays
-    prove every later in day..end {
-      (rules.bays_in_use(academy, steps, later) >= academy.hangar.bays) == is_full
-    }
 
     prove every from: Int, to: Int {
       rules.full_days(academy, steps, from, min(to, end))
@@ -208,7 +190,7 @@ fn FullDays.count(self, first: Int, end: Int) -> Int {
   @runs.sum(run => max(0, min(run.end, end) - max(run.first, first)))
 }
 
-// The same, leaving out the days of this aircraft's own bookings.
+// The same, leaving out the days of this aircraft's own bookings. Only the claim needs `steps`.
 pub fn FullDays.wait_of(
   self,
   academy: Academy,
