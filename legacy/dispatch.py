@@ -208,8 +208,8 @@ class _Dispatcher:
 def plan(fleet, lessons, bays, inspection_days, closed_weekdays=(), closed_dates=()):
     """Returns the flights, cancellations and hangar visits, in the order that they happen.
 
-    The lessons have to be in order of their start times. A day's weekday is its number modulo 7, and
-    at least one weekday has to be open.
+    The lessons have to be in order of their start times. A day's weekday is its number modulo 7,
+    and at least one weekday has to be open.
     """
     if not lessons:
         return []

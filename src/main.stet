@@ -9,8 +9,8 @@ import ./comparison { OldAnswer, compare }
 import ./input
 import ./old_module { OldModule }
 import ./report
-import ./search
 import ./rules
+import ./search
 
 // Assigns training aircraft to lessons so that their inspections fall due at different times.
 data Options {

@@ -68,7 +68,7 @@ class Term:
 
     def is_open(self, day):
         weekday = WEEKDAYS[date.fromordinal(day).weekday()]
-        return weekday not in self.hangar.get("closed_weekdays", []) and day not in self.closed_dates
+        return not (weekday in self.hangar.get("closed_weekdays", []) or day in self.closed_dates)
 
     def visit_days(self, first):
         *_, last = islice(filter(self.is_open, count_from(first)), self.hangar["inspection_days"])

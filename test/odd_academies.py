@@ -79,8 +79,9 @@ def with_drawn_calendar(school, rng):
     school["hangar"]["closed_weekdays"] = rng.choices(WEEKDAYS, k=rng.choice([0, 1, 2, 6]))
     school["hangar"]["closed_dates"] = list(map(on, rng.choices(days, k=rng.choice([0, 2, 12]))))
 
-    held = Counter(d for each in school["aircraft"] for d in days if on(d) < each.get("back_on", ""))
-    for aircraft in school["aircraft"]:
+    fleet = school["aircraft"]
+    held = Counter(day for each in fleet for day in days if on(day) < each.get("back_on", ""))
+    for aircraft in fleet:
         aircraft["bookings"] = [booking(-9, 0)]  # This one is old, so it may clash.
         for first, end in pairwise(sorted(rng.sample(days, rng.choice([0, 2, 6])))):
             if on(first) >= aircraft.get("back_on", "") and rng.random() < 0.6:
