@@ -55,6 +55,10 @@ pub type Academy {
   // Both planners rely on the lessons being in order.
   claim @lessons.sorted((a, b) => starts_before(a, b))
 
+// The positions of the lessons that have priority. They're kept apart from the Academy, so that
+// whatever isn't given them, such as the old module, can't be affected by them.
+pub type Marks = Set<Size>
+
 // True if there are closed days or bookings to plan around.
 pub fn Academy.has_calendar(self) -> Bool {
   @hangar.closed_weekdays.size + @hangar.closed_dates.size > 0

@@ -3,7 +3,7 @@ import json { Json }
 import time
 import unicode
 import ./academy {
-  Academy, Aircraft, Booking, Bookings, Day, Hangar, Lesson, Minutes, Span, Weekday,
+  Academy, Aircraft, Booking, Bookings, Day, Hangar, Lesson, Marks, Minutes, Span, Weekday,
 }
 
 type Name = Text where not it.is_blank(), "can't be blank"
@@ -29,11 +29,20 @@ data AircraftEntry {
 
 data BookingEntry { from: time.Date, back_on: time.Date, needs_bay: Bool = true }
 
-data LessonEntry { id: Name, date: time.Date, start: Start, minutes: Span, needs: List<Name> = [] }
+data LessonEntry {
+  id: Name,
+  date: time.Date,
+  start: Start,
+  minutes: Span,
+  needs: List<Name> = [],
+  priority: Bool = false,
+}
+
 type Start = time.TimeOfDay where it.second == 0 and it.ms == 0, "has to be a whole minute"
 
 AcademyFile is Json
 
+pub data Input { academy: Academy, marks: Marks }
 pub data Invalid { message: Text }
 
 fn HangarEntry.hangar(self) -> Hangar {
@@ -107,7 +116,21 @@ fn refuse_repeats(kind: Str, names: [Text]) {
   }
 }
 
-pub fn parse(source: [u8]) -> Academy {
+// The academy has put its lessons in order, so they're found by their ids.
+fn marks_of(academy: Academy, entries: [LessonEntry]) -> Marks {
+  var ids = Set<Text>(), marks = Set<Size>()
+  for entry in entries {
+    if entry.priority { ids.add(entry.id) }
+  }
+
+  for number, lesson in academy.lessons {
+    if ids.has(lesson.id) { marks.add(number) }
+  }
+
+  marks
+}
+
+pub fn parse(source: [u8]) -> Input {
   file = json.decode_strict<AcademyFile>(source) catch e { fail Invalid { message: "{e}" } }
   hangar = file.hangar.hangar()
   lessons = file.lessons.map(entry => entry.lesson())
@@ -116,7 +139,7 @@ pub fn parse(source: [u8]) -> Academy {
 
   refuse_repeats("aircraft", fleet.map(aircraft => aircraft.registration))
   refuse_repeats("lesson", lessons.map(lesson => lesson.id))
-  Academy(hangar, fleet, lessons) catch overbooked {
+  academy = Academy(hangar, fleet, lessons) catch overbooked {
     message: Text = match overbooked {
       :at_the_start => "more aircraft start in the hangar than it has bays"
       :first_on(day) =>
@@ -125,4 +148,7 @@ pub fn parse(source: [u8]) -> Academy {
 
     fail Invalid { message }
   }
+
+  marks = marks_of(academy, file.lessons)
+  Input { academy, marks }
 }

@@ -14,7 +14,7 @@ const sample = `
   `
 
 test "every field is read, and the lessons are put in order" {
-  school = parse(sample)
+  school = parse(sample).academy
   expect school.hangar == Hangar { bays: 1, inspection_days: 2 }
   expect school.fleet == [
     Aircraft {
@@ -56,14 +56,28 @@ test "ids that differ only in how an accent was typed are the same" {
   expect parse(source) fails Invalid { message: "lesson cafe\u{301} is listed twice" }
 }
 
+// The lesson that's listed first starts second.
+fn with_priority(value: Str) -> Text { sample.replace(`"late"`, `"late", "priority": ` + value) }
+
+test "a mark follows its lesson, and leaves the academy as it was" {
+  plain = parse(sample)
+  expect plain.marks.is_empty() and parse(with_priority("false")) == plain
+  expect parse(with_priority("true")) == Input { academy: plain.academy, marks: Set.of([1]) }
+}
+
+test "priority has to be true or false" {
+  value = each(`"yes"`, `"true"`, "1", "0", "null", "[]", `{}`)
+  expect parse(with_priority(value)) fails Invalid { .. }
+}
+
 fn with_closed(lists: Str) -> Text { sample.replace(`"bays": 1`, `"bays": 1, ` + lists) }
 
 test "closed days may be in any order, with repeats" {
-  hangar = parse(with_closed(`"closed_weekdays": ["sunday", "monday", "sunday"]`)).hangar
+  hangar = parse(with_closed(`"closed_weekdays": ["sunday", "monday", "sunday"]`)).academy.hangar
   expect hangar.closed_weekdays == [:monday, :sunday]
 
   dates = `"closed_dates": ["1970-01-09", "1970-01-02", "1970-01-09"]`
-  expect parse(with_closed(dates)).hangar.closed_dates == [1, 8, 8]
+  expect parse(with_closed(dates)).academy.hangar.closed_dates == [1, 8, 8]
 }
 
 test "weekdays have to be known, and can't all be closed" {
@@ -96,7 +110,7 @@ fn with_bookings(registration: Str, days: [(Int, Int)]) -> Text {
 
 test "bookings are put in order, and old ones are left out" {
   source = with_bookings("ET-AAB", [(14, 15), (2, 10), (12, 14)])
-  expect parse(source.replace(`15"`, `15", "needs_bay": false`)).fleet[1].bookings == [
+  expect parse(source.replace(`15"`, `15", "needs_bay": false`)).academy.fleet[1].bookings == [
     Booking { from: 11, back_on: 13, needs_bay: true },
     Booking { from: 13, back_on: 14, needs_bay: false },
   ]

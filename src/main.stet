@@ -6,7 +6,7 @@ import io
 import system
 import ./academy { Academy }
 import ./comparison { OldAnswer, compare }
-import ./input
+import ./input { Input }
 import ./old_module { OldModule }
 import ./report
 import ./rules
@@ -64,16 +64,16 @@ fn run(options: Options) {
         or (academy.has_calendar() and rules.cancellations(compared.new_plan.steps) > 0))
   }
 
-  claim before report.write(_, _, reported) {
+  claim before report.write(_, _, _, reported) {
     last search.stagger returned steps
       and rules.cancellations(reported.new_plan.steps) <= rules.cancellations(steps)
   }
 
-  claim before report.write(_, _, reported) {
+  claim before report.write(_, _, _, reported) {
     if reported.keeps_old_plan { search.search_further returned _ }
   }
 
-  claim before report.write(_, _, reported) {
+  claim before report.write(_, _, _, reported) {
     last compare returned compared and compared == reported
   }
 
@@ -85,7 +85,10 @@ fn run(options: Options) {
     fail Failure { exit_code: 2, message: "{e}" }
   }
 
-  academy = input.parse(source) catch e { fail Failure { exit_code: 2, message: e.message } }
+  Input { academy, marks } = input.parse(source) catch e {
+    fail Failure { exit_code: 2, message: e.message }
+  }
+
   matches = old_module.matches(academy) catch e {
     fail Failure { exit_code: 1, message: "the old module's matching failed: {e.reason}" }
   }
@@ -105,7 +108,7 @@ fn run(options: Options) {
     }
   }
 
-  output = report.write(academy, matches, comparison)
+  output = report.write(academy, matches, marks, comparison)
   io.write_stdout(output) catch e {
     fail Failure { exit_code: 3, message: "the output is incomplete: {e}" }
   }

@@ -64,6 +64,14 @@ test "bookings that need more bays than there are get no report" with scenarios 
   })
 }
 
+test "a priority that isn't true or false gets no report" with scenarios {
+  with_tool(() => {
+    source = week.utf8_lossy().replace(`"nav-1"`, `"nav-1", "priority": "yes"`)
+    outcome = run_command("", input: source)
+    expect outcome.exit_code == 2 and outcome.stdout == "" and outcome.stderr.contains("priority")
+  })
+}
+
 test "a beam has to hold at least one draft" with scenarios {
   with_tool(() => {
     expect run_command("--beam-width 0 week.json").exit_code == 2

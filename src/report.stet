@@ -2,7 +2,7 @@
 import printf
 import time
 import unicode { Align }
-import ./academy { Academy, Day, Lesson }
+import ./academy { Academy, Day, Lesson, Marks }
 import ./comparison { Comparison }
 import ./replay { Replay }
 import ./rules
@@ -63,7 +63,13 @@ fn visits(name: Str, academy: Academy, tally: Tally) -> Text {
   )
 }
 
-fn cancellations(name: Str, academy: Academy, matches: [List<Size>], tally: Tally) -> Text {
+fn cancellations(
+  name: Str,
+  academy: Academy,
+  matches: [List<Size>],
+  marks: Marks,
+  tally: Tally,
+) -> Text {
   rows = tally.canceled.map(number => {
     lesson = academy.lessons[number]
     reason = if matches[number].is_empty() {
@@ -72,7 +78,8 @@ fn cancellations(name: Str, academy: Academy, matches: [List<Size>], tally: Tall
       "no aircraft is available"
     }
 
-    row: List<Text> = [start(lesson), lesson.id, reason]
+    suffix = if marks.has(number) { " (priority)" } else { "" }
+    row: List<Text> = [start(lesson), lesson.id, reason + suffix]
     row
   })
 
@@ -97,23 +104,30 @@ fn fleet(name: Str, academy: Academy, replay: Replay) -> Text {
   section("{name}: minutes at the end", headings, 1, rows)
 }
 
-fn listing(name: Str, academy: Academy, matches: [List<Size>], replay: Replay) -> Text {
+fn listing(
+  name: Str,
+  academy: Academy,
+  matches: [List<Size>],
+  marks: Marks,
+  replay: Replay,
+) -> Text {
   proved require rules.is_valid(academy, matches, replay.steps)
 
   tally = Tally(academy, matches, replay)
   [
     assignments(name, academy, tally),
     visits(name, academy, tally),
-    cancellations(name, academy, matches, tally),
+    cancellations(name, academy, matches, marks, tally),
     fleet(name, academy, replay),
   ].join("\n")
 }
 
-fn summary(old_tally: Tally?, new_tally: Tally) -> Text {
+fn summary(marks: Marks, old_tally: Tally?, new_tally: Tally) -> Text {
   var rows = List<List<Text>>()
   for measure in Measure.all {
-    old_value = if old_tally is some(tally) { "{measure.of(tally)}" } else { "-" }
-    rows.push([measure.label, old_value, "{measure.of(new_tally)}"])
+    if measure is :priority and marks.is_empty() { continue }
+    old_value = if old_tally is some(tally) { "{measure.of(tally, marks)}" } else { "-" }
+    rows.push([measure.label, old_value, "{measure.of(new_tally, marks)}"])
   }
 
   section("Summary", ["", "Old", "New"], 1, rows)
@@ -122,16 +136,18 @@ fn summary(old_tally: Tally?, new_tally: Tally) -> Text {
 table Measure | label: Str {
   flown       | "Lessons flown"
   canceled    | "Lessons canceled"
+  priority    | "Priority lessons canceled"
   visits      | "Hangar visits"
   worst_week  | "Most falling due in 7 days"
   days_waited | "Days waiting for a bay"
   given_up    | "Minutes left unflown at visits"
 }
 
-fn Measure.of(self, tally: Tally) -> Int {
+fn Measure.of(self, tally: Tally, marks: Marks) -> Int {
   match self {
     :flown => tally.flights.size
     :canceled => tally.canceled.size
+    :priority => tally.canceled.count(number => marks.has(number))
     :visits => tally.visits.size
     :worst_week => tally.worst_week()
     :days_waited => tally.days_waited
@@ -150,27 +166,32 @@ fn remark(comparison: Comparison) -> Text? {
   }
 }
 
-pub fn write(academy: Academy, matches: [List<Size>], comparison: Comparison) -> Text {
+pub fn write(
+  academy: Academy,
+  matches: [List<Size>],
+  marks: Marks,
+  comparison: Comparison,
+) -> Text {
   proved require rules.is_valid(academy, matches, comparison.new_plan.steps)
   proved require if comparison.old_plan is :valid(old_plan) {
     rules.is_valid(academy, matches, old_plan.steps)
   }
 
   // Each plan is listed under its own name.
-  claim before listing(name, _, _, listed) {
+  claim before listing(name, _, _, _, listed) {
     (name == "New plan" and listed == comparison.new_plan)
       or (name == "Old plan" and comparison.old_plan == :valid(listed))
   }
 
   var old_tally: Tally? = none, listings: List<Text> = []
   new_tally = Tally(academy, matches, comparison.new_plan)
-  listings.push(listing("New plan", academy, matches, comparison.new_plan))
+  listings.push(listing("New plan", academy, matches, marks, comparison.new_plan))
   if comparison.old_plan is :valid(old_plan) {
     old_tally = Tally(academy, matches, old_plan)
-    listings.push(listing("Old plan", academy, matches, old_plan))
+    listings.push(listing("Old plan", academy, matches, marks, old_plan))
   }
 
-  var parts: List<Text> = [summary(old_tally, new_tally)]
+  var parts: List<Text> = [summary(marks, old_tally, new_tally)]
   if remark(comparison) is some(text) { parts.push(text) }
   (parts + listings).join("\n")
 }

@@ -12,7 +12,7 @@ test "a listing has the assignments, the visits, the cancellations and the minut
   matches: List<List<Size>> = [[0], [0], []]
   done = replay.replay(academy, matches, [:fly(0, 0), :cancel(1), :inspect(0, 2), :cancel(2)])
 
-  expect listing("Plan", academy, matches, done) == """
+  expect listing("Plan", academy, matches, Set(), done) == """
     Plan: assignments
     Start             Lesson  Aircraft  Minutes  Logged  Left
     1970-01-01 07:05  solo    ET-AAA         60    1060    10
@@ -35,12 +35,13 @@ test "a listing has the assignments, the visits, the cancellations and the minut
 
 test "an empty section says so" {
   academy = Academy(Hangar { bays: 1, inspection_days: 2 }, [], [])
-  expect listing("Plan", academy, [], replay.replay(academy, [], [])).contains("visits: none\n")
+  expect listing("Plan", academy, [], Set(), replay.replay(academy, [], []))
+    .contains("visits: none\n")
 }
 
-fn report_for(old_answer: comparison.OldAnswer, proposed: [Step]) -> Text {
+fn report_for(old_answer: comparison.OldAnswer, proposed: [Step], marked: [Size] = []) -> Text {
   academy = Academy(Hangar { bays: 1, inspection_days: 2 }, [trainer(left: 600)], [lesson(0)])
-  write(academy, [[0]], comparison.compare(academy, [[0]], old_answer, proposed))
+  write(academy, [[0]], Set.of(marked), comparison.compare(academy, [[0]], old_answer, proposed))
 }
 
 test "the report says when the old plan is kept" {
@@ -58,4 +59,13 @@ test "an invalid old plan is explained, and isn't listed" {
 
 test "the report says why there's no old plan" {
   expect report_for(:failed("KeyError"), [:fly(0, 0)]).contains("made no plan: KeyError\n")
+}
+
+test "a canceled priority lesson is counted under both headings, and its reason says so" {
+  text = report_for(:planned([:cancel(0)]), [:fly(0, 0)], marked: [0])
+  rows = """
+    Lessons canceled                  1    0
+    Priority lessons canceled         1    0
+    """
+  expect text.contains(rows) and text.contains("  no aircraft is available (priority)\n")
 }

@@ -61,6 +61,7 @@ class Term:
         self.hangar, self.fleet = academy["hangar"], academy["aircraft"]
         in_order = sorted(academy["lessons"], key=lambda lesson: span_of(lesson)[0])
         self.lessons = {lesson["id"]: lesson for lesson in in_order}
+        self.marked = {lesson["id"] for lesson in in_order if lesson.get("priority")}
         days = [day_of(lesson["date"]) for lesson in in_order]
         self.days = range(days[0], days[-1] + 1)
         self.kinds = Counter((names(lesson, "needs"), lesson["minutes"]) for lesson in in_order)
@@ -200,7 +201,8 @@ def audit_cancellations(term, canceled, logbooks):
         lesson = term.lessons[lesson_id]
         needs, span = names(lesson, "needs"), span_of(lesson)
         equipped = [book for book in logbooks if needs <= book.equipment]
-        assert reason == ("no aircraft is available" if equipped else "no aircraft is equipped")
+        expected = "no aircraft is available" if equipped else "no aircraft is equipped"
+        assert reason == expected + (" (priority)" if lesson_id in term.marked else "")
         assert not any(book.has_room_for(*span) for book in equipped), lesson
 
 
@@ -248,9 +250,11 @@ def audit_plan(term, flights, visits, canceled, closing):
 
     waits = [wait for book in logbooks for wait in book.waits]
     due_in_week_from = Counter(wait.due_day - before for wait in waits for before in range(7))
+    marked = sum(row[1] in term.marked for row in canceled)
     return {
         "Lessons flown": len(flights),
         "Lessons canceled": len(canceled),
+        **({"Priority lessons canceled": marked} if term.marked else {}),
         "Hangar visits": len(visits),
         "Most falling due in 7 days": max(due_in_week_from.values(), default=0),
         "Days waiting for a bay": days_waited,
