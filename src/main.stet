@@ -5,7 +5,7 @@ import cli
 import io
 import system
 import ./academy { Academy }
-import ./comparison { OldAnswer, compare }
+import ./comparison { Comparison, OldAnswer, compare }
 import ./input { Input }
 import ./old_module { OldModule }
 import ./report
@@ -25,6 +25,57 @@ data Failure { exit_code: u8, message: Text }
 fn ask_old_module(academy: Academy) -> OldAnswer {
   steps = old_module.least_flown_plan(academy) catch e { return :failed(e.reason) }
   :planned(steps)
+}
+
+// Makes the plan that this academy gets if no lesson has priority.
+fn plan_without_marks(
+  academy: Academy,
+  matches: [List<Size>],
+  old_answer: OldAnswer,
+  width: search.Width,
+) -> Comparison {
+  proved require rules.matches_fit(academy, matches)
+
+  // The result says how the old plan compares with a search's.
+  claim last compare returned compared and compared == result
+  claim before compare(school, rows, answer, _) {
+    school == academy and rows == matches and answer == old_answer
+  }
+
+  claim before compare(_, _, _, proposed) {
+    (last search.search_further returned further and further == proposed)
+      or (search.search_further never called
+        and last search.stagger returned steps
+        and steps == proposed)
+  }
+
+  // The second search is made only if the first has lost, or has canceled a lesson with closed days
+  // or bookings to plan around. It's always made before the old plan is kept, and costs no lesson.
+  claim before search.search_further(_, _, _, _) {
+    last compare returned compared
+      and (compared.keeps_old_plan
+        or (academy.has_calendar() and rules.cancellations(compared.new_plan.steps) > 0))
+  }
+
+  claim last search.stagger returned steps
+    and rules.cancellations(result.new_plan.steps) <= rules.cancellations(steps)
+  claim if result.keeps_old_plan { search.search_further returned _ }
+
+  proposed = search.stagger(academy, matches, width)
+  var comparison = compare(academy, matches, old_answer, proposed)
+  at_risk = search.lessons_at_risk(academy, matches, proposed)
+  if comparison.keeps_old_plan {
+    further = search.search_further(academy, matches, width, at_risk)
+    comparison = compare(academy, matches, old_answer, further)
+  } else if not at_risk.is_empty() and width > 1 {
+    // Half of the width keeps the run well within three times as long as the first search alone.
+    further = search.search_further(academy, matches, width / 2, at_risk)
+    if further.count(step => step is :cancel(_)) < comparison.new_plan.cancellations() {
+      comparison = compare(academy, matches, old_answer, further)
+    }
+  }
+
+  comparison
 }
 
 fn run(options: Options) {
@@ -48,33 +99,9 @@ fn run(options: Options) {
       }
   }
 
-  // What's printed is the report on how that plan compares with a search's.
-  claim before compare(_, _, _, proposed) {
-    (last search.search_further returned further and further == proposed)
-      or (search.search_further never called
-        and last search.stagger returned steps
-        and steps == proposed)
-  }
-
-  // The second search is made only if the first has lost, or has canceled a lesson with closed days
-  // or bookings to plan around. It's always made before the old plan is kept, and costs no lesson.
-  claim before search.search_further(academy, _, _, _) {
-    last compare returned compared
-      and (compared.keeps_old_plan
-        or (academy.has_calendar() and rules.cancellations(compared.new_plan.steps) > 0))
-  }
-
+  // What's printed is the report on that comparison.
   claim before report.write(_, _, _, reported) {
-    last search.stagger returned steps
-      and rules.cancellations(reported.new_plan.steps) <= rules.cancellations(steps)
-  }
-
-  claim before report.write(_, _, _, reported) {
-    if reported.keeps_old_plan { search.search_further returned _ }
-  }
-
-  claim before report.write(_, _, _, reported) {
-    last compare returned compared and compared == reported
+    last plan_without_marks returned compared and compared == reported
   }
 
   claim before io.write_stdout(printed) {
@@ -93,21 +120,8 @@ fn run(options: Options) {
     fail Failure { exit_code: 1, message: "the old module's matching failed: {e.reason}" }
   }
 
-  proposed = search.stagger(academy, matches, options.beam_width)
   old_answer = ask_old_module(academy)
-  var comparison = compare(academy, matches, old_answer, proposed)
-  at_risk = search.lessons_at_risk(academy, matches, proposed)
-  if comparison.keeps_old_plan {
-    further = search.search_further(academy, matches, options.beam_width, at_risk)
-    comparison = compare(academy, matches, old_answer, further)
-  } else if not at_risk.is_empty() and options.beam_width > 1 {
-    // Half of the width keeps the run well within three times as long as the first search alone.
-    further = search.search_further(academy, matches, options.beam_width / 2, at_risk)
-    if further.count(step => step is :cancel(_)) < comparison.new_plan.cancellations() {
-      comparison = compare(academy, matches, old_answer, further)
-    }
-  }
-
+  comparison = plan_without_marks(academy, matches, old_answer, options.beam_width)
   output = report.write(academy, matches, marks, comparison)
   io.write_stdout(output) catch e {
     fail Failure { exit_code: 3, message: "the output is incomplete: {e}" }
