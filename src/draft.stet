@@ -1,7 +1,7 @@
 // A plan that's being built a day at a time, and the ways to plan its next day.
 part draft_rules
 
-import ./academy { Academy, Aircraft, Day, Hangar, Lesson, minutes_per_day }
+import ./academy { Academy, Aircraft, Day, Hangar, Lesson, Marks, minutes_per_day }
 import ./bookings { is_clear }
 import ./occupancy { Slot }
 import ./plan { Logbook, Step }
@@ -11,15 +11,16 @@ import ./rules
 pub type Setting {
   pub readonly academy: read Academy,
   pub readonly matches: [List<Size>],
+  marks: read Marks,
   reserves: List<Int>,
 }
   claim rules.matches_fit(@academy, @matches)
   claim @reserves.size == @academy.fleet.size
 
-pub fn Setting.new(academy: Academy, matches: [List<Size>]) -> Setting {
+pub fn Setting.new(academy: Academy, matches: [List<Size>], marks: Marks) -> Setting {
   proved require rules.matches_fit(academy, matches)
 
-  Setting { academy, matches, reserves: plan.reserves(academy, matches) }
+  Setting { academy, matches, marks, reserves: plan.reserves(academy, matches) }
 }
 
 // A day and the positions of its lessons, which may be none. It has a slot if the hangar is open.
@@ -28,8 +29,9 @@ pub data Agenda { day: Day, first_lesson: Size, end_lesson: Size, slot: Slot? }
 // How many aircraft that aren't due yet may take a free bay.
 pub type EarlyVisits = no_aircraft | one_aircraft | every_bay
 
-// Which lessons choose their aircraft first.
-pub type Order = earliest | fewest_matches
+// Which lessons choose their aircraft first. Within each kind, `priority_first` is
+// `fewest_matches`.
+pub type Order = earliest | fewest_matches | priority_first
 
 // Which aircraft a lesson chooses.
 pub type Preference = above_its_target | nearest_due | furthest_from_due
@@ -40,6 +42,7 @@ pub data Draft {
   logbooks: List<Logbook>,
   bays_free_on: List<Int>,  // one for each aircraft in the hangar, unless it's booked there
   cancellations: Int = 0,
+  priority_cancellations: Int = 0,  // These are among the cancellations.
   waits: F64 = 0.0,  // how many times an aircraft that was due has found the hangar full
   intervals_given_up: F64 = 0.0,  // Each visit adds the share of its interval that went unflown.
   steps: ProofOnly<List<Step>> = proof_only([]),
@@ -56,6 +59,9 @@ pub fn Draft.new(academy: Academy) -> Draft {
     bays_free_on: academy.fleet.filter_map(aircraft => aircraft.back_on.map(day => Int(day))),
   }
 }
+
+// Of two drafts, the one with the lower losses is better, however they stagger.
+pub fn Draft.losses(self) -> (Int, Int) { (@priority_cancellations, @cancellations) }
 
 fn Draft.share_left(self, setting: Setting, aircraft: Size) -> F64 {
   proved require @has_fleet_of(setting) and aircraft < @logbooks.size
@@ -271,7 +277,11 @@ fn Draft.assign(edit self, setting: Setting, agenda: Agenda, tactic: Tactic) -> 
   }
 
   prove turns.all_distinct(turn => turn)
-  if tactic.order is :fewest_matches { turns.sort_by_int(number => setting.matches[number].size) }
+  if tactic.order is not :earliest { turns.sort_by_int(number => setting.matches[number].size) }
+  if tactic.order is :priority_first {
+    turns.sort_by_int(number => Int(not setting.marks.has(number)))
+  }
+
   prove turns.all_distinct(turn => turn)
   prove every turn in turns { agenda.first_lesson <= turn < agenda.end_lesson }
 
@@ -297,6 +307,7 @@ fn Draft.assign(edit self, setting: Setting, agenda: Agenda, tactic: Tactic) -> 
       steps[number - agenda.first_lesson] = :fly(number, aircraft)
     } else {
       @cancellations += 1
+      if setting.marks.has(number) { @priority_cancellations += 1 }
     }
   }
 

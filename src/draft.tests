@@ -8,6 +8,7 @@ fn first_day(
   lessons: [Lesson],
   matches: [List<Size>],
   tactic: Tactic,
+  marked: [Size] = [],
 ) -> List<Step> {
   academy = Academy(Hangar { bays: 3, inspection_days: 2 }, fleet, lessons)
   var draft = Draft(academy)
@@ -18,7 +19,7 @@ fn first_day(
     slot: occupancy.slot_on(academy, 0),
   }
 
-  draft.plan_day(Setting(academy, matches), agenda, tactic)
+  draft.plan_day(Setting(academy, matches, Set.of(marked)), agenda, tactic)
 }
 
 // The targets of these aircraft are 100, 300 and 500 minutes.
@@ -62,12 +63,20 @@ fn clash(order: Order) -> List<Step> {
 test clash {
   :earliest       => [:fly(0, 0), :cancel(1)]
   :fewest_matches => [:fly(0, 1), :fly(1, 0)]
+  :priority_first => [:fly(0, 1), :fly(1, 0)]
+}
+
+test "a priority lesson that chooses first gets the aircraft, and its minutes" {
+  lessons = [lesson(0, 7, minutes: 90), lesson(0, each(8, 14))]
+  tactic = Tactic { ..plain, order: :priority_first }
+  expect first_day([trainer(left: 100)], lessons, [[0], [0]], tactic, marked: [1])
+    == [:cancel(0), :fly(1, 0)]
 }
 
 fn bunching_of(first_left: Int, second_left: Int) -> F64 {
   fleet = [trainer(left: first_left), trainer(left: second_left)]
   academy = Academy(Hangar { bays: 1, inspection_days: 1 }, fleet, [lesson(0)])
-  Draft(academy).bunching(Setting(academy, [[0, 1]]))
+  Draft(academy).bunching(Setting(academy, [[0, 1]], Set()))
 }
 
 expect bunching_of(450, 150) == 0.0

@@ -8,6 +8,7 @@ import ./academy { Academy }
 import ./comparison { Comparison, OldAnswer, compare }
 import ./input { Input }
 import ./old_module { OldModule }
+import ./priority { give_first_call }
 import ./report
 import ./rules
 import ./search
@@ -51,7 +52,7 @@ fn plan_without_marks(
 
   // The second search is made only if the first has lost, or has canceled a lesson with closed days
   // or bookings to plan around. It's always made before the old plan is kept, and costs no lesson.
-  claim before search.search_further(_, _, _, _) {
+  claim before search.search_further(_, _, _, _, _) {
     last compare returned compared
       and (compared.keeps_old_plan
         or (academy.has_calendar() and rules.cancellations(compared.new_plan.steps) > 0))
@@ -101,7 +102,7 @@ fn run(options: Options) {
 
   // What's printed is the report on that comparison.
   claim before report.write(_, _, _, reported) {
-    last plan_without_marks returned compared and compared == reported
+    last give_first_call returned compared and compared == reported
   }
 
   claim before io.write_stdout(printed) {
@@ -121,7 +122,9 @@ fn run(options: Options) {
   }
 
   old_answer = ask_old_module(academy)
-  comparison = plan_without_marks(academy, matches, old_answer, options.beam_width)
+  width = options.beam_width
+  unmarked = plan_without_marks(academy, matches, old_answer, width)
+  comparison = give_first_call(academy, matches, marks, old_answer, unmarked, width)
   output = report.write(academy, matches, marks, comparison)
   io.write_stdout(output) catch e {
     fail Failure { exit_code: 3, message: "the output is incomplete: {e}" }

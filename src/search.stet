@@ -1,7 +1,7 @@
 // The beam search. For each day in turn, it tries every tactic on each of the best drafts so far,
 // and keeps the best of the results. It can also look ahead, and judge each result by the lessons
 // that it would go on to cancel.
-import ./academy { Academy, Day }
+import ./academy { Academy, Day, Marks }
 import ./bookings
 import ./calendar
 import ./draft { Agenda, Draft, EarlyVisits, Order, Preference, Setting, Tactic }
@@ -54,9 +54,14 @@ fn extend(setting: Setting, beam: [Draft], agenda: Agenda) -> List<Candidate> {
 
   var candidates = List<Candidate>()
   for parent, shorter in beam {
+    var is_priority_at_risk = false
     for tactic in tactics() {
+      // This order comes after the others, and is only worth its time if they've fallen short.
+      if tactic.order is :priority_first and not is_priority_at_risk { continue }
       var draft = copy shorter
       _ = draft.plan_day(setting, agenda, tactic)
+      is_priority_at_risk =
+        is_priority_at_risk or draft.priority_cancellations > shorter.priority_cancellations
       cost = cost_of(draft, setting)
       candidates.push(Candidate { draft, cost, choice: Choice { parent, tactic } })
     }
@@ -68,19 +73,19 @@ fn extend(setting: Setting, beam: [Draft], agenda: Agenda) -> List<Candidate> {
   has_calendar = setting.academy.has_calendar()
   candidates.sort_by(candidate => {
     out_on = if has_calendar { candidate.draft.bays_free_on.last() else agenda.day } else { 0 }
-    (candidate.draft.cancellations, candidate.cost, out_on)
+    (candidate.draft.losses(), candidate.cost, out_on)
   })
 
   // Different tactics often have the same outcome, and so the same score. Such copies would crowd
   // out the alternatives.
-  candidates.dedup_by(candidate => (candidate.draft.cancellations, candidate.cost.bits()))
+  candidates.dedup_by(candidate => (candidate.draft.losses(), candidate.cost.bits()))
   candidates
 }
 
 // This gives no thought to staggering, and keeps as many aircraft flying as it can.
 const cautious = Tactic {
   early_visits: :no_aircraft,
-  order: :fewest_matches,
+  order: :priority_first,
   preference: :furthest_from_due,
 }
 
@@ -103,9 +108,14 @@ fn must_look_on(
     and trials.any(trial => trial.cancellations < canceled_so_far + backlog_lessons)
 }
 
-// Returns how many lessons each candidate would have canceled after some more days of caution.
+// Returns the losses that each candidate would have after some more days of caution.
 // Only days that need planning count.
-fn forecast(setting: Setting, candidates: [Candidate], today: Agenda, days: Size) -> List<Int> {
+fn forecast(
+  setting: Setting,
+  candidates: [Candidate],
+  today: Agenda,
+  days: Size,
+) -> List<(Int, Int)> {
   proved require today.is_within(setting.academy) and ends_with_its_day(setting.academy, today)
   proved require every candidate in candidates { candidate.draft.has_planned(setting, today) }
   claim result.size == candidates.size
@@ -118,10 +128,10 @@ fn forecast(setting: Setting, candidates: [Candidate], today: Agenda, days: Size
     for edit trial in trials { _ = trial.plan_day(setting, agenda, cautious) }
   }
 
-  trials.map(trial => trial.cancellations)
+  trials.map(trial => trial.losses())
 }
 
-// Puts first the candidates that would cancel the fewest lessons. Among those, each way of filling
+// Puts first the candidates that would have the lowest losses. Among those, each way of filling
 // the hangar takes its turn, since a visit looks costly at first and a narrow beam would drop it.
 fn look_ahead(
   setting: Setting,
@@ -136,14 +146,14 @@ fn look_ahead(
     any given in candidates { identical(given, candidate) }
   }
 
-  cancellations = forecast(setting, candidates, today, days)
-  var seen = Map<(Int, List<Int>), Int>(), ranks = List<(Int, Int, Size)>()
+  losses = forecast(setting, candidates, today, days)
+  var seen = Map<((Int, Int), List<Int>), Int>(), ranks = List<((Int, Int), Int, Size)>()
   for at, candidate in candidates {
     invariant every _, turns in seen { turns <= at }
     invariant ranks.size == at and every rank in ranks { rank.2 < at }
 
-    edit turn = seen.get_or_insert((cancellations[at], candidate.draft.bays_free_on), 0)
-    ranks.push((cancellations[at], turn, at))
+    edit turn = seen.get_or_insert((losses[at], candidate.draft.bays_free_on), 0)
+    ranks.push((losses[at], turn, at))
     turn += 1
   }
 
@@ -286,6 +296,7 @@ pub fn stagger(
   width: Width = default_width,
   days_ahead: Size = 0,
   at_risk: [Day] = [],
+  marks: Marks = Set(),
 ) -> List<Step> {
   proved require rules.matches_fit(academy, matches)
   claim never panics
@@ -293,7 +304,7 @@ pub fn stagger(
   claim rules.is_valid(academy, matches, result)
 
   first_lesson = academy.lessons.first() else return []
-  setting = Setting(academy, matches)
+  setting = Setting(academy, matches, marks)
   var beam: List<Draft> = [Draft(academy)], rounds = List<Round>()
   var agenda = agenda_for(academy, first_lesson.day, 0)
   loop {
@@ -344,6 +355,7 @@ pub fn search_further(
   matches: [List<Size>],
   width: Width,
   at_risk: [Day],
+  marks: Marks = Set(),
 ) -> List<Step> {
   proved require rules.matches_fit(academy, matches)
   claim never panics
@@ -353,5 +365,5 @@ pub fn search_further(
   // A wide enough beam becomes a look of 11 to 47 days, which reaches well past the end of a visit.
   // Any longer would be too slow beside a first search whose beam never filled.
   narrowing = min(width, (academy.hangar.inspection_days / 2 + 1).clamp(4, 16))
-  stagger(academy, matches, width / narrowing, days_ahead: 3 * narrowing - 1, at_risk: at_risk)
+  stagger(academy, matches, width / narrowing, 3 * narrowing - 1, at_risk, marks)
 }

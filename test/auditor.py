@@ -17,6 +17,7 @@ from unicodedata import normalize
 
 DAY = 24 * 60
 KEPT = "The search canceled more lessons than the old plan, so the new plan is the old one."
+MARKED = "Priority lessons canceled"
 LISTS = ["assignments", "hangar visits", "canceled lessons", "minutes at the end"]
 WEEKDAYS = ["monday", "tuesday", "wednesday", "thursday", "friday", "saturday", "sunday"]
 
@@ -254,7 +255,7 @@ def audit_plan(term, flights, visits, canceled, closing):
     return {
         "Lessons flown": len(flights),
         "Lessons canceled": len(canceled),
-        **({"Priority lessons canceled": marked} if term.marked else {}),
+        **({MARKED: marked} if term.marked else {}),
         "Hangar visits": len(visits),
         "Most falling due in 7 days": max(due_in_week_from.values(), default=0),
         "Days waiting for a bay": days_waited,
@@ -287,3 +288,16 @@ class Report:
 
     def lists(self, plan):
         return [self.sections[f"{plan}: {title}"] for title in LISTS]
+
+
+def report_with_marks(academy, has_priority):
+    """Marks some lessons, and audits the report against the one that has no marks."""
+    lessons = [{**lesson, "priority": has_priority(lesson)} for lesson in academy["lessons"]]
+    marked = {lesson["id"] for lesson in lessons if lesson["priority"]}
+    before, after = Report(academy), Report({**academy, "lessons": lessons})
+
+    _, _, canceled, _ = before.lists("New plan")
+    assert after.new.get(MARKED, 0) <= sum(row[1] in marked for row in canceled)
+    assert after.lists("Old plan")[:2] == before.lists("Old plan")[:2]
+    assert marked or after.sections == before.sections
+    return after

@@ -13,7 +13,7 @@ sys.dont_write_bytecode = True
 sys.path.insert(0, str(Path(__file__).resolve().parent.parent / "legacy"))
 
 import dispatch
-from auditor import WEEKDAYS, Report, Term, day_of, span_of
+from auditor import WEEKDAYS, Report, Term, day_of, report_with_marks, span_of
 
 
 def on(day):
@@ -233,6 +233,15 @@ class OddAcademies(unittest.TestCase):
                 rng = random.Random(seed)
                 school = with_drawn_calendar(drawn_academy(rng), rng)
                 self.assertEqual(listed(Report(school), "Old plan"), dispatched(school))
+
+    def test_drawn_academies_pass_the_audit_with_marks(self):
+        for seed in range(150):
+            with self.subTest(seed=seed):
+                rng = random.Random(seed)
+                school, share = drawn_academy(rng), rng.choice([0.1, 0.3, 0.8])
+                if seed % 2:
+                    school = with_drawn_calendar(school, rng)
+                report_with_marks(school, lambda _: rng.random() < share)
 
 
 unittest.main()

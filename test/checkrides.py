@@ -1,0 +1,31 @@
+#!/usr/bin/env python3
+"""Checks how many priority lessons are canceled over whole terms, and audits the reports."""
+
+import sys
+from pathlib import Path
+
+sys.dont_write_bytecode = True
+sys.path.insert(0, str(Path(__file__).resolve().parent.parent / "examples"))
+
+from auditor import MARKED, report_with_marks
+from make_term import term
+
+CANCELED = "Lessons canceled"
+
+
+def ends_in_6(lesson):
+    return lesson["id"].endswith("6")
+
+
+# The owner's term is the first of these. Marks leave it within the owner's ceiling for a shutdown.
+for seed in range(1, 9):
+    academy = term(seed=seed)
+    march = [f"2027-03-{day:02}" for day in range(1, 14)]
+    academy["hangar"].update(closed_weekdays=["sunday"], closed_dates=march)
+    new = report_with_marks(academy, ends_in_6).new
+    assert new[MARKED] == 0 and new[CANCELED] <= 40, (seed, new)
+
+# This hangar can't keep up, and 396 of these lessons are canceled if they aren't marked.
+overloaded = term(24, 120)
+overloaded["hangar"] = {"bays": 1, "inspection_days": 9}
+assert report_with_marks(overloaded, ends_in_6).new[MARKED] <= 50
