@@ -11,7 +11,7 @@ import ./rules
 pub type Setting {
   pub readonly academy: read Academy,
   pub readonly matches: [List<Size>],
-  marks: read Marks,
+  pub readonly marks: read Marks,
   reserves: List<Int>,
 }
   claim rules.matches_fit(@academy, @matches)
@@ -26,17 +26,29 @@ pub fn Setting.new(academy: Academy, matches: [List<Size>], marks: Marks) -> Set
 // A day and the positions of its lessons, which may be none. It has a slot if the hangar is open.
 pub data Agenda { day: Day, first_lesson: Size, end_lesson: Size, slot: Slot? }
 
+pub fn Agenda.has(self, lesson: Size) -> Bool { @first_lesson <= lesson < @end_lesson }
+
 // How many aircraft that aren't due yet may take a free bay.
 pub type EarlyVisits = no_aircraft | one_aircraft | every_bay
 
-// Which lessons choose their aircraft first. Within each kind, `priority_first` is
-// `fewest_matches`.
-pub type Order = earliest | fewest_matches | priority_first
+// Which lessons choose their aircraft first.
+pub type Order = earliest | fewest_matches
 
 // Which aircraft a lesson chooses.
 pub type Preference = above_its_target | nearest_due | furthest_from_due
 
-pub data Tactic { early_visits: EarlyVisits, order: Order, preference: Preference }
+pub data Tactic {
+  early_visits: EarlyVisits,
+  order: Order,
+  preference: Preference,
+  is_priority_first: Bool = false,  // The order then only applies within each kind of lesson.
+}
+
+// A lesson's turn to choose. If it names an aircraft, it takes no other.
+pub data Turn { lesson: Size, aircraft: Size? = none }
+
+// What to try on one day, ahead of the tactic. A wish that doesn't fit is passed over.
+pub data Wishes { visits: List<Size> = [], turns: List<Turn> = [] }
 
 pub data Draft {
   logbooks: List<Logbook>,
@@ -128,6 +140,7 @@ fn Draft.fill_hangar(
   day: Day,
   slot: Slot,
   early_visits: EarlyVisits,
+  wished: [Size],
 ) -> List<Step> {
   proved require @is_sound(setting, day) and is_in_term(setting.academy, day)
   proved require slot.is_for(setting.academy, day)
@@ -153,7 +166,13 @@ fn Draft.fill_hangar(
     if logbook.free_day() <= day { queue.push(aircraft) }
   }
 
-  queue.sort_by(aircraft => (not @is_due(setting, aircraft), @share_left(setting, aircraft)))
+  queue.sort_by(
+    aircraft => (
+      not @is_due(setting, aircraft),
+      not wished.has(aircraft),
+      @share_left(setting, aircraft),
+    )
+  )
 
   free_bays = @free_bays(hangar, slot)
   proof occupancy.peaks_are_fullest(setting.academy, @steps, day, slot, free_bays)
@@ -176,8 +195,11 @@ fn Draft.fill_hangar(
     share_left = @share_left(setting, aircraft)
     if not @is_due(setting, aircraft) {
       // There's nothing to gain if the aircraft is fresh, or has no lesson to fly.
-      if early_left == 0 or share_left >= 1.0 or setting.reserves[aircraft] == 0 { continue }
-      early_left -= 1
+      if share_left >= 1.0 or setting.reserves[aircraft] == 0 { continue }
+      if not wished.has(aircraft) {
+        if early_left == 0 { continue }
+        early_left -= 1
+      }
     }
 
     proof rules.flying_takes_time(setting.academy, setting.matches, @steps, aircraft)
@@ -217,6 +239,7 @@ fn Draft.choose_aircraft(
   self,
   setting: Setting,
   number: Size,
+  wished: Size?,
   preference: Preference,
   targets: [F64],
   schedules: [Schedule],
@@ -241,6 +264,7 @@ fn Draft.choose_aircraft(
   lesson = setting.academy.lessons[number]
   var chosen: Size? = none, best_appeal = -F64.infinity()
   for aircraft in setting.matches[number] {
+    if wished is some(only) and aircraft != only { continue }
     if @logbooks[aircraft].minutes_left() < lesson.minutes { continue }
     appeal = match preference {
       :above_its_target => @share_left(setting, aircraft) - targets[aircraft]
@@ -259,58 +283,66 @@ fn Draft.choose_aircraft(
   chosen
 }
 
-fn Draft.assign(edit self, setting: Setting, agenda: Agenda, tactic: Tactic) -> List<Step> {
+fn Draft.assign(
+  edit self,
+  setting: Setting,
+  agenda: Agenda,
+  tactic: Tactic,
+  wished: [Turn],
+) -> List<Step> {
   proved require @is_ready_for(setting, agenda)
+  proved require every turn in wished { agenda.has(turn.lesson) }
   claim @steps == old @steps + result
   claim @has_planned(setting, agenda)
 
-  var steps = List<Step>(), turns = List<Size>()
+  var steps = List<Step>(), turns = List<Turn>()
   for number in agenda.first_lesson..agenda.end_lesson {
     invariant steps.size == number - agenda.first_lesson and turns.size == steps.size
-    invariant every at, turn in turns { turn == agenda.first_lesson + at }
+    invariant every at, turn in turns { turn.lesson == agenda.first_lesson + at }
     invariant every at, step in steps {
       step is :cancel(lesson) and lesson == agenda.first_lesson + at
     }
 
     steps.push(:cancel(number))
-    turns.push(number)
+    turns.push(Turn { lesson: number })
   }
 
-  prove turns.all_distinct(turn => turn)
-  if tactic.order is not :earliest { turns.sort_by_int(number => setting.matches[number].size) }
-  if tactic.order is :priority_first {
-    turns.sort_by_int(number => Int(not setting.marks.has(number)))
+  if tactic.order is :fewest_matches {
+    turns.sort_by_int(turn => setting.matches[turn.lesson].size)
   }
 
-  prove turns.all_distinct(turn => turn)
-  prove every turn in turns { agenda.first_lesson <= turn < agenda.end_lesson }
+  if tactic.is_priority_first {
+    turns.sort_by_int(turn => Int(not setting.marks.has(turn.lesson)))
+  }
+
+  if not wished.is_empty() { turns = wished + turns }
+  prove every turn in turns { agenda.has(turn.lesson) }
 
   targets = @targets(setting)
   var schedules = @logbooks.map(logbook => Schedule { free_from: logbook.free_at })
-  for at, number in turns {
+  for turn in turns {
     invariant steps.size == agenda.end_lesson - agenda.first_lesson
-    invariant every later in at..turns.size {
-      steps[turns[later] - agenda.first_lesson] is :cancel(_)
-    }
-
-    invariant @cancellations <= agenda.first_lesson + at
     invariant is_in_turn(setting, @steps, steps)
     invariant can_fly(setting, @steps, steps)
     invariant has_no_clash(setting.academy, steps)
     invariant is_logged(setting.academy, @steps, steps, @logbooks)
     invariant is_scheduled(setting.academy, @steps, steps, schedules)
 
+    number = turn.lesson
+    if steps[number - agenda.first_lesson] is not :cancel(_) { continue }
     lesson = setting.academy.lessons[number]
-    if @choose_aircraft(setting, number, tactic.preference, targets, schedules) is some(aircraft) {
+    if @choose_aircraft(setting, number, turn.aircraft, tactic.preference, targets, schedules)
+        is some(aircraft) {
       @logbooks[aircraft].fly(lesson)
       schedules[aircraft].flights.push((lesson.start(), lesson.end()))
       steps[number - agenda.first_lesson] = :fly(number, aircraft)
-    } else {
-      @cancellations += 1
-      if setting.marks.has(number) { @priority_cancellations += 1 }
     }
   }
 
+  @cancellations += steps.count(step => step is :cancel(_))
+  @priority_cancellations += steps.count(
+    step => step is :cancel(number) and setting.marks.has(number)
+  )
   proof flights_are_allowed(setting, @steps, steps)
   proof flights_are_logged(setting, @steps, steps, @logbooks)
   @steps = proof_only(@steps + steps)
@@ -318,12 +350,19 @@ fn Draft.assign(edit self, setting: Setting, agenda: Agenda, tactic: Tactic) -> 
 }
 
 // Adds a day to the draft, and returns that day's steps.
-pub fn Draft.plan_day(edit self, setting: Setting, agenda: Agenda, tactic: Tactic) -> List<Step> {
+pub fn Draft.plan_day(
+  edit self,
+  setting: Setting,
+  agenda: Agenda,
+  tactic: Tactic,
+  wishes: Wishes = Wishes {},
+) -> List<Step> {
   proved require @is_ready_for(setting, agenda)
+  proved require every turn in wishes.turns { agenda.has(turn.lesson) }
   claim @steps == old @steps + result
   claim @has_planned(setting, agenda)
 
-  slot = agenda.slot else return @assign(setting, agenda, tactic)
-  visits = @fill_hangar(setting, agenda.day, slot, tactic.early_visits)
-  visits + @assign(setting, agenda, tactic)
+  slot = agenda.slot else return @assign(setting, agenda, tactic, wishes.turns)
+  visits = @fill_hangar(setting, agenda.day, slot, tactic.early_visits, wishes.visits)
+  visits + @assign(setting, agenda, tactic, wishes.turns)
 }

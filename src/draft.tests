@@ -63,12 +63,11 @@ fn clash(order: Order) -> List<Step> {
 test clash {
   :earliest       => [:fly(0, 0), :cancel(1)]
   :fewest_matches => [:fly(0, 1), :fly(1, 0)]
-  :priority_first => [:fly(0, 1), :fly(1, 0)]
 }
 
 test "a priority lesson that chooses first gets the aircraft, and its minutes" {
   lessons = [lesson(0, 7, minutes: 90), lesson(0, each(8, 14))]
-  tactic = Tactic { ..plain, order: :priority_first }
+  tactic = Tactic { ..plain, is_priority_first: true }
   expect first_day([trainer(left: 100)], lessons, [[0], [0]], tactic, marked: [1])
     == [:cancel(0), :fly(1, 0)]
 }

@@ -2,7 +2,9 @@
 // plan stands unless a better one is found, so marks can't do their own lessons any harm.
 import ./academy { Academy, Marks }
 import ./comparison { Comparison, OldAnswer, compare }
+import ./draft { Setting }
 import ./plan { Step }
+import ./rework { Guide, Rescue }
 import ./rules
 import ./search { Width }
 
@@ -24,6 +26,34 @@ fn Goal.prefers(self, rival: [Step], best: [Step]) -> Bool {
   losses.1 <= @ceiling and losses < @losses(best)
 }
 
+// Tries the cheapest rescues first, and judges each by the whole plan that it leads to. While they
+// succeed, it tries ever more of them at once.
+fn with_rescues(
+  setting: Setting,
+  goal: Goal,
+  take steps: List<Step>,
+  attempts: Size,
+) -> List<Step> {
+  var guide = Guide(setting.academy, steps), failed = Set<Rescue>(), at_once = 1
+  for _ in 0..attempts {
+    rescues = guide.rescues(setting, failed)
+    if rescues.is_empty() { break }
+    tried = rescues.first_items(at_once)
+    reworked = guide.follow(setting, tried)
+    if goal.prefers(reworked, steps) {
+      steps = reworked
+      guide = Guide(setting.academy, steps)
+      at_once = 2 * tried.size
+    } else if tried.size > 1 {
+      at_once = tried.size / 2
+    } else {
+      failed.add(tried[0])
+    }
+  }
+
+  steps
+}
+
 fn best_plan(
   academy: Academy,
   matches: [List<Size>],
@@ -34,7 +64,9 @@ fn best_plan(
   proved require rules.matches_fit(academy, matches)
 
   var best = copy unmarked
-  searched = search.stagger(academy, matches, width, marks: goal.marks)
+
+  // Each tactic may be tried twice, so this search gets half of the width.
+  searched = search.stagger(academy, matches, max(1, width / 2), marks: goal.marks)
   if goal.prefers(searched, best) { best = searched }
 
   at_risk = search.lessons_at_risk(academy, matches, searched)
@@ -42,6 +74,15 @@ fn best_plan(
     further = search.search_further(academy, matches, width / 2, at_risk, goal.marks)
     if goal.prefers(further, best) { best = further }
   }
+
+  // A search can't tell which priority lessons fit under the ceiling, and may do worse than the
+  // plan without marks. Rescues make up for both. With more attempts, a run could take over three
+  // times as long as without marks.
+  setting = Setting(academy, matches, goal.marks)
+  attempts = 16 * min(width, 4)
+  if best != unmarked { best = with_rescues(setting, goal, best, attempts) }
+  reworked = with_rescues(setting, goal, unmarked, attempts)
+  if goal.prefers(reworked, best) { best = reworked }
 
   best
 }

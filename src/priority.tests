@@ -41,6 +41,30 @@ test "a priority lesson displaces two, unless that would cancel more than a vali
   expect canceled_with_marks(fleet, one_over_two(0), [1]) == [1]
 }
 
+test "a priority lesson that costs nothing is saved, though another would cancel too many" {
+  (day, hour) = each((0, 14), (1, 8))
+  lessons = one_over_two(0) + [lesson(day, hour), lesson(day, hour)]
+  expect canceled_with_marks([trainer(left: 6000)], lessons, [1, 4]) == [1, 3]
+}
+
+test "a lesson in hand over the old plan saves one of two priority lessons" {
+  // The old plan gives the first of these the less flown IFR aircraft, and cancels the second.
+  in_hand = [lesson(2), Lesson { ..lesson(2), needs: ["ifr"] }]
+  clashes = (one_over_two(0) + one_over_two(1)).map(each => Lesson { ..each, needs: ["ifr"] })
+  fleet = [Aircraft { ..trainer(left: 6000), logged: 0, equipment: ["ifr"] }, trainer(left: 6000)]
+  expect canceled_with_marks(fleet, clashes + in_hand, [1, 4]) == [0, 2, 4]
+}
+
+test "a priority lesson stays canceled if its minutes would cost a later lesson too many" {
+  lessons = [lesson(0), lesson(0, minutes: 90), lesson(1), lesson(1), lesson(2)]
+  expect canceled_with_marks([trainer(left: 180)], lessons, [1, 3]) == [1, 2]
+}
+
+test "priority lessons rank alike, so two short ones displace a long one" {
+  lessons = [lesson(0, 8, minutes: 240), lesson(0, 9), lesson(0, 10)]
+  expect canceled_with_marks([trainer(left: 600)], lessons, [0, 1, 2]) == [0]
+}
+
 test "marks do no harm to their own lessons, or to the old plan" (
   drawn: DrawnAcademy,
   marked: Set<u8>,

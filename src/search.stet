@@ -45,6 +45,16 @@ fn tactics() -> List<Tactic> {
   tactics
 }
 
+fn attempt(setting: Setting, shorter: Draft, agenda: Agenda, choice: Choice) -> Candidate {
+  proved require shorter.is_ready_for(setting, agenda)
+  claim result.draft.has_planned(setting, agenda) and result.choice == choice
+
+  var draft = copy shorter
+  _ = draft.plan_day(setting, agenda, choice.tactic)
+  cost = cost_of(draft, setting)
+  Candidate { draft, cost, choice }
+}
+
 // Returns the drafts that are a day longer than those in the beam, with the best first.
 fn extend(setting: Setting, beam: [Draft], agenda: Agenda) -> List<Candidate> {
   proved require every draft in beam { draft.is_ready_for(setting, agenda) }
@@ -54,16 +64,17 @@ fn extend(setting: Setting, beam: [Draft], agenda: Agenda) -> List<Candidate> {
 
   var candidates = List<Candidate>()
   for parent, shorter in beam {
-    var is_priority_at_risk = false
     for tactic in tactics() {
-      // This order comes after the others, and is only worth its time if they've fallen short.
-      if tactic.order is :priority_first and not is_priority_at_risk { continue }
-      var draft = copy shorter
-      _ = draft.plan_day(setting, agenda, tactic)
-      is_priority_at_risk =
-        is_priority_at_risk or draft.priority_cancellations > shorter.priority_cancellations
-      cost = cost_of(draft, setting)
-      candidates.push(Candidate { draft, cost, choice: Choice { parent, tactic } })
+      var best = attempt(setting, shorter, agenda, Choice { parent, tactic })
+
+      // Priority lessons only choose first if they need to, since that can cost ordinary ones.
+      if best.draft.priority_cancellations > shorter.priority_cancellations {
+        choice = Choice { parent, tactic: Tactic { ..tactic, is_priority_first: true } }
+        retried = attempt(setting, shorter, agenda, choice)
+        if retried.draft.losses() < best.draft.losses() { best = retried }
+      }
+
+      candidates.push(best)
     }
   }
 
@@ -83,10 +94,11 @@ fn extend(setting: Setting, beam: [Draft], agenda: Agenda) -> List<Candidate> {
 }
 
 // This gives no thought to staggering, and keeps as many aircraft flying as it can.
-const cautious = Tactic {
+pub const cautious = Tactic {
   early_visits: :no_aircraft,
-  order: :priority_first,
+  order: :fewest_matches,
   preference: :furthest_from_due,
+  is_priority_first: true,
 }
 
 // False if the hangar is closed, or bookings leave no bay for a visit.
@@ -162,13 +174,13 @@ fn look_ahead(
 }
 
 // The lessons before `end_lesson` are just those on or before the agenda's day.
-spec fn ends_with_its_day(academy: Academy, agenda: Agenda) -> Bool {
+pub spec fn ends_with_its_day(academy: Academy, agenda: Agenda) -> Bool {
   every number, lesson in academy.lessons {
     (number < agenda.end_lesson) == (lesson.day <= agenda.day)
   }
 }
 
-spec fn comes_next(done: Agenda, next: Agenda) -> Bool {
+pub spec fn comes_next(done: Agenda, next: Agenda) -> Bool {
   done.day < next.day and done.end_lesson == next.first_lesson
 }
 
@@ -192,7 +204,7 @@ spec fn can_be_traced(rounds: [Round]) -> Bool {
   }
 }
 
-fn agenda_for(academy: Academy, day: Day, first_lesson: Size) -> Agenda {
+pub fn agenda_for(academy: Academy, day: Day, first_lesson: Size) -> Agenda {
   claim ends_with_its_day(academy, result)
 
   Agenda {
@@ -219,7 +231,7 @@ fn is_idling(setting: Setting, beam: [Draft], done: Agenda) -> Bool {
 
 // A day with no lessons only needs planning if it's the first open one since an aircraft or a bay
 // came free. That may have been on or before a closed day that was planned for its lessons.
-fn next_agenda(setting: Setting, beam: [Draft], done: Agenda) -> Agenda? {
+pub fn next_agenda(setting: Setting, beam: [Draft], done: Agenda) -> Agenda? {
   proved require done.is_within(setting.academy) and ends_with_its_day(setting.academy, done)
   proved require every draft in beam { draft.has_fleet_of(setting) }
   claim if result is some(next) {

@@ -1,6 +1,7 @@
 #!/usr/bin/env python3
 """Checks how many priority lessons are canceled over whole terms, and audits the reports."""
 
+import random
 import sys
 from pathlib import Path
 
@@ -29,3 +30,15 @@ for seed in range(1, 9):
 overloaded = term(24, 120)
 overloaded["hangar"] = {"bays": 1, "inspection_days": 9}
 assert report_with_marks(overloaded, ends_in_6).new[MARKED] <= 50
+
+# With half of its fleet, this academy is short of aircraft and not minutes. The new plan has no
+# lesson in hand over the old one, so the searches cancel too many, and only rescues can help.
+crowded, rng = term(16), random.Random(1)
+del crowded["aircraft"][8:]
+for aircraft in crowded["aircraft"]:
+    aircraft.update(limit_minutes=10**8, interval_minutes=10**8, equipment=["ifr", "night"])
+for lesson in crowded["lessons"]:
+    lesson["start"] = f"{rng.randrange(7, 12):02}:{rng.choice([0, 30]):02}"
+    lesson["minutes"] = rng.choice([45, 60, 60, 90, 120])
+report = report_with_marks(crowded, ends_in_6)
+assert (report.old[MARKED], report.new[MARKED]) == (101, 0), (report.old, report.new)

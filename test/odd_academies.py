@@ -221,6 +221,12 @@ class OddAcademies(unittest.TestCase):
         flights = {"L0": "ET-1", "L1": "ET-0", "L2": "ET-2"}
         self.assertEqual(listed(report, "New plan"), (flights, []))
 
+        # A priority lesson can still take another's place in it.
+        lessons += [lesson(2, needs=["night"]), lesson(2, needs=["night"])]
+        report = report_with_marks(academy(fleet, lessons, bays=0), lambda each: each["id"] == "L4")
+        self.assertFalse(report.keeps_old_plan)
+        self.assertEqual(listed(report, "New plan"), ({**flights, "L4": "ET-2"}, []))
+
     def test_drawn_academies_pass_the_audit_and_list_the_old_modules_own_plan(self):
         for seed in range(200):
             with self.subTest(seed=seed):
