@@ -15,6 +15,23 @@ pub data Comparison {
   keeps_old_plan: Bool,  // The search canceled more lessons, so the new plan is the old one.
 }
 
+// True if the old plan is this answer's, and the new one is valid and cancels no more lessons.
+pub spec fn Comparison.is_sound(
+  self,
+  academy: Academy,
+  matches: [List<Size>],
+  old_answer: OldAnswer,
+) -> Bool {
+  rules.is_valid(academy, matches, @new_plan.steps)
+    and if old_answer is :planned(steps) and rules.is_valid(academy, matches, steps) {
+      @old_plan is :valid(listed)
+        and listed.is_of(academy, steps)
+        and rules.cancellations(@new_plan.steps) <= rules.cancellations(steps)
+    } else {
+      @old_plan is not :valid(_)
+    }
+}
+
 fn replay_old(academy: Academy, matches: [List<Size>], answer: OldAnswer) -> OldPlan {
   match answer {
     :planned(steps) =>

@@ -61,7 +61,7 @@ pub data Draft {
 }
 
 pub fn Draft.new(academy: Academy) -> Draft {
-  claim result.steps == [] and result.cancellations == 0
+  claim result.steps == [] and result.losses() == (0, 0)
   claim every day: Day { result.follows_its_steps(academy, day) } by {
     returns_are_counted(academy.fleet)
   }
@@ -145,7 +145,7 @@ fn Draft.fill_hangar(
   proved require @is_sound(setting, day) and is_in_term(setting.academy, day)
   proved require slot.is_for(setting.academy, day)
   claim @steps == old @steps + result
-  claim @is_sound(setting, day) and @cancellations == old @cancellations
+  claim @is_sound(setting, day) and @losses() == old @losses()
   claim rules.lessons_settled(@steps) == rules.lessons_settled(old @steps)
 
   hangar = setting.academy.hangar

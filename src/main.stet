@@ -36,6 +36,7 @@ fn plan_without_marks(
   width: search.Width,
 ) -> Comparison {
   proved require rules.matches_fit(academy, matches)
+  claim result.is_sound(academy, matches, old_answer)
 
   // The result says how the old plan compares with a search's.
   claim last compare returned compared and compared == result
@@ -100,9 +101,24 @@ fn run(options: Options) {
       }
   }
 
-  // What's printed is the report on that comparison.
+  // What's printed is the report on how that plan compares with a valid new one.
+  claim before report.write(academy, matches, _, reported) {
+    last ask_old_module returned old_answer and reported.is_sound(academy, matches, old_answer)
+  }
+
   claim before report.write(_, _, _, reported) {
-    last give_first_call returned compared and compared == reported
+    last compare returned compared and compared == reported
+  }
+
+  // Marks never leave more of their lessons canceled, and with none, the plan is as it was.
+  claim before report.write(academy, _, marks, reported) {
+    last input.parse returned given
+      and given.academy == academy
+      and given.marks == marks
+      and last plan_without_marks returned unmarked
+      and rules.priority_cancellations(marks, reported.new_plan.steps)
+        <= rules.priority_cancellations(marks, unmarked.new_plan.steps)
+      and if marks.is_empty() { reported == unmarked }
   }
 
   claim before io.write_stdout(printed) {

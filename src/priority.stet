@@ -14,6 +14,14 @@ data Goal {
   ceiling: Int,  // the most lessons that may be canceled, of both kinds
 }
 
+// True if the rival keeps to the ceiling, and cancels fewer priority lessons, or else as many of
+// them and fewer ordinary ones.
+spec fn Goal.is_gain(self, rival: [Step], best: [Step]) -> Bool {
+  saved = rules.priority_cancellations(@marks, best) - rules.priority_cancellations(@marks, rival)
+  rules.cancellations(rival) <= @ceiling
+    and (saved > 0 or (saved == 0 and rules.cancellations(rival) < rules.cancellations(best)))
+}
+
 fn Goal.losses(self, steps: [Step]) -> (Int, Int) {
   (
     steps.count(step => step is :cancel(lesson) and @marks.has(lesson)),
@@ -22,6 +30,8 @@ fn Goal.losses(self, steps: [Step]) -> (Int, Int) {
 }
 
 fn Goal.prefers(self, rival: [Step], best: [Step]) -> Bool {
+  claim result == @is_gain(rival, best)
+
   losses = @losses(rival)
   losses.1 <= @ceiling and losses < @losses(best)
 }
@@ -34,15 +44,23 @@ fn with_rescues(
   take steps: List<Step>,
   attempts: Size,
 ) -> List<Step> {
-  var guide = Guide(setting.academy, steps), failed = Set<Rescue>(), at_once = 1
+  proved require rules.is_valid(setting.academy, setting.matches, steps)
+  claim rules.is_valid(setting.academy, setting.matches, result)
+  claim result == old steps or goal.is_gain(result, old steps)
+
+  var guide = Guide(setting, steps), failed = Set<Rescue>(), at_once = 1
   for _ in 0..attempts {
+    invariant rules.is_valid(setting.academy, setting.matches, steps)
+      and guide.fits(setting.academy)
+    invariant steps == old steps or goal.is_gain(steps, old steps)
+
     rescues = guide.rescues(setting, failed)
     if rescues.is_empty() { break }
     tried = rescues.first_items(at_once)
     reworked = guide.follow(setting, tried)
     if goal.prefers(reworked, steps) {
       steps = reworked
-      guide = Guide(setting.academy, steps)
+      guide = Guide(setting, steps)
       at_once = 2 * tried.size
     } else if tried.size > 1 {
       at_once = tried.size / 2
@@ -61,7 +79,9 @@ fn best_plan(
   unmarked: [Step],
   width: Width,
 ) -> List<Step> {
-  proved require rules.matches_fit(academy, matches)
+  proved require rules.matches_fit(academy, matches) and rules.is_valid(academy, matches, unmarked)
+  claim rules.is_valid(academy, matches, result)
+  claim result == unmarked or goal.is_gain(result, unmarked)
 
   var best = copy unmarked
 
@@ -96,8 +116,27 @@ pub fn give_first_call(
   width: Width,
 ) -> Comparison {
   proved require rules.matches_fit(academy, matches)
+  proved require unmarked.is_sound(academy, matches, old_answer)
+  claim never panics
+  claim terminates
+  claim result.is_sound(academy, matches, old_answer)
+  claim rules.priority_cancellations(marks, result.new_plan.steps)
+    <= rules.priority_cancellations(marks, (old unmarked).new_plan.steps)
+
+  // Ordinary lessons are only given up to save a priority one, and never by keeping the old plan.
+  claim rules.cancellations(result.new_plan.steps)
+      <= rules.cancellations((old unmarked).new_plan.steps)
+    or rules.priority_cancellations(marks, result.new_plan.steps)
+      < rules.priority_cancellations(marks, (old unmarked).new_plan.steps)
+  claim result == old unmarked or not result.keeps_old_plan
+
+  // With no priority lesson to save, nothing changes, and no time goes on searching.
+  claim if rules.priority_cancellations(marks, (old unmarked).new_plan.steps) == 0 {
+    result == old unmarked and best_plan never called
+  }
 
   steps = unmarked.new_plan.steps
+  prove every at, step in steps { rules.is_allowed(academy, matches, steps[..at], step) }
   can_save_one = steps.any(
     step => step is :cancel(lesson) and marks.has(lesson) and not matches[lesson].is_empty()
   )

@@ -4,12 +4,12 @@ import ./academy { Academy, Day }
 import ./bookings { is_clear }
 import ./calendar
 import ./draft { Agenda, Draft, Setting, Turn, Wishes }
-import ./plan { Logbook, Step }
+import ./plan { Logbook, Step, TotalMinutes }
 import ./rules
-import ./search { agenda_for, cautious, next_agenda }
+import ./search { agenda_for, cautious, comes_next, ends_with_its_day }
 
 // `minutes_left` is as of taking off.
-data Flight { aircraft: Size, minutes_left: Int }
+data Flight { aircraft: Size, minutes_left: TotalMinutes }
 
 // A plan, arranged for looking things up.
 pub type Guide {
@@ -17,10 +17,28 @@ pub type Guide {
   visits: List<(Day, Size)>,
 }
 
-pub fn Guide.new(academy: Academy, steps: [Step]) -> Guide {
+pub spec fn Guide.fits(self, academy: Academy) -> Bool {
+  @flights.size == academy.lessons.size and every flight in @flights {
+    if flight is some(flown) { flown.aircraft < academy.fleet.size }
+  }
+}
+
+pub fn Guide.new(setting: Setting, steps: [Step]) -> Guide {
+  proved require rules.is_valid(setting.academy, setting.matches, steps)
+  claim result.fits(setting.academy)
+
+  academy = setting.academy
   var guide = Guide { flights: [], visits: [] }
   var logbooks = academy.fleet.map(aircraft => Logbook(aircraft))
-  for step in steps {
+  for at, step in steps {
+    invariant rules.logbooks_follow(academy, steps[..at], logbooks)
+    invariant guide.flights.size == rules.lessons_settled(steps[..at])
+    invariant every flight in guide.flights {
+      if flight is some(flown) { flown.aircraft < academy.fleet.size }
+    }
+
+    prove rules.is_allowed(academy, setting.matches, steps[..at], step)
+
     match step {
       :cancel(_) => guide.flights.push(none)
       :fly(lesson, aircraft) => {
@@ -28,6 +46,7 @@ pub fn Guide.new(academy: Academy, steps: [Step]) -> Guide {
         logbooks[aircraft].fly(academy.lessons[lesson])
       }
       :inspect(aircraft, day) => {
+        proof rules.flying_takes_time(academy, setting.matches, steps[..at], aircraft)
         guide.visits.push((day, aircraft))
         logbooks[aircraft].inspect(academy.fleet[aircraft], calendar.visit_end(academy.hangar, day))
       }
@@ -45,6 +64,9 @@ fn Guide.visits_from(self, day: Int) -> [(Day, Size)] {
 pub data Rescue { lesson: Size, aircraft: Size }
 
 fn Guide.wishes(self, setting: Setting, agenda: Agenda, rescues: [Rescue]) -> Wishes {
+  proved require @fits(setting.academy) and agenda.is_within(setting.academy)
+  claim every turn in result.turns { agenda.has(turn.lesson) }
+
   var first = List<Turn>(), priority = List<Turn>(), ordinary = List<Turn>()
   for Rescue { lesson, aircraft } in rescues {
     if agenda.has(lesson) { first.push(Turn { lesson, aircraft }) }
@@ -69,34 +91,58 @@ fn Guide.wishes(self, setting: Setting, agenda: Agenda, rescues: [Rescue]) -> Wi
   Wishes { visits, turns: first + priority + displaced + ordinary }
 }
 
+// An early visit may be on a day that wouldn't otherwise need planning.
+fn Guide.next_agenda(self, setting: Setting, draft: Draft, done: Agenda) -> Agenda? {
+  proved require done.is_within(setting.academy) and ends_with_its_day(setting.academy, done)
+  proved require draft.has_fleet_of(setting)
+  claim if result is some(next) {
+    comes_next(done, next)
+      and next.is_within(setting.academy)
+      and ends_with_its_day(setting.academy, next)
+  } else {
+    done.end_lesson == setting.academy.lessons.size
+  }
+
+  next = try search.next_agenda(setting, [draft], done)
+  if @visits_from(done.day + 1).first() is some((day, _)) and done.day < day < next.day {
+    return agenda_for(setting.academy, day, done.end_lesson)
+  }
+
+  next
+}
+
 // Makes these rescues, and keeps each of the guide's flights and visits that still fits.
 pub fn Guide.follow(self, setting: Setting, rescues: [Rescue]) -> List<Step> {
+  proved require @fits(setting.academy)
+  claim never panics
+  claim terminates
+  claim rules.is_valid(setting.academy, setting.matches, result)
+
   academy = setting.academy
   first_lesson = academy.lessons.first() else return []
   var draft = Draft(academy), steps = List<Step>()
   var agenda = agenda_for(academy, first_lesson.day, 0)
   loop {
-    steps.append(draft.plan_day(setting, agenda, cautious, @wishes(setting, agenda, rescues)))
-    next = next_agenda(setting, [copy draft], agenda) else break
+    invariant draft.steps == steps and draft.is_ready_for(setting, agenda)
+    invariant ends_with_its_day(academy, agenda)
 
-    // An early visit may be on a day that wouldn't otherwise need planning.
-    visit = @visits_from(agenda.day + 1).first()
-    agenda = if visit is some((day, _)) and day < next.day {
-      agenda_for(academy, day, agenda.end_lesson)
-    } else {
-      next
-    }
+    steps.append(draft.plan_day(setting, agenda, cautious, @wishes(setting, agenda, rescues)))
+    agenda = @next_agenda(setting, draft, agenda) else break
   }
 
   steps
 }
 
 // What a rescue seems to cost, going by its own day and aircraft alone.
-data Cost { priority_lessons: Int = 0, lessons: Int = 0, added_minutes: Int }
+data Cost { priority_lessons: Int = 0, lessons: Int = 0, added_minutes: i128 }
 Cost is Ordered
 
 // `flown` is the aircraft's lessons on that day. If it has none, there's nothing to take it from.
 fn Guide.cost_of(self, setting: Setting, rescue: Rescue, flown: [Size]) -> Cost? {
+  proved require @fits(setting.academy) and rescue.aircraft < setting.academy.fleet.size
+  proved require rescue.lesson < @flights.size and every number in flown { number < @flights.size }
+  claim never panics
+
   academy = setting.academy
   lesson = academy.lessons[rescue.lesson]
   var minutes_left = (try @flights[try flown.first()]).minutes_left - lesson.minutes
@@ -128,6 +174,13 @@ fn Guide.cheapest_rescue(
   flown: [List<Size>],
   failed: Set<Rescue>,
 ) -> (Cost, Rescue)? {
+  proved require @fits(setting.academy) and lesson < @flights.size
+  proved require flown.size == setting.academy.fleet.size and every own in flown {
+    every number in own { number < @flights.size }
+  }
+
+  claim never panics
+
   var cheapest: (Cost, Rescue)? = none
   for aircraft in setting.matches[lesson] {
     rescue = Rescue { lesson, aircraft }
@@ -141,6 +194,10 @@ fn Guide.cheapest_rescue(
 
 // Returns each canceled priority lesson's cheapest rescue that hasn't failed, cheapest first.
 pub fn Guide.rescues(self, setting: Setting, failed: Set<Rescue>) -> List<Rescue> {
+  proved require @fits(setting.academy)
+  claim never panics
+  claim terminates
+
   lessons = setting.academy.lessons
   var found = List<(Cost, Rescue)>(), canceled = List<Size>()
   var flown = List.filled(setting.academy.fleet.size, List<Size>())

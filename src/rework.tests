@@ -7,7 +7,9 @@ test "with no rescues, a search's plan is made again as it was" (drawn: DrawnAca
   academy = drawn.academy()
   matches = old_module.matches(academy)
   steps = search.stagger(academy, matches, 4)
-  expect Guide(academy, steps).follow(Setting(academy, matches, Set()), []) == steps
+  marks = Set<Size>()
+  setting = Setting(academy, matches, marks)
+  expect Guide(setting, steps).follow(setting, []) == steps
 }
 
 // Tries the cheapest rescue. Every aircraft is equipped for every lesson.
@@ -18,7 +20,7 @@ fn rescued(fleet: [Aircraft], lessons: [Lesson], marked: [Size], steps: [Step]) 
 
   marks = Set.of(marked)
   setting = Setting(academy, matches, marks)
-  guide = Guide(academy, steps)
+  guide = Guide(setting, steps)
   guide.follow(setting, guide.rescues(setting, Set()).first_items(1))
 }
 

@@ -1,6 +1,8 @@
 // Says what a valid plan is, in terms of its steps alone. Nothing here runs: the replay is proved
 // to accept exactly these plans.
-import ./academy { Academy, Aircraft, Hangar, Weekday, dawn_of_time, end_of_days, minutes_per_day }
+import ./academy {
+  Academy, Aircraft, Hangar, Marks, Weekday, dawn_of_time, end_of_days, minutes_per_day,
+}
 import ./plan { Logbook, Step }
 
 pub spec fn minutes_flown(academy: Academy, step: Step, aircraft: Int) -> Int {
@@ -200,6 +202,10 @@ pub spec fn lessons_settled(steps: [Step]) -> Int {
 }
 
 pub spec fn cancellations(steps: [Step]) -> Int { steps.count(step => step is :cancel(_)) }
+
+pub spec fn priority_cancellations(marks: Marks, steps: [Step]) -> Int {
+  steps.count(step => step is :cancel(lesson) and marks.has(lesson))
+}
 
 pub spec fn is_allowed(
   academy: Academy,

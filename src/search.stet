@@ -115,6 +115,8 @@ fn must_look_on(
   reached: Agenda,
   canceled_so_far: Int,
 ) -> Bool {
+  proved require canceled_so_far <= academy.lessons.size
+
   takes_visits(academy, today)
     and not takes_visits(academy, reached)
     and trials.any(trial => trial.cancellations < canceled_so_far + backlog_lessons)
@@ -170,6 +172,7 @@ fn look_ahead(
   }
 
   ranks.sort()
+  prove every rank in ranks { rank.2 < candidates.size }
   ranks.map(((_, _, at)) => candidates[at])
 }
 
@@ -347,11 +350,14 @@ pub fn stagger(
 
 // The days of the lessons that these steps cancel, if closed days or bookings may be to blame.
 pub fn lessons_at_risk(academy: Academy, matches: [List<Size>], steps: [Step]) -> List<Day> {
+  proved require rules.is_valid(academy, matches, steps) and rules.matches_fit(academy, matches)
+  claim never panics
   claim result.is_empty() or (academy.has_calendar() and rules.cancellations(steps) > 0)
 
   var days = List<Day>()
   if not academy.has_calendar() { return days }
-  for step in steps {
+  for at, step in steps {
+    prove rules.is_allowed(academy, matches, steps[..at], step)
     if step is :cancel(number) and not matches[number].is_empty() {
       days.push(academy.lessons[number].day)
     }
