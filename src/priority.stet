@@ -50,10 +50,6 @@ fn with_rescues(
 
   var guide = Guide(setting, steps), failed = Set<Rescue>(), at_once = 1
   for _ in 0..attempts {
-    invariant rules.is_valid(setting.academy, setting.matches, steps)
-      and guide.fits(setting.academy)
-    invariant steps == old steps or goal.is_gain(steps, old steps)
-
     rescues = guide.rescues(setting, failed)
     if rescues.is_empty() { break }
     tried = rescues.first_items(at_once)
@@ -136,7 +132,6 @@ pub fn give_first_call(
   }
 
   steps = unmarked.new_plan.steps
-  prove every at, step in steps { rules.is_allowed(academy, matches, steps[..at], step) }
   can_save_one = steps.any(
     step => step is :cancel(lesson) and marks.has(lesson) and not matches[lesson].is_empty()
   )

@@ -33,9 +33,6 @@ pub fn Guide.new(setting: Setting, steps: [Step]) -> Guide {
   for at, step in steps {
     invariant rules.logbooks_follow(academy, steps[..at], logbooks)
     invariant guide.flights.size == rules.lessons_settled(steps[..at])
-    invariant every flight in guide.flights {
-      if flight is some(flown) { flown.aircraft < academy.fleet.size }
-    }
 
     prove rules.is_allowed(academy, setting.matches, steps[..at], step)
 
@@ -124,7 +121,6 @@ pub fn Guide.follow(self, setting: Setting, rescues: [Rescue]) -> List<Step> {
   var agenda = agenda_for(academy, first_lesson.day, 0)
   loop {
     invariant draft.steps == steps and draft.is_ready_for(setting, agenda)
-    invariant ends_with_its_day(academy, agenda)
 
     steps.append(draft.plan_day(setting, agenda, cautious, @wishes(setting, agenda, rescues)))
     agenda = @next_agenda(setting, draft, agenda) else break

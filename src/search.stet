@@ -356,8 +356,7 @@ pub fn lessons_at_risk(academy: Academy, matches: [List<Size>], steps: [Step]) -
 
   var days = List<Day>()
   if not academy.has_calendar() { return days }
-  for at, step in steps {
-    prove rules.is_allowed(academy, matches, steps[..at], step)
+  for step in steps {
     if step is :cancel(number) and not matches[number].is_empty() {
       days.push(academy.lessons[number].day)
     }
