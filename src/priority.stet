@@ -4,7 +4,7 @@ import ./academy { Academy, Marks }
 import ./comparison { Comparison, OldAnswer, compare }
 import ./draft { Setting }
 import ./plan { Step }
-import ./rework { Guide, Rescue }
+import ./rework { Agendas, Guide, Rescue }
 import ./rules
 import ./search { Width }
 
@@ -49,11 +49,12 @@ fn with_rescues(
   claim result == old steps or goal.is_gain(result, old steps)
 
   var guide = Guide(setting, steps), failed = Set<Rescue>(), at_once = 1
+  var agendas = Agendas()
   for _ in 0..attempts {
     rescues = guide.rescues(setting, failed)
     if rescues.is_empty() { break }
     tried = rescues.first_items(at_once)
-    reworked = guide.follow(setting, tried)
+    reworked = guide.follow(setting, tried, edit agendas)
     if goal.prefers(reworked, steps) {
       steps = reworked
       guide = Guide(setting, steps)

@@ -6,7 +6,7 @@ import ./calendar
 import ./draft { Agenda, Draft, Setting, Turn, Wishes }
 import ./plan { Logbook, Step, TotalMinutes }
 import ./rules
-import ./search { agenda_for, cautious, comes_next, ends_with_its_day }
+import ./search { agenda_for, cautious, ends_with_its_day }
 
 // `minutes_left` is as of taking off.
 data Flight { aircraft: Size, minutes_left: TotalMinutes }
@@ -89,28 +89,56 @@ fn Guide.wishes(self, setting: Setting, agenda: Agenda, rescues: [Rescue]) -> Wi
 }
 
 // An early visit may be on a day that wouldn't otherwise need planning.
-fn Guide.next_agenda(self, setting: Setting, draft: Draft, done: Agenda) -> Agenda? {
+fn Guide.next_day(self, setting: Setting, draft: Draft, done: Agenda) -> Day? {
   proved require done.is_within(setting.academy) and ends_with_its_day(setting.academy, done)
   proved require draft.has_fleet_of(setting)
-  claim if result is some(next) {
-    comes_next(done, next)
-      and next.is_within(setting.academy)
-      and ends_with_its_day(setting.academy, next)
+  claim if setting.academy.lessons.get(done.end_lesson) is some(lesson) {
+    result is some(day) and done.day < day <= lesson.day
   } else {
-    done.end_lesson == setting.academy.lessons.size
+    result is none
   }
 
-  next = try search.next_agenda(setting, [draft], done)
-  if @visits_from(done.day + 1).first() is some((day, _)) and done.day < day < next.day {
-    return agenda_for(setting.academy, day, done.end_lesson)
-  }
-
+  next = try search.next_day(setting, [draft], done)
+  if @visits_from(done.day + 1).first() is some((day, _)) and done.day < day < next { return day }
   next
 }
 
+// An agenda is slow to work out among many bookings, and every attempt needs much the same ones.
+pub type Agendas { known: Map<Day, Agenda> }
+
+pub spec fn Agendas.are_for(self, academy: Academy) -> Bool {
+  every day, agenda in @known {
+    agenda.day == day
+      and ends_with_its_day(academy, agenda)
+      and agenda.end_lesson <= academy.lessons.size
+      and if agenda.slot is some(slot) { slot.is_for(academy, day) }
+  }
+}
+
+pub fn Agendas.new() -> Agendas { Agendas { known: Map() } }
+
+fn Agendas.on(edit self, academy: Academy, day: Day, first_lesson: Size) -> Agenda {
+  proved require @are_for(academy)
+  claim @are_for(academy)
+  claim result.day == day and result.first_lesson == first_lesson
+  claim ends_with_its_day(academy, result) and result.end_lesson <= academy.lessons.size
+  claim if result.slot is some(slot) { slot.is_for(academy, day) }
+
+  if @known.get(day) is some(agenda) { return Agenda { ..agenda, first_lesson } }
+  agenda = agenda_for(academy, day, first_lesson)
+  @known[day] = agenda
+  agenda
+}
+
 // Makes these rescues, and keeps each of the guide's flights and visits that still fits.
-pub fn Guide.follow(self, setting: Setting, rescues: [Rescue]) -> List<Step> {
-  proved require @fits(setting.academy)
+pub fn Guide.follow(
+  self,
+  setting: Setting,
+  rescues: [Rescue],
+  edit agendas: Agendas,
+) -> List<Step> {
+  proved require @fits(setting.academy) and agendas.are_for(setting.academy)
+  claim agendas.are_for(setting.academy)
   claim never panics
   claim terminates
   claim rules.is_valid(setting.academy, setting.matches, result)
@@ -118,12 +146,14 @@ pub fn Guide.follow(self, setting: Setting, rescues: [Rescue]) -> List<Step> {
   academy = setting.academy
   first_lesson = academy.lessons.first() else return []
   var draft = Draft(academy), steps = List<Step>()
-  var agenda = agenda_for(academy, first_lesson.day, 0)
+  var agenda = agendas.on(academy, first_lesson.day, 0)
   loop {
     invariant draft.steps == steps and draft.is_ready_for(setting, agenda)
+    invariant agendas.are_for(academy) and ends_with_its_day(academy, agenda)
 
     steps.append(draft.plan_day(setting, agenda, cautious, @wishes(setting, agenda, rescues)))
-    agenda = @next_agenda(setting, draft, agenda) else break
+    day = @next_day(setting, draft, agenda) else break
+    agenda = agendas.on(academy, day, agenda.end_lesson)
   }
 
   steps

@@ -9,7 +9,12 @@ test "with no rescues, a search's plan is made again as it was" (drawn: DrawnAca
   steps = search.stagger(academy, matches, 4)
   marks = Set<Size>()
   setting = Setting(academy, matches, marks)
-  expect Guide(setting, steps).follow(setting, []) == steps
+
+  // The second time, the agendas are already known.
+  var agendas = Agendas()
+  for _ in 0..2 {
+    expect Guide(setting, steps).follow(setting, [], edit agendas) == steps
+  }
 }
 
 // Tries the cheapest rescue. Every aircraft is equipped for every lesson.
@@ -21,7 +26,8 @@ fn rescued(fleet: [Aircraft], lessons: [Lesson], marked: [Size], steps: [Step]) 
   marks = Set.of(marked)
   setting = Setting(academy, matches, marks)
   guide = Guide(setting, steps)
-  guide.follow(setting, guide.rescues(setting, Set()).first_items(1))
+  var agendas = Agendas()
+  guide.follow(setting, guide.rescues(setting, Set()).first_items(1), edit agendas)
 }
 
 test "a rescue takes the aircraft on which it displaces the fewest" {

@@ -183,7 +183,7 @@ pub spec fn ends_with_its_day(academy: Academy, agenda: Agenda) -> Bool {
   }
 }
 
-pub spec fn comes_next(done: Agenda, next: Agenda) -> Bool {
+spec fn comes_next(done: Agenda, next: Agenda) -> Bool {
   done.day < next.day and done.end_lesson == next.first_lesson
 }
 
@@ -234,15 +234,13 @@ fn is_idling(setting: Setting, beam: [Draft], done: Agenda) -> Bool {
 
 // A day with no lessons only needs planning if it's the first open one since an aircraft or a bay
 // came free. That may have been on or before a closed day that was planned for its lessons.
-pub fn next_agenda(setting: Setting, beam: [Draft], done: Agenda) -> Agenda? {
+pub fn next_day(setting: Setting, beam: [Draft], done: Agenda) -> Day? {
   proved require done.is_within(setting.academy) and ends_with_its_day(setting.academy, done)
   proved require every draft in beam { draft.has_fleet_of(setting) }
-  claim if result is some(next) {
-    comes_next(done, next)
-      and next.is_within(setting.academy)
-      and ends_with_its_day(setting.academy, next)
+  claim if setting.academy.lessons.get(done.end_lesson) is some(lesson) {
+    result is some(day) and done.day < day <= lesson.day
   } else {
-    done.end_lesson == setting.academy.lessons.size
+    result is none
   }
 
   academy = setting.academy
@@ -260,7 +258,21 @@ pub fn next_agenda(setting: Setting, beam: [Draft], done: Agenda) -> Agenda? {
   }
 
   while day < lesson_day and not calendar.is_open(academy.hangar, day) { day += 1 }
-  agenda_for(academy, day, done.end_lesson)
+  day
+}
+
+fn next_agenda(setting: Setting, beam: [Draft], done: Agenda) -> Agenda? {
+  proved require done.is_within(setting.academy) and ends_with_its_day(setting.academy, done)
+  proved require every draft in beam { draft.has_fleet_of(setting) }
+  claim if result is some(next) {
+    comes_next(done, next)
+      and next.is_within(setting.academy)
+      and ends_with_its_day(setting.academy, next)
+  } else {
+    done.end_lesson == setting.academy.lessons.size
+  }
+
+  agenda_for(setting.academy, try next_day(setting, beam, done), done.end_lesson)
 }
 
 fn best_steps(setting: Setting, rounds: [Round]) -> List<Step> {
