@@ -8,6 +8,8 @@ If the search cancels more lessons than a valid old plan, a second search looks 
 
 Both plans work around the hangar's closed days and the aircraft's bookings. With those, the second search is also made if the first cancels a lesson, so as to inspect ahead of a shutdown or a long booking. Its plan is used if it cancels fewer.
 
+Lessons that are marked as priority, such as checkrides, get first call on the aircraft in the new plan.
+
 ## Running it
 
 Building needs Python 3.11 or later and a C compiler. Keep the folder stagger.foreign beside the program.
@@ -42,13 +44,31 @@ It exits with 1 if the Python matching fails, 2 for a bad option or input, and 3
          "limit_minutes": 12000, "interval_minutes": 6000, "back_on": "2027-01-11"}
       ],
       "lessons": [
-        {"id": "nav-1", "date": "2027-01-11", "start": "07:30", "minutes": 60, "needs": ["ifr"]}
+        {"id": "nav-1", "date": "2027-01-11", "start": "07:30", "minutes": 60, "needs": ["ifr"]},
+        {"id": "check-1", "date": "2027-01-11", "start": "09:00", "minutes": 90, "priority": true}
       ]
     }
 
 - `limit_minutes` is the most that the aircraft may have logged before its next inspection. An inspection takes one bay until the hangar has been open for `inspection_days`, and then allows `interval_minutes` more.
 - `back_on` is only for an aircraft that's in the hangar now. It holds a bay until that day, and its limit is the one that it comes out with.
-- `equipment` and `needs` may be left out. Lessons may be in any order, and no number of minutes or days may be over a billion.
+- `equipment`, `needs` and `priority` may be left out. Lessons may be in any order, and no number of minutes or days may be over a billion.
+
+### Priority lessons
+
+A lesson with `"priority": true` gets first call on its day's aircraft and their minutes, even if it displaces several ordinary lessons. If that's left out or false, the lesson is ordinary, and any other value is refused. All priority lessons rank alike. Saving ordinary lessons comes after them, and then staggering. The old plan takes no notice of priority.
+
+**The new plan still never cancels more lessons than a valid old plan.** So a priority lesson stays canceled if saving it would take the total past the old plan's. A due aircraft still goes in, and a lesson on an earlier day needn't be canceled to save one.
+
+If any lesson has priority, the summary gains the row `Priority lessons canceled`. `Lessons canceled` counts both kinds, and in both plans' lists a canceled priority lesson's reason ends with `(priority)`.
+
+The plan without marks is made first, and stands unless it cancels a priority lesson that an aircraft is equipped for. If it does, the searches are made again with priority lessons first. Then the plan without marks, and a search's if that's better, are reworked to hand an aircraft to each priority lesson that's still canceled, starting with those that displace the fewest. That stops after 64 attempts for each plan, or fewer with a beam narrower than 4, and one attempt can save many lessons.
+
+| The 90-day term, closed on Sundays and 1 to 13 March | Canceled, new | Of those, ids that end in 6 |
+|-|-:|-:|
+| with no marks | 28 | 7 |
+| with the ids that end in 6 marked | 8 | 0 |
+
+With priority lessons, a run may take up to three times as long as without. A year with half of its 80,000 lessons marked, and too few aircraft, takes a little over twice as long, which slow/priority_year.py checks.
 
 ### Closed days
 
@@ -93,9 +113,11 @@ Every plan is replayed on every run, and the replay is proved to accept exactly 
 These are proved too, for any academy that has been read:
 
 - **The timetable** keeps every lesson, in order of their start, with ties in the order given.
-- **Each search** always ends with a valid plan. Neither a search nor the comparison of the two plans can panic, given enough memory and time.
-- **The old plan** that's listed is the one that the Python side returned for this academy.
-- **The new plan** is valid, and cancels no more lessons than a valid old plan, or than the first search's. The second search is made only if that very old plan cancels fewer than the first, or if the first cancels a lesson and there are closed days or bookings. The old plan is kept only if it cancels fewer than the second. Otherwise the new plan is a search's.
+- **Each search** and each reworking always ends with a valid plan. Neither they nor the comparison of the two plans can panic, given enough memory and time.
+- **The old plan** that's listed is the one that the Python side returned for this academy. The Python side is never given the marks.
+- **The new plan** is valid, and cancels no more lessons than a valid old plan, with or without marks.
+- **The plan without marks** also cancels no more lessons than the first search's. Its second search is made only if that very old plan cancels fewer than the first, or if the first cancels a lesson and there are closed days or bookings. The old plan is kept only if it cancels fewer than the second. Otherwise it's a search's plan.
+- **Marks** never leave more of their lessons canceled than the plan without marks does. The new plan only cancels more lessons than that one if it cancels fewer priority lessons. If that one cancels no priority lesson, it's the new plan, and no more searching is done.
 - **The lists** of flights, visits and canceled lessons have a row for each step of their plan, in order, and no others. Each row has the right lesson, aircraft or day, and the right `Days`, `Logged` and `Left`. This proof stops at the rows' values, before they're turned into text.
 - **The waits.** `Waited`, and the summary's days of waiting, count just the days on which every bay is taken and the aircraft isn't booked, from each due day until the visit or the plan's end. Finding which aircraft are due, and since when, is only tested, and so is the text.
 
@@ -103,15 +125,16 @@ The proofs take Stet's libraries as given.
 
 ## What's only tested
 
-- **Reading the JSON,** which includes leaving out old bookings and refusing an aircraft's bad ones.
+- **Reading the JSON,** which includes leaving out old bookings, refusing an aircraft's bad ones, and finding which lessons are marked without changing the rest of the academy.
 - **The Python module,** with its matching and the code that passes calls to it.
 - **Turning the rows into text,** the rest of the summary, when an aircraft falls due, and the reason given for a cancellation.
 - **That no lesson is canceled while an aircraft could add it to its day,** and that a due aircraft goes in on the first day that its visit fits. A plan that canceled everything would be valid.
+- **That priority lessons get first call.** A new plan that ignored the marks would meet every claim. Against an exhaustive search of 1,500 made-up timetables of up to three days, the new plan canceled the fewest priority lessons possible in all but 19, and nearly all of those needed a change on an earlier day. It can occasionally cancel more priority lessons than the old plan happens to.
 - **How well the searches stagger, and inspect ahead.** They're heuristics, and needn't find the best plan. Their speed is only measured by hand.
 
-test/auditor.py checks a printed report against the input alone, and works out all of its numbers again. test/audit.py runs it on whole terms, and test/odd_academies.py on overdue aircraft, full hangars, flights that last for days, odd calendars and a kept old plan. test/shutdowns.py limits what's canceled around shutdowns and long bookings, and test/reports/ has whole reports to match. test/split_terms.py plans a term's first weeks, and then the rest from where they end.
+test/auditor.py checks a printed report against the input alone, and works out all of its numbers again. test/audit.py runs it on whole terms, and test/odd_academies.py on overdue aircraft, full hangars, flights that last for days, odd calendars and a kept old plan. test/shutdowns.py limits what's canceled around shutdowns and long bookings, test/checkrides.py does so for priority lessons, and test/reports/ has whole reports to match. test/split_terms.py plans a term's first weeks, and then the rest from where they end.
 
-**Both searches can lose to the old plan.** The old plan is then kept, unstaggered, and the report says so. In trials with no closed days or bookings, that happened in 1 of 624 made-up plans of one to four weeks, and in 2 of 900 terms of 90 to 180 days. In test/fortnights.py, which fails if the searches get worse, it never does:
+**Both searches can lose to the old plan.** The old plan is then kept, unstaggered, and the report says so, unless marks lead to a better plan. In trials with no closed days or bookings, that happened in 1 of 624 made-up plans of one to four weeks, and in 2 of 900 terms of 90 to 180 days. In test/fortnights.py, which fails if the searches get worse, it never does:
 
 | 36 fortnights whose fleet is | Old plan kept | Canceled, old | Canceled, new |
 |-|-:|-:|-:|
