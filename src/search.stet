@@ -132,14 +132,26 @@ fn forecast(
 ) -> List<(Int, Int)> {
   proved require today.is_within(setting.academy) and ends_with_its_day(setting.academy, today)
   proved require every candidate in candidates { candidate.draft.has_planned(setting, today) }
+  claim never panics
+  claim terminates
   claim result.size == candidates.size
 
   so_far = (candidates.first() else return []).draft.cancellations
   var trials = candidates.map(candidate => candidate.draft), agenda = today, days_left = days
   while days_left > 0 or must_look_on(setting.academy, trials, today, agenda, so_far) {
+    invariant agenda.is_within(setting.academy) and ends_with_its_day(setting.academy, agenda)
+    invariant trials.size == candidates.size
+    invariant every trial in trials { trial.has_planned(setting, agenda) }
+
     if days_left > 0 { days_left -= 1 }
     agenda = next_agenda(setting, trials, agenda) else break
-    for edit trial in trials { _ = trial.plan_day(setting, agenda, cautious) }
+    for at in 0..trials.size {
+      invariant trials.size == candidates.size
+      invariant every done in 0..at { trials[done].has_planned(setting, agenda) }
+      invariant every later in at..trials.size { trials[later].is_ready_for(setting, agenda) }
+
+      _ = trials[at].plan_day(setting, agenda, cautious)
+    }
   }
 
   trials.map(trial => trial.losses())
@@ -155,6 +167,8 @@ fn look_ahead(
 ) -> List<Candidate> {
   proved require today.is_within(setting.academy) and ends_with_its_day(setting.academy, today)
   proved require every candidate in candidates { candidate.draft.has_planned(setting, today) }
+  claim never panics
+  claim terminates
   claim result.size == candidates.size
   claim every candidate in result {
     any given in candidates { identical(given, candidate) }
