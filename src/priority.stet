@@ -133,6 +133,8 @@ pub fn give_first_call(
   }
 
   steps = unmarked.new_plan.steps
+
+  // A valid plan only cancels lessons that exist, so each has a row in `matches`.
   prove every at, step in steps { rules.is_allowed(academy, matches, steps[..at], step) }
   can_save_one = steps.any(
     step => step is :cancel(lesson) and marks.has(lesson) and not matches[lesson].is_empty()

@@ -139,6 +139,7 @@ fn forecast(
   so_far = (candidates.first() else return []).draft.cancellations
   var trials = candidates.map(candidate => candidate.draft), agenda = today, days_left = days
   while days_left > 0 or must_look_on(setting.academy, trials, today, agenda, so_far) {
+    // Each candidate has a trial, which is a valid plan up to the end of this agenda's day.
     invariant agenda.is_within(setting.academy) and ends_with_its_day(setting.academy, agenda)
     invariant trials.size == candidates.size
     invariant every trial in trials { trial.has_planned(setting, agenda) }
