@@ -1,5 +1,5 @@
 #!/usr/bin/env python3
-"""Checks how many priority lessons are canceled over whole terms, and audits the reports."""
+"""Checks how many priority lessons are canceled over whole terms, and audits marked academies."""
 
 import random
 import sys
@@ -10,6 +10,7 @@ sys.path.insert(0, str(Path(__file__).resolve().parent.parent / "examples"))
 
 from auditor import MARKED, report_with_marks
 from make_term import term
+from odd_academies import drawn_academy, with_drawn_calendar
 
 CANCELED = "Lessons canceled"
 
@@ -42,3 +43,11 @@ for lesson in crowded["lessons"]:
     lesson["minutes"] = rng.choice([45, 60, 60, 90, 120])
 report = report_with_marks(crowded, ends_in_6)
 assert (report.old[MARKED], report.new[MARKED]) == (101, 0), (report.old, report.new)
+
+for seed in range(150):
+    print("drawn academy", seed)
+    rng = random.Random(seed)
+    school, share = drawn_academy(rng), rng.choice([0.1, 0.3, 0.8])
+    if seed % 2:
+        school = with_drawn_calendar(school, rng)
+    report_with_marks(school, lambda _: rng.random() < share)

@@ -240,14 +240,6 @@ class OddAcademies(unittest.TestCase):
                 school = with_drawn_calendar(drawn_academy(rng), rng)
                 self.assertEqual(listed(Report(school), "Old plan"), dispatched(school))
 
-    def test_drawn_academies_pass_the_audit_with_marks(self):
-        for seed in range(150):
-            with self.subTest(seed=seed):
-                rng = random.Random(seed)
-                school, share = drawn_academy(rng), rng.choice([0.1, 0.3, 0.8])
-                if seed % 2:
-                    school = with_drawn_calendar(school, rng)
-                report_with_marks(school, lambda _: rng.random() < share)
 
-
-unittest.main()
+if __name__ == "__main__":
+    unittest.main()
