@@ -68,7 +68,7 @@ The plan without marks is made first, and stands unless it cancels a priority le
 | with no marks | 28 | 7 |
 | with the ids that end in 6 marked | 8 | 0 |
 
-With priority lessons, a run may take up to three times as long as without. A year with half of its 80,000 lessons marked, and too few aircraft, takes a little over twice as long, which slow/priority_year.py checks.
+With priority lessons, a run may take up to three times as long as without. A year with half of its 80,000 lessons marked, and too few aircraft, takes about two and a half times as long, which slow/priority_year.py checks.
 
 ### Closed days
 
