@@ -99,7 +99,9 @@ With closed days or bookings, a run may take up to three times as long. The 100-
 
 ## What's proved
 
-Every plan is replayed on every run, and the replay is proved to accept exactly the plans that src/rules.stet calls valid. In any such plan:
+The proofs cover the planning, and take Stet's libraries as given. Reading the input, matching equipment and printing the report are only tested, and so is every number in the summary but the days of waiting.
+
+Both plans are replayed before they're listed, and the replay is proved to accept exactly the valid plans, as src/rules.stet defines them. In a valid plan:
 
 - No flight takes an aircraft past its inspection limit.
 - Each aircraft's closing minutes are its starting minutes plus its flights.
@@ -110,18 +112,16 @@ Every plan is replayed on every run, and the replay is proved to accept exactly 
 - Each lesson is either canceled or flown once, by an aircraft that the old module matched to it.
 - No visit begins before the first lesson's day, or after the last one's.
 
-These are proved too, for any academy that has been read:
+These are proved too:
 
 - **The timetable** keeps every lesson, in order of their start, with ties in the order given.
-- **Each search** and each reworking always ends with a valid plan. Neither they nor the comparison of the two plans can panic, given enough memory and time.
-- **The old plan** that's listed is the one that the Python side returned for this academy. The Python side is never given the marks.
-- **The new plan** is valid, and cancels no more lessons than a valid old plan, with or without marks.
-- **The plan without marks** also cancels no more lessons than the first search's. Its second search is made only if that very old plan cancels fewer than the first, or if the first cancels a lesson and there are closed days or bookings. The old plan is kept only if it cancels fewer than the second. Otherwise it's a search's plan.
-- **Marks** never leave more of their lessons canceled than the plan without marks does. The new plan only cancels more lessons than that one if it cancels fewer priority lessons. If that one cancels no priority lesson, it's the new plan, and no more searching is done.
-- **The lists** of flights, visits and canceled lessons have a row for each step of their plan, in order, and no others. Each row has the right lesson, aircraft or day, and the right `Days`, `Logged` and `Left`. This proof stops at the rows' values, before they're turned into text.
-- **The waits.** `Waited`, and the summary's days of waiting, count just the days on which every bay is taken and the aircraft isn't booked, from each due day until the visit or the plan's end. Finding which aircraft are due, and since when, is only tested, and so is the text.
-
-The proofs take Stet's libraries as given.
+- **Searching** for a plan, or reworking one for a priority lesson, always ends with a valid plan, given enough memory and time. Neither can crash, and nor can comparing the two plans.
+- **The old plan** that's listed is the one that the Python module returned for this academy. That module is never told which lessons have priority.
+- **The new plan** is valid, and cancels no more lessons than a valid old plan, with or without priority lessons.
+- **With no priority lessons,** the new plan cancels no more lessons than the first search's plan. A second search is made only if the first cancels more than the old plan, or cancels any lesson when there are closed days or bookings. The old plan is kept only if the second search cancels more than it too.
+- **Marking lessons as priority** never leaves more of them canceled than if none were marked. It only raises the total canceled if it saves a priority lesson, and it doesn't change a plan that already flies them all. It isn't proved to save any: first call is only tested.
+- **The lists** of flights, visits and canceled lessons have a row for each of those in the plan, in order, and no others. Each row has the right lesson, aircraft or day, and the right `Days`, `Logged` and `Left`.
+- **The waits.** `Waited`, and the summary's days of waiting, count just the days on which every bay is taken and the aircraft isn't booked, from when it falls due until its visit or the plan's end. Finding which aircraft are due, and since when, is only tested.
 
 ## What's only tested
 
