@@ -1,14 +1,13 @@
 # Notes
 
 ## Open questions
-- May a priority lesson take the new plan past the old plan's number of cancellations? For now it may not, since rule 4 outranks it. So a checkride that would displace two lessons stays canceled if the new plan has no lesson in hand over the old one.
-- Should a due aircraft stay out of the hangar for a priority lesson that's short enough for it? For now it goes in, as it does for any lesson.
+None.
 
 ## Rules that must always hold
 1. No aircraft is given a flight that would take it past its inspection limit.
 2. An aircraft's logged minutes are its starting minutes plus the flights that it was given.
 3. Counting bookings, the hangar never holds more aircraft than it has bays.
-4. Whichever way the new plan was found, it's valid, and never cancels more lessons than a valid old plan, counting priority and ordinary ones alike.
+4. Whichever way the new plan was found, it's valid, and never cancels more lessons than a valid old plan, counting priority and ordinary ones alike. That holds even if canceling more would save a priority lesson.
 5. No aircraft is in two places at once, whether on two flights or on a flight and in the hangar.
 6. Every lesson is either canceled or given one aircraft, which the old module matched to it.
 7. No day with a free bay is reported as a wait for one.
@@ -16,7 +15,6 @@
 9. No aircraft flies or is inspected during its own booking.
 10. Marking lessons as priority never leaves more of them canceled than the same input does with no marks.
 11. Marks never change the old plan's flights or visits.
-12. An input with no priority lesson keeps its report and its speed.
 
 ## Other rules
 - Two registrations, or two lesson ids, that differ only in case, in surrounding spaces or in how an accent was typed are the same, and the input is refused.
@@ -36,7 +34,7 @@
 - An inspection sets the limit to the minutes logged at that moment plus the aircraft's interval. So minutes that were left are lost.
 - An aircraft may start out past its limit. It's then grounded until it has been inspected.
 - An aircraft is due once it has too few minutes left for over a tenth of its lessons, and for at least two of them. If it has only one, that one is enough. Its lessons are all those in the timetable that it's equipped for, not counting any that's longer than its whole interval.
-- In both plans, a due aircraft goes in on the first day that its visit fits, even if it could have flown a shorter lesson, or its visit runs into a shutdown. One that can't doesn't hold up the next. It may fly while it waits, even over midnight, which puts off its visit.
+- In both plans, a due aircraft goes in on the first day that its visit fits, even if it could have flown a shorter lesson, priority or not, or its visit runs into a shutdown. One that can't doesn't hold up the next. It may fly while it waits, even over midnight, which puts off its visit.
 - An aircraft may be inspected before it's due. The search counts the lost minutes against doing so, and the report shows them.
 - The new plan inspects ahead of a shutdown or a long booking where it finds that that saves lessons, however many minutes it gives up. That takes a second search, which a beam width of 1 leaves out unless the old plan would win. With closed days or bookings, a run may take up to three times as long.
 - The old module sends an aircraft in sooner, once it can't fly the very longest of its lessons. The summary measures both plans alike, so it counts such a visit as early.
