@@ -63,6 +63,11 @@ fn plan_without_marks(
     and rules.cancellations(result.new_plan.steps) <= rules.cancellations(steps)
   claim if result.keeps_old_plan { search.search_further returned _ }
 
+  // Whatever the calendar, no lesson that has an aircraft is given up without a second search.
+  claim if width > 1 and search.cancels_a_matched_lesson(matches, result.new_plan.steps) {
+    search.search_further returned _
+  }
+
   proposed = search.stagger(academy, matches, width)
   var comparison = compare(academy, matches, old_answer, proposed)
   at_risk = search.lessons_at_risk(academy, matches, proposed)

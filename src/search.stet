@@ -375,11 +375,18 @@ pub fn stagger(
   best_steps(setting, rounds)
 }
 
+pub spec fn cancels_a_matched_lesson(matches: [List<Size>], steps: [Step]) -> Bool {
+  any step in steps {
+    step is :cancel(number) and number < matches.size and matches[number].size > 0
+  }
+}
+
 // The days of the lessons that these steps cancel, if closed days or bookings may be to blame.
 pub fn lessons_at_risk(academy: Academy, matches: [List<Size>], steps: [Step]) -> List<Day> {
   proved require rules.is_valid(academy, matches, steps) and rules.matches_fit(academy, matches)
   claim never panics
   claim result.is_empty() or (academy.has_calendar() and rules.cancellations(steps) > 0)
+  claim if cancels_a_matched_lesson(matches, steps) { not result.is_empty() }
 
   var days = List<Day>()
   if not academy.has_calendar() { return days }

@@ -1,18 +1,21 @@
 #!/usr/bin/env python3
 """Checks that the planning doesn't depend on closed dates that no visit could meet."""
 
+import random
 import sys
+from datetime import date
 from pathlib import Path
 
 sys.dont_write_bytecode = True
 sys.path.insert(0, str(Path(__file__).resolve().parent.parent / "examples"))
 
-from auditor import Report
+from auditor import Report, Term
 from make_term import term
+from odd_academies import drawn_academy, with_drawn_calendar
 
 
-def also_closed(academy, date):
-    dates = [*academy["hangar"].get("closed_dates", []), date]
+def also_closed(academy, closed):
+    dates = [*academy["hangar"].get("closed_dates", []), closed]
     return {**academy, "hangar": {**academy["hangar"], "closed_dates": dates}}
 
 
@@ -22,3 +25,16 @@ one_bay["hangar"]["bays"] = 1
 for academy in one_bay, also_closed(one_bay, "2020-01-01"):
     new = Report(academy).new
     assert new["Lessons canceled"] <= 120, new
+
+for seed in range(60):
+    rng = random.Random(seed)
+    academy = drawn_academy(rng)
+    if seed % 3 == 0:
+        academy = with_drawn_calendar(academy, rng)
+    for lesson in academy["lessons"]:
+        lesson["priority"] = seed % 2 == 0 and rng.random() < 0.3
+
+    earlier = date.fromordinal(Term(academy).days.start - rng.choice([1, 2, 3000]))
+    expected = Report(academy).sections
+    for closed in str(earlier), "2099-01-01":
+        assert Report(also_closed(academy, closed)).sections == expected, (seed, closed)
