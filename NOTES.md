@@ -15,6 +15,7 @@ None.
 9. No aircraft flies or is inspected during its own booking.
 10. Marking lessons as priority never leaves more of them canceled than the same input does with no marks.
 11. Marks never change the old plan's flights or visits.
+12. A closed date before the first lesson's day changes no report.
 
 ## Other rules
 - Two registrations, or two lesson ids, that differ only in case, in surrounding spaces or in how an accent was typed are the same, and the input is refused.
@@ -36,7 +37,7 @@ None.
 - An aircraft is due once it has too few minutes left for over a tenth of its lessons, and for at least two of them. If it has only one, that one is enough. Its lessons are all those in the timetable that it's equipped for, not counting any that's longer than its whole interval.
 - In both plans, a due aircraft goes in on the first day that its visit fits, even if it could have flown a shorter lesson, priority or not, or its visit runs into a shutdown. One that can't doesn't hold up the next. It may fly while it waits, even over midnight, which puts off its visit.
 - An aircraft may be inspected before it's due. The search counts the lost minutes against doing so, and the report shows them.
-- The new plan inspects ahead of a shutdown or a long booking where it finds that that saves lessons, however many minutes it gives up. That takes a second search, which a beam width of 1 leaves out unless the old plan would win. With closed days or bookings, a run may take up to three times as long.
+- The new plan inspects ahead of a shutdown, a long booking or a busy spell where it finds that that saves lessons, however many minutes it gives up. That takes a second search, which is made whenever the first cancels a lesson that an aircraft is equipped for. A beam width of 1 leaves it out unless the old plan would win. With closed days or bookings, a run may take up to three times as long.
 - The old module sends an aircraft in sooner, once it can't fly the very longest of its lessons. The summary measures both plans alike, so it counts such a visit as early.
 - From the day that an aircraft falls due, a day counts as waiting only if every bay is taken on it, closed or not, counting booked bays and visits that begin then. A day of its own booking never counts. With no bays, every other day does.
 - The summary counts an aircraft that's still due when the plan ends as falling due, and counts its wait through the last lesson's day.

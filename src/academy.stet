@@ -59,12 +59,6 @@ pub type Academy {
 // whatever isn't given them, such as the old module, can't be affected by them.
 pub type Marks = Set<Size>
 
-// True if there are closed days or bookings to plan around.
-pub fn Academy.has_calendar(self) -> Bool {
-  @hangar.closed_weekdays.size + @hangar.closed_dates.size > 0
-    or @fleet.any(aircraft => aircraft.bookings.size > 0)
-}
-
 pub spec fn starts_before(a: Lesson, b: Lesson) -> Bool {
   a.day < b.day or (a.day == b.day and a.minute < b.minute)
 }

@@ -51,12 +51,11 @@ fn plan_without_marks(
         and steps == proposed)
   }
 
-  // The second search is made only if the first has lost, or has canceled a lesson with closed days
-  // or bookings to plan around. It's always made before the old plan is kept, and costs no lesson.
+  // The second search is made only if the first has lost, or has canceled a lesson. It's always
+  // made before the old plan is kept, and costs no lesson.
   claim before search.search_further(_, _, _, _, _) {
     last compare returned compared
-      and (compared.keeps_old_plan
-        or (academy.has_calendar() and rules.cancellations(compared.new_plan.steps) > 0))
+      and (compared.keeps_old_plan or rules.cancellations(compared.new_plan.steps) > 0)
   }
 
   claim last search.stagger returned steps

@@ -56,7 +56,7 @@ fn attempt(setting: Setting, shorter: Draft, agenda: Agenda, choice: Choice) -> 
 }
 
 // Returns the drafts that are a day longer than those in the beam, with the best first.
-fn extend(setting: Setting, beam: [Draft], agenda: Agenda) -> List<Candidate> {
+fn extend(setting: Setting, beam: [Draft], agenda: Agenda, looks_ahead: Bool) -> List<Candidate> {
   proved require every draft in beam { draft.is_ready_for(setting, agenda) }
   claim every candidate in result { candidate.draft.has_planned(setting, agenda) }
   claim every candidate in result { candidate.choice.parent < beam.size }
@@ -78,12 +78,12 @@ fn extend(setting: Setting, beam: [Draft], agenda: Agenda) -> List<Candidate> {
     }
   }
 
-  // Of two drafts with the same score, the one whose latest visit ends sooner comes first, or a
-  // visit would slide along idle days into a shutdown. Plans with no calendar have to stay as they
-  // were.
-  has_calendar = setting.academy.has_calendar()
+  // Putting off a visit can leave the score as it was, so it would slide along idle days until it's
+  // too late. The draft whose latest visit ends sooner therefore comes first. On a day with lessons
+  // that loses some good staggers, so only a search that looks ahead does it then.
+  is_prompt = looks_ahead or agenda.first_lesson == agenda.end_lesson
   candidates.sort_by(candidate => {
-    out_on = if has_calendar { candidate.draft.bays_free_on.last() else agenda.day } else { 0 }
+    out_on = if is_prompt { candidate.draft.bays_free_on.last() else agenda.day } else { 0 }
     (candidate.draft.losses(), candidate.cost, out_on)
   })
 
@@ -235,15 +235,14 @@ pub fn agenda_for(academy: Academy, day: Day, first_lesson: Size) -> Agenda {
 
 const idle_days = 35
 
-// A calendar can offer days for early visits all through a gap of years. So once no aircraft is
-// due, the search skips the visits that would be over `idle_days` from any lesson.
+// There can be days for early visits all through a gap of years. So once no aircraft is due, the
+// search skips the visits that would be over `idle_days` from any lesson.
 fn is_idling(setting: Setting, beam: [Draft], done: Agenda) -> Bool {
   proved require done.is_within(setting.academy) and ends_with_its_day(setting.academy, done)
   proved require every draft in beam { draft.has_fleet_of(setting) }
 
   academy = setting.academy
   done.day > academy.lessons[done.end_lesson - 1].day + idle_days
-    and academy.has_calendar()
     and (academy.hangar.bays == 0 or not beam.any(draft => draft.has_due_aircraft(setting)))
 }
 
@@ -360,7 +359,7 @@ pub fn stagger(
       agenda.first_lesson == 0
     }
 
-    var best = extend(setting, beam, agenda)
+    var best = extend(setting, beam, agenda, looks_ahead: days_ahead > 0)
 
     // Half of the beam pays for looking up to twice as far.
     looks_further = width > 1 and days_ahead < backlog_look and backlog_is_near(at_risk, agenda.day)
@@ -381,15 +380,14 @@ pub spec fn cancels_a_matched_lesson(matches: [List<Size>], steps: [Step]) -> Bo
   }
 }
 
-// The days of the lessons that these steps cancel, if closed days or bookings may be to blame.
+// The days of the lessons that these steps cancel, leaving out those that no aircraft matches.
 pub fn lessons_at_risk(academy: Academy, matches: [List<Size>], steps: [Step]) -> List<Day> {
   proved require rules.is_valid(academy, matches, steps) and rules.matches_fit(academy, matches)
   claim never panics
-  claim result.is_empty() or (academy.has_calendar() and rules.cancellations(steps) > 0)
+  claim result.is_empty() or rules.cancellations(steps) > 0
   claim if cancels_a_matched_lesson(matches, steps) { not result.is_empty() }
 
   var days = List<Day>()
-  if not academy.has_calendar() { return days }
   for step in steps {
     if step is :cancel(number) and not matches[number].is_empty() {
       days.push(academy.lessons[number].day)
