@@ -1,6 +1,7 @@
 #!/usr/bin/env python3
 """Checks that aircraft which fly little or nothing don't spoil the plan for the others."""
 
+import random
 import sys
 from datetime import timedelta
 from pathlib import Path
@@ -51,5 +52,35 @@ def check_the_owners_targets():
             assert new[CANCELED] <= 5 and new[UNFLOWN] <= 3000, (seed, academy["aircraft"][-1], new)
 
 
+def with_drawn_bystanders(academy, rng):
+    """Adds aircraft that need no bay from the others, and take few of their lessons or none."""
+    count, minutes = rng.randint(3, 9), {"limit_minutes": rng.choice([2000, 4000, 6000])}
+    match rng.choice(["light", "leased", "leased by the week", "in the hangar"]):
+        case "light":
+            days = range(rng.randrange(60), 90, rng.randint(5, 20))
+            return with_twins(academy, count, days, **minutes)
+        case "leased":
+            bookings = [lease(on(-5), on(rng.randint(70, 120)))]
+            return with_more(academy, count, bookings=bookings, **minutes)
+        case "leased by the week":
+            bookings = [lease(on(day), on(day + 7)) for day in range(0, 90, 7)]
+            return with_more(academy, count, bookings=bookings, **minutes)
+        case "in the hangar":
+            academy["hangar"]["bays"] += count
+            return with_more(academy, count, back_on=on(120), **minutes)
+
+
+def check_drawn_bystanders():
+    """The plan without them would still do, so the one with them should be about as good."""
+    for seed in range(16):
+        rng = random.Random(seed)
+        size = rng.choice([6, 12, 18])
+        alone = Report(term(size, seed=seed)).new
+        new = Report(with_drawn_bystanders(term(size, seed=seed), rng)).new
+        assert new[CANCELED] <= alone[CANCELED] + 5, (seed, alone, new)
+        assert new[UNFLOWN] <= 2 * alone[UNFLOWN], (seed, alone, new)
+
+
 if __name__ == "__main__":
     check_the_owners_targets()
+    check_drawn_bystanders()
