@@ -5,7 +5,7 @@ import ./academy { Academy, Day, Marks }
 import ./bookings
 import ./calendar
 import ./draft { Agenda, Draft, EarlyVisits, Order, Preference, Setting, Tactic }
-import ./occupancy
+import ./occupancy { Slot }
 import ./plan { Step }
 import ./rules
 
@@ -102,8 +102,16 @@ pub const cautious = Tactic {
 }
 
 // False if the hangar is closed, or bookings leave no bay for a visit.
-fn takes_visits(academy: Academy, agenda: Agenda) -> Bool {
-  agenda.slot is some(slot) and slot.peaks.all(peak => peak.booked_bays < academy.hangar.bays)
+fn takes_visits(academy: Academy, slot: Slot?) -> Bool {
+  slot is some(open) and open.peaks.all(peak => peak.booked_bays < academy.hangar.bays)
+}
+
+// True if no visit can begin today, or in so many more days of the timetable.
+fn stays_shut(academy: Academy, today: Day, days: Size) -> Bool {
+  last = academy.lessons.last() else return true
+  every day in today..min(today + days, last.day) + 1 {
+    not takes_visits(academy, occupancy.slot_on(academy, day))
+  }
 }
 
 // A fleet may only run out late in a long shutdown, when it's too late to inspect it. So a forecast
@@ -117,8 +125,8 @@ fn must_look_on(
 ) -> Bool {
   proved require canceled_so_far <= academy.lessons.size
 
-  takes_visits(academy, today)
-    and not takes_visits(academy, reached)
+  takes_visits(academy, today.slot)
+    and not takes_visits(academy, reached.slot)
     and trials.any(trial => trial.cancellations < canceled_so_far + backlog_lessons)
 }
 
@@ -160,6 +168,7 @@ fn forecast(
 
 // Puts first the candidates that would have the lowest losses. Among those, each way of filling
 // the hangar takes its turn, since a visit looks costly at first and a narrow beam would drop it.
+// But deep in a shutdown, caution comes first, since the minutes have to last beyond the forecast.
 fn look_ahead(
   setting: Setting,
   candidates: [Candidate],
@@ -176,19 +185,21 @@ fn look_ahead(
   }
 
   losses = forecast(setting, candidates, today, days)
-  var seen = Map<((Int, Int), List<Int>), Int>(), ranks = List<((Int, Int), Int, Size)>()
+  is_shut = stays_shut(setting.academy, today.day, days)
+  var seen = Map<((Int, Int), List<Int>), Int>(), ranks = List<((Int, Int), Bool, Int, Size)>()
   for at, candidate in candidates {
     invariant every _, turns in seen { turns <= at }
-    invariant ranks.size == at and every rank in ranks { rank.2 < at }
+    invariant ranks.size == at and every rank in ranks { rank.3 < at }
 
     edit turn = seen.get_or_insert((losses[at], candidate.draft.bays_free_on), 0)
-    ranks.push((losses[at], turn, at))
+    is_rash = is_shut and candidate.choice.tactic.preference != cautious.preference
+    ranks.push((losses[at], is_rash, turn, at))
     turn += 1
   }
 
   ranks.sort()
-  prove every rank in ranks { rank.2 < candidates.size }
-  ranks.map(((_, _, at)) => candidates[at])
+  prove every rank in ranks { rank.3 < candidates.size }
+  ranks.map(((_, _, _, at)) => candidates[at])
 }
 
 // The lessons before `end_lesson` are just those on or before the agenda's day.

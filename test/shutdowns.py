@@ -59,7 +59,7 @@ def quiet_term():
 
 
 # That's six weeks after the last chance of a visit. The old plan cancels over 100 lessons.
-assert_cancels_at_most(5, closed(quiet_term(), [on(day) for day in range(18, 95)]))
+assert_cancels_at_most(0, closed(quiet_term(), [on(day) for day in range(18, 95)]))
 assert_cancels_at_most(5, booked(quiet_term(), 18, 95))
 
 # Old bookings change nothing.
