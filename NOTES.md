@@ -42,6 +42,7 @@ None.
 - From the day that an aircraft falls due, a day counts as waiting only if every bay is taken on it, closed or not, counting booked bays and visits that begin then. A day of its own booking never counts. With no bays, every other day does.
 - The summary counts an aircraft that's still due when the plan ends as falling due, and counts its wait through the last lesson's day.
 - A better stagger is never worth a canceled lesson, however short the timetable. Every lesson counts as one, however long it is.
+- An aircraft counts in the stagger as far as it has flying to do in the next 14 days of lessons. One that's away for long, or would use up its interval far more slowly than the rest, is left out, and is only inspected early to save lessons.
 - The search doesn't know what comes after the last lesson, but still leaves the fleet staggered. So a short plan may have early visits that only pay off after it ends.
 - If the search cancels more lessons than a valid old plan, a second search looks further, and the run may take up to five times as long. Only if that cancels more too is the whole old plan kept as the new one, unstaggered. On a tie a search's plan is used. A kept plan may still be reworked to save a priority lesson, and the report then doesn't call it the old one.
 - An old plan that's invalid, or that the old module fails to make, is explained in the report and isn't listed. The run still succeeds.

@@ -6,6 +6,7 @@ import ./bookings { is_clear }
 import ./occupancy { Slot }
 import ./plan { Logbook, Step }
 import ./rules
+import ./workload { Workload }
 
 // What every draft plans for.
 pub type Setting {
@@ -13,14 +14,29 @@ pub type Setting {
   pub readonly matches: [List<Size>],
   pub readonly marks: read Marks,
   reserves: List<Int>,
+  workload: Workload,
 }
   claim rules.matches_fit(@academy, @matches)
-  claim @reserves.size == @academy.fleet.size
+  claim @reserves.size == @academy.fleet.size and @workload.fits(@academy)
 
 pub fn Setting.new(academy: Academy, matches: [List<Size>], marks: Marks) -> Setting {
   proved require rules.matches_fit(academy, matches)
 
-  Setting { academy, matches, marks, reserves: plan.reserves(academy, matches) }
+  Setting {
+    academy,
+    matches,
+    marks,
+    reserves: plan.reserves(academy, matches),
+    workload: Workload(academy, matches),
+  }
+}
+
+// How much each aircraft counts in the stagger, from 0 to 1.
+fn Setting.weights_on(self, day: Day) -> [F64] {
+  proved require is_in_term(@academy, day)
+  claim result.size == @academy.fleet.size
+
+  @workload.weights_on(@academy, day)
 }
 
 // A day and the positions of its lessons, which may be none. It has a slot if the hangar is open.
@@ -81,14 +97,14 @@ fn Draft.share_left(self, setting: Setting, aircraft: Size) -> F64 {
   F64(@logbooks[aircraft].minutes_left()) / F64(setting.academy.fleet[aircraft].interval)
 }
 
-// The aircraft that have a lesson to fly, starting with the one that's nearest its inspection.
-fn Draft.ranking(self, setting: Setting) -> List<Size> {
-  proved require @has_fleet_of(setting)
+// The aircraft that count in the stagger, starting with the one that's nearest its inspection.
+fn Draft.ranking(self, setting: Setting, weights: [F64]) -> List<Size> {
+  proved require @has_fleet_of(setting) and weights.size == @logbooks.size
   claim every aircraft in result { aircraft < @logbooks.size }
 
   var ranking = List<Size>()
-  for aircraft, reserve in setting.reserves {
-    if reserve > 0 { ranking.push(aircraft) }
+  for aircraft, weight in weights {
+    if weight > 0.0 { ranking.push(aircraft) }
   }
 
   ranking.sort_by(aircraft => @share_left(setting, aircraft))
@@ -96,24 +112,31 @@ fn Draft.ranking(self, setting: Setting) -> List<Size> {
 }
 
 // In a staggered fleet, the shares of their intervals that the aircraft have left are spread evenly
-// from 0 to 1. This gives each aircraft the share that suits its rank.
-fn Draft.targets(self, setting: Setting) -> List<F64> {
-  proved require @has_fleet_of(setting)
+// from 0 to 1. This gives each aircraft the share that suits its rank, and takes up as much of
+// that range as its weight calls for.
+fn Draft.targets(self, setting: Setting, weights: [F64]) -> List<F64> {
+  proved require @has_fleet_of(setting) and weights.size == @logbooks.size
   claim result.size == @logbooks.size
 
-  ranking = @ranking(setting)
+  total = weights.sum()
   var targets = List.filled_by(@logbooks.size, aircraft => @share_left(setting, aircraft))
-  for rank, aircraft in ranking { targets[aircraft] = (F64(rank) + 0.5) / F64(ranking.size) }
+  var below = 0.0
+  for aircraft in @ranking(setting, weights) {
+    targets[aircraft] = (below + weights[aircraft] / 2.0) / total
+    below += weights[aircraft]
+  }
+
   targets
 }
 
 // This is 0 for a perfectly staggered fleet, and grows as inspections bunch up.
-pub fn Draft.bunching(self, setting: Setting) -> F64 {
-  proved require @has_fleet_of(setting)
+pub fn Draft.bunching(self, setting: Setting, day: Day) -> F64 {
+  proved require @has_fleet_of(setting) and is_in_term(setting.academy, day)
 
+  weights = setting.weights_on(day)
   var total = 0.0
-  for aircraft, target in @targets(setting) {
-    total += (@share_left(setting, aircraft) - target).powi(2)
+  for aircraft, target in @targets(setting, weights) {
+    total += weights[aircraft] * (@share_left(setting, aircraft) - target).powi(2)
   }
 
   total
@@ -166,10 +189,13 @@ fn Draft.fill_hangar(
     if logbook.free_day() <= day { queue.push(aircraft) }
   }
 
+  // An early visit is for the stagger's sake, so an aircraft that doesn't count in it comes last.
+  weights = setting.weights_on(day)
   queue.sort_by(
     aircraft => (
       not @is_due(setting, aircraft),
       not wished.has(aircraft),
+      not @is_due(setting, aircraft) and weights[aircraft] == 0.0,
       @share_left(setting, aircraft),
     )
   )
@@ -318,7 +344,7 @@ fn Draft.assign(
   if not wished.is_empty() { turns = wished + turns }
   prove every turn in turns { agenda.has(turn.lesson) }
 
-  targets = @targets(setting)
+  targets = @targets(setting, setting.weights_on(agenda.day))
   var schedules = @logbooks.map(logbook => Schedule { free_from: logbook.free_at })
   for turn in turns {
     invariant steps.size == agenda.end_lesson - agenda.first_lesson

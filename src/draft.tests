@@ -75,7 +75,7 @@ test "a priority lesson that chooses first gets the aircraft, and its minutes" {
 fn bunching_of(first_left: Int, second_left: Int) -> F64 {
   fleet = [trainer(left: first_left), trainer(left: second_left)]
   academy = Academy(Hangar { bays: 1, inspection_days: 1 }, fleet, [lesson(0)])
-  Draft(academy).bunching(Setting(academy, [[0, 1]], Set()))
+  Draft(academy).bunching(Setting(academy, [[0, 1]], Set()), 0)
 }
 
 expect bunching_of(450, 150) == 0.0

@@ -33,7 +33,7 @@ spec fn Draft.is_sound(self, setting: Setting, day: Day) -> Bool {
     and @follows_its_steps(setting.academy, day)
 }
 
-spec fn is_in_term(academy: Academy, day: Day) -> Bool {
+pub spec fn is_in_term(academy: Academy, day: Day) -> Bool {
   academy.lessons.size > 0
     and academy.lessons[0].day <= day <= academy.lessons[academy.lessons.size - 1].day
 }

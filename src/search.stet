@@ -4,7 +4,7 @@
 import ./academy { Academy, Day, Marks }
 import ./bookings
 import ./calendar
-import ./draft { Agenda, Draft, EarlyVisits, Order, Preference, Setting, Tactic }
+import ./draft { Agenda, Draft, EarlyVisits, Order, Preference, Setting, Tactic, is_in_term }
 import ./occupancy { Slot }
 import ./plan { Step }
 import ./rules
@@ -18,10 +18,10 @@ const waste_weight = 2.0
 const wait_weight = 0.1
 
 // This only decides between drafts that cancel equally many lessons.
-fn cost_of(draft: Draft, setting: Setting) -> F64 {
-  proved require draft.has_fleet_of(setting)
+fn cost_of(draft: Draft, setting: Setting, day: Day) -> F64 {
+  proved require draft.has_fleet_of(setting) and is_in_term(setting.academy, day)
 
-  draft.bunching(setting) + waste_weight * draft.intervals_given_up + wait_weight * draft.waits
+  draft.bunching(setting, day) + waste_weight * draft.intervals_given_up + wait_weight * draft.waits
 }
 
 data Candidate { draft: Draft, cost: F64, choice: Choice }
@@ -51,7 +51,7 @@ fn attempt(setting: Setting, shorter: Draft, agenda: Agenda, choice: Choice) -> 
 
   var draft = copy shorter
   _ = draft.plan_day(setting, agenda, choice.tactic)
-  cost = cost_of(draft, setting)
+  cost = cost_of(draft, setting, agenda.day)
   Candidate { draft, cost, choice }
 }
 
