@@ -16,10 +16,12 @@ None.
 10. Marking lessons as priority never leaves more of them canceled than the same input does with no marks.
 11. Marks never change the old plan's flights or visits.
 12. A closed date before the first lesson's day changes no report.
+13. In a one-day timetable, unless the old plan is kept, the new plan cancels no lesson that moving one other lesson to another aircraft would let it fly.
 
 ## Other rules
 - Two registrations, or two lesson ids, that differ only in case, in surrounding spaces or in how an accent was typed are the same, and the input is refused.
 - Lessons that start at the same time are taken in the order of the input, unless priority decides.
+- On any day, the new plan moves a lesson to another aircraft if that saves one and costs no other. It may also make a move whose minutes a later lesson then lacks.
 - As far as rule 4 allows, the new plan gives a day's priority lessons first call on the aircraft and their minutes, even if one displaces several ordinary lessons. It needn't cancel a lesson on an earlier day to save one.
 - All priority lessons rank alike. Saving ordinary lessons comes after them, and staggering after that. With priority lessons, a run may take up to three times as long as without.
 - Equipment is matched without regard to case or surrounding spaces, and names that Unicode calls canonically equivalent match. So it doesn't matter how an accent was typed, but `camera` isn't `caméra`.

@@ -3,6 +3,7 @@ part draft_rules
 
 import ./academy { Academy, Aircraft, Day, Hangar, Lesson, Marks, minutes_per_day }
 import ./bookings { is_clear }
+import ./moves
 import ./occupancy { Slot }
 import ./plan { Logbook, Step }
 import ./rules
@@ -58,6 +59,7 @@ pub data Tactic {
   order: Order,
   preference: Preference,
   is_priority_first: Bool = false,  // The order then only applies within each kind of lesson.
+  makes_moves: Bool = false,  // Lessons are then moved to other aircraft, to save canceled ones.
 }
 
 // A lesson's turn to choose. If it names an aircraft, it takes no other.
@@ -319,7 +321,7 @@ fn Draft.assign(
   proved require @is_ready_for(setting, agenda)
   proved require every turn in wished { agenda.has(turn.lesson) }
   claim @steps == old @steps + result
-  claim @has_planned(setting, agenda)
+  claim @has_planned(setting, agenda) and agenda.is_settled_by(setting.academy, result)
 
   var steps = List<Step>(), turns = List<Turn>()
   for number in agenda.first_lesson..agenda.end_lesson {
@@ -375,6 +377,26 @@ fn Draft.assign(
   steps
 }
 
+fn Draft.assign_and_move(
+  edit self,
+  setting: Setting,
+  agenda: Agenda,
+  tactic: Tactic,
+  wished: [Turn],
+) -> List<Step> {
+  proved require @is_ready_for(setting, agenda)
+  proved require every turn in wished { agenda.has(turn.lesson) }
+  claim @steps == old @steps + result
+  claim @has_planned(setting, agenda)
+
+  if not tactic.makes_moves { return @assign(setting, agenda, tactic, wished) }
+  unassigned = copy self
+  steps = @assign(setting, agenda, tactic, wished)
+  turns = moves.turns_with_moves(setting, agenda, unassigned.logbooks, steps) else return steps
+  self = unassigned
+  @assign(setting, agenda, tactic, turns)
+}
+
 // Adds a day to the draft, and returns that day's steps.
 pub fn Draft.plan_day(
   edit self,
@@ -388,7 +410,7 @@ pub fn Draft.plan_day(
   claim @steps == old @steps + result
   claim @has_planned(setting, agenda)
 
-  slot = agenda.slot else return @assign(setting, agenda, tactic, wishes.turns)
+  slot = agenda.slot else return @assign_and_move(setting, agenda, tactic, wishes.turns)
   visits = @fill_hangar(setting, agenda.day, slot, tactic.early_visits, wishes.visits)
-  visits + @assign(setting, agenda, tactic, wishes.turns)
+  visits + @assign_and_move(setting, agenda, tactic, wishes.turns)
 }

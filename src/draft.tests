@@ -65,6 +65,21 @@ test clash {
   :fewest_matches => [:fly(0, 1), :fly(1, 0)]
 }
 
+test "a move can free an aircraft's time or its minutes" {
+  lessons = [lesson(0), lesson(0, each(8, 14))]
+  tactic = Tactic { ..plain, makes_moves: true }
+  expect first_day([trainer(left: 100), trainer(left: 300)], lessons, [[0, 1], [0]], tactic)
+    == [:fly(0, 1), :fly(1, 0)]
+}
+
+test "a priority lesson gets the only move" {
+  lessons = [lesson(0), lesson(0), lesson(0)]
+  (fleet, tactic) =
+    ([trainer(left: 100), trainer(left: 300)], Tactic { ..plain, makes_moves: true })
+  expect first_day(fleet, lessons, [[0, 1], [0], [0]], tactic, marked: [2])
+    == [:fly(0, 1), :cancel(1), :fly(2, 0)]
+}
+
 test "a priority lesson that chooses first gets the aircraft, and its minutes" {
   lessons = [lesson(0, 7, minutes: 90), lesson(0, each(8, 14))]
   tactic = Tactic { ..plain, is_priority_first: true }

@@ -44,6 +44,17 @@ pub spec fn Agenda.is_within(self, academy: Academy) -> Bool {
     and if @slot is some(slot) { slot.is_for(academy, @day) }
 }
 
+// True if these steps name only the agenda's lessons, and aircraft of the fleet.
+pub spec fn Agenda.is_settled_by(self, academy: Academy, steps: [Step]) -> Bool {
+  every step in steps {
+    match step {
+      :fly(lesson, aircraft) => @has(lesson) and aircraft < academy.fleet.size
+      :cancel(lesson) => @has(lesson)
+      :inspect(_, _) => false
+    }
+  }
+}
+
 pub spec fn Draft.is_ready_for(self, setting: Setting, agenda: Agenda) -> Bool {
   agenda.is_within(setting.academy)
     and @is_sound(setting, agenda.day)

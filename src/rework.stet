@@ -3,7 +3,7 @@
 import ./academy { Academy, Day }
 import ./bookings { is_clear }
 import ./calendar
-import ./draft { Agenda, Draft, Setting, Turn, Wishes }
+import ./draft { Agenda, Draft, Setting, Tactic, Turn, Wishes }
 import ./plan { Logbook, Step, TotalMinutes }
 import ./rules
 import ./search { agenda_for, cautious, ends_with_its_day }
@@ -151,7 +151,10 @@ pub fn Guide.follow(
     invariant draft.steps == steps and draft.is_ready_for(setting, agenda)
     invariant agendas.are_for(academy) and ends_with_its_day(academy, agenda)
 
-    steps.append(draft.plan_day(setting, agenda, cautious, @wishes(setting, agenda, rescues)))
+    // A rescue may leave room for moves, on its own day or any later one.
+    makes_moves = rescues.any(rescue => rescue.lesson < agenda.end_lesson)
+    tactic = Tactic { ..cautious, makes_moves }
+    steps.append(draft.plan_day(setting, agenda, tactic, @wishes(setting, agenda, rescues)))
     day = @next_day(setting, draft, agenda) else break
     agenda = agendas.on(academy, day, agenda.end_lesson)
   }

@@ -32,13 +32,15 @@ data Choice { parent: Size, tactic: Tactic }
 // The search only keeps its choices, and works out the steps once it knows which ones won.
 data Round { agenda: Agenda, choices: List<Choice> }
 
-fn tactics() -> List<Tactic> {
+fn tactics(makes_moves: Bool) -> List<Tactic> {
   claim result.size > 0
 
   var tactics = List<Tactic>()
   for early_visits in EarlyVisits.all {
     for order in Order.all {
-      for preference in Preference.all { tactics.push(Tactic { early_visits, order, preference }) }
+      for preference in Preference.all {
+        tactics.push(Tactic { early_visits, order, preference, makes_moves })
+      }
     }
   }
 
@@ -55,16 +57,29 @@ fn attempt(setting: Setting, shorter: Draft, agenda: Agenda, choice: Choice) -> 
   Candidate { draft, cost, choice }
 }
 
-// Returns the drafts that are a day longer than those in the beam, with the best first.
+// Each candidate is a valid plan up to the end of the agenda's day, and has a parent in the beam.
+spec fn extend_beam(
+  setting: Setting,
+  beam: [Draft],
+  agenda: Agenda,
+  candidates: [Candidate],
+) -> Bool {
+  every candidate in candidates {
+    candidate.draft.has_planned(setting, agenda) and candidate.choice.parent < beam.size
+  }
+}
+
+// Returns the drafts that are a day longer than those in the beam. A search that looks ahead has
+// few of them, and makes every move, since a forecast is too rough to tell which moves cost a
+// lesson.
 fn extend(setting: Setting, beam: [Draft], agenda: Agenda, looks_ahead: Bool) -> List<Candidate> {
   proved require every draft in beam { draft.is_ready_for(setting, agenda) }
-  claim every candidate in result { candidate.draft.has_planned(setting, agenda) }
-  claim every candidate in result { candidate.choice.parent < beam.size }
+  claim extend_beam(setting, beam, agenda, result)
   claim if beam.size > 0 { result.size > 0 }
 
   var candidates = List<Candidate>()
   for parent, shorter in beam {
-    for tactic in tactics() {
+    for tactic in tactics(makes_moves: looks_ahead) {
       var best = attempt(setting, shorter, agenda, Choice { parent, tactic })
 
       // Priority lessons only choose first if they need to, since that can cost ordinary ones.
@@ -78,10 +93,52 @@ fn extend(setting: Setting, beam: [Draft], agenda: Agenda, looks_ahead: Bool) ->
     }
   }
 
+  candidates
+}
+
+// Plans the day again for each of these candidates that canceled a lesson, in ways that are too
+// slow to try on them all. It returns those that did better.
+fn second_tries(
+  setting: Setting,
+  beam: [Draft],
+  agenda: Agenda,
+  candidates: [Candidate],
+) -> List<Candidate> {
+  proved require every draft in beam { draft.is_ready_for(setting, agenda) }
+  proved require extend_beam(setting, beam, agenda, candidates)
+  claim extend_beam(setting, beam, agenda, result)
+
+  var better = List<Candidate>()
+  for Candidate { draft, choice, .. } in candidates {
+    shorter = beam[choice.parent]
+    if draft.cancellations == shorter.cancellations { continue }
+    tactic = Tactic { ..choice.tactic, makes_moves: true }
+    moved = attempt(setting, shorter, agenda, Choice { ..choice, tactic })
+    if moved.draft.losses() < draft.losses() { better.push(moved) }
+  }
+
+  better
+}
+
+// Returns the best of the candidates, with the best first. `look` is how many days to look ahead.
+fn shortlist(
+  setting: Setting,
+  agenda: Agenda,
+  take candidates: List<Candidate>,
+  look: Size,
+  width: Width,
+) -> List<Candidate> {
+  proved require agenda.is_within(setting.academy) and ends_with_its_day(setting.academy, agenda)
+  proved require every candidate in candidates { candidate.draft.has_planned(setting, agenda) }
+  claim result.is_empty() == (old candidates).is_empty()
+  claim every candidate in result {
+    any given in old candidates { identical(given, candidate) }
+  }
+
   // Putting off a visit can leave the score as it was, so it would slide along idle days until it's
   // too late. The draft whose latest visit ends sooner therefore comes first. On a day with lessons
   // that loses some good staggers, so only a search that looks ahead does it then.
-  is_prompt = looks_ahead or agenda.first_lesson == agenda.end_lesson
+  is_prompt = look > 0 or agenda.first_lesson == agenda.end_lesson
   candidates.sort_by(candidate => {
     out_on = if is_prompt { candidate.draft.bays_free_on.last() else agenda.day } else { 0 }
     (candidate.draft.losses(), candidate.cost, out_on)
@@ -90,6 +147,8 @@ fn extend(setting: Setting, beam: [Draft], agenda: Agenda, looks_ahead: Bool) ->
   // Different tactics often have the same outcome, and so the same score. Such copies would crowd
   // out the alternatives.
   candidates.dedup_by(candidate => (candidate.draft.losses(), candidate.cost.bits()))
+  if look > 0 { candidates = look_ahead(setting, candidates, agenda, look) }
+  candidates.truncate(width)
   candidates
 }
 
@@ -370,13 +429,16 @@ pub fn stagger(
       agenda.first_lesson == 0
     }
 
-    var best = extend(setting, beam, agenda, looks_ahead: days_ahead > 0)
-
     // Half of the beam pays for looking up to twice as far.
     looks_further = width > 1 and days_ahead < backlog_look and backlog_is_near(at_risk, agenda.day)
     look = if looks_further { min(2 * days_ahead + 1, backlog_look) } else { days_ahead }
-    if look > 0 { best = look_ahead(setting, best, agenda, look) }
-    best.truncate(if looks_further { width / 2 } else { width })
+    room = if looks_further { width / 2 } else { width }
+    var best = shortlist(setting, agenda, extend(setting, beam, agenda, look > 0), look, room)
+
+    // The first tries stay in the running, since a move may use minutes that a later lesson needs.
+    better = second_tries(setting, beam, agenda, best)
+    if not better.is_empty() { best = shortlist(setting, agenda, better + best, look, room) }
+
     rounds.push(Round { agenda, choices: best.map(candidate => candidate.choice) })
     beam = best.map(candidate => candidate.draft)
     agenda = next_agenda(setting, beam, agenda) else break

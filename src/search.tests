@@ -1,4 +1,4 @@
-import ./academy { Booking, Hangar, Lesson, minutes_per_day }
+import ./academy { Booking, Hangar, Lesson, Minutes, minutes_per_day }
 import ./old_module
 import ./replay { replay }
 import ./samples { DrawnAcademy, lesson, trainer }
@@ -117,4 +117,19 @@ test "an early visit fits between a long booking and the lessons that follow a l
   fleet = [trainer(left: 500, bookings: bookings)]
   tally = staggered(Academy(Hangar { bays: 1, inspection_days: 2 }, fleet, lessons))
   expect tally.canceled == [0] and tally.visits.size == 1
+}
+
+// Returns what's canceled if aircraft 1 has these minutes. Moving lesson 0 to it would save lesson
+// 2, and the last two lessons are the next day's, and can only use it.
+fn canceled_beside_a_move(left: Minutes) -> List<Size> {
+  lessons = [lesson(0), lesson(0), lesson(0), lesson(1, minutes: 30), lesson(1, 9, minutes: 30)]
+  fleet = [trainer(left: 600), trainer(left: left), trainer(left: 600)]
+  academy = Academy(Hangar { bays: 0, inspection_days: 1 }, fleet, lessons)
+  steps = stagger(academy, [[0, 1], [0, 2], [0, 2], [1], [1]])
+  steps.filter_map(step => if step is :cancel(number) { number } else { none })
+}
+
+test "a move is made, unless it would cost more lessons on a later day" {
+  expect canceled_beside_a_move(left: 120) == []
+  expect canceled_beside_a_move(left: 60) == [2]
 }
