@@ -49,7 +49,7 @@ pub fn Agenda.has(self, lesson: Size) -> Bool { @first_lesson <= lesson < @end_l
 pub type EarlyVisits = no_aircraft | one_aircraft | every_bay
 
 // Which lessons choose their aircraft first.
-pub type Order = earliest | fewest_matches
+pub type Order = earliest | fewest_matches | shortest | first_to_land
 
 // Which aircraft a lesson chooses.
 pub type Preference = above_its_target | nearest_due | furthest_from_due
@@ -335,8 +335,11 @@ fn Draft.assign(
     turns.push(Turn { lesson: number })
   }
 
-  if tactic.order is :fewest_matches {
-    turns.sort_by_int(turn => setting.matches[turn.lesson].size)
+  match tactic.order {
+    :earliest => {}
+    :fewest_matches => turns.sort_by_int(turn => setting.matches[turn.lesson].size)
+    :shortest => turns.sort_by_int(turn => setting.academy.lessons[turn.lesson].minutes)
+    :first_to_land => turns.sort_by_int(turn => setting.academy.lessons[turn.lesson].end())
   }
 
   if tactic.is_priority_first {

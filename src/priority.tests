@@ -65,6 +65,13 @@ test "priority lessons rank alike, so two short ones displace a long one" {
   expect canceled_with_marks([trainer(left: 600)], lessons, [0, 1, 2]) == [0]
 }
 
+test "one priority lesson gives way to two, though another day's would cancel too many" {
+  // The aircraft has 180 minutes left for the second day.
+  checkrides = [lesson(1, 10, minutes: 120), lesson(1, 10), lesson(1, 11, minutes: 100)]
+  lessons = one_over_two(0) + [lesson(1, 7)] + checkrides
+  expect canceled_with_marks([trainer(left: 330)], lessons, [1, 4, 5, 6]) == [1, 3, 4]
+}
+
 test "marks do no harm to their own lessons, or to the old plan" (
   drawn: DrawnAcademy,
   marked: Set<u8>,

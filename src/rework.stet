@@ -58,14 +58,18 @@ fn Guide.visits_from(self, day: Int) -> [(Day, Size)] {
 }
 
 // A canceled priority lesson, and an aircraft that it could take from other lessons.
-pub data Rescue { lesson: Size, aircraft: Size }
+pub data Rescue {
+  lesson: Size,
+  aircraft: Size,
+  is_trade: Bool = false,  // It would displace another priority lesson.
+}
 
 fn Guide.wishes(self, setting: Setting, agenda: Agenda, rescues: [Rescue]) -> Wishes {
   proved require @fits(setting.academy) and agenda.is_within(setting.academy)
   claim every turn in result.turns { agenda.has(turn.lesson) }
 
   var first = List<Turn>(), priority = List<Turn>(), ordinary = List<Turn>()
-  for Rescue { lesson, aircraft } in rescues {
+  for Rescue { lesson, aircraft, .. } in rescues {
     if agenda.has(lesson) { first.push(Turn { lesson, aircraft }) }
   }
 
@@ -79,13 +83,22 @@ fn Guide.wishes(self, setting: Setting, agenda: Agenda, rescues: [Rescue]) -> Wi
   displaced = priority.map(turn => Turn { lesson: turn.lesson })
   ordinary.sort_by_int(turn => setting.academy.lessons[turn.lesson].minutes)
 
+  // A trade only pays if more priority lessons fit on its aircraft, so they get what it frees.
+  var heirs = List<Turn>()
+  for rescue in rescues {
+    if not (rescue.is_trade and agenda.has(rescue.lesson)) { continue }
+    for lesson in agenda.first_lesson..agenda.end_lesson {
+      if setting.marks.has(lesson) { heirs.push(Turn { lesson, aircraft: rescue.aircraft }) }
+    }
+  }
+
   var visits = List<Size>()
   for (day, aircraft) in @visits_from(agenda.day) {
     if day != agenda.day { break }
     visits.push(aircraft)
   }
 
-  Wishes { visits, turns: first + priority + displaced + ordinary }
+  Wishes { visits, turns: first + priority + displaced + heirs + ordinary }
 }
 
 // An early visit may be on a day that wouldn't otherwise need planning.
@@ -212,8 +225,8 @@ fn Guide.cheapest_rescue(
 
   var cheapest: (Cost, Rescue)? = none
   for aircraft in setting.matches[lesson] {
-    rescue = Rescue { lesson, aircraft }
-    cost = @cost_of(setting, rescue, flown[aircraft]) else continue
+    cost = @cost_of(setting, Rescue { lesson, aircraft }, flown[aircraft]) else continue
+    rescue = Rescue { lesson, aircraft, is_trade: cost.priority_lessons > 0 }
     if cheapest is some((lowest, _)) and lowest <= cost { continue }
     if not failed.has(rescue) { cheapest = (cost, rescue) }
   }

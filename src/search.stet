@@ -37,7 +37,7 @@ fn tactics(makes_moves: Bool) -> List<Tactic> {
 
   var tactics = List<Tactic>()
   for early_visits in EarlyVisits.all {
-    for order in Order.all {
+    for order in [Order.earliest, :fewest_matches] {
       for preference in Preference.all {
         tactics.push(Tactic { early_visits, order, preference, makes_moves })
       }
@@ -115,6 +115,16 @@ fn second_tries(
     tactic = Tactic { ..choice.tactic, makes_moves: true }
     moved = attempt(setting, shorter, agenda, Choice { ..choice, tactic })
     if moved.draft.losses() < draft.losses() { better.push(moved) }
+
+    // A long priority lesson may have taken the time or the minutes of several others.
+    if moved.draft.priority_cancellations == shorter.priority_cancellations { continue }
+    for order in [Order.shortest, :first_to_land] {
+      reordered = Choice { ..choice, tactic: Tactic { ..tactic, order, is_priority_first: true } }
+      traded = attempt(setting, shorter, agenda, reordered)
+      if traded.draft.priority_cancellations < moved.draft.priority_cancellations {
+        better.push(traded)
+      }
+    }
   }
 
   better
