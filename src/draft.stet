@@ -159,26 +159,12 @@ fn Draft.free_bays(self, hangar: Hangar, slot: Slot) -> Int {
   hangar.bays - most_in_use
 }
 
-fn Draft.fill_hangar(
-  edit self,
-  setting: Setting,
-  day: Day,
-  slot: Slot,
-  early_visits: EarlyVisits,
-  wished: [Size],
-) -> List<Step> {
-  proved require @is_sound(setting, day) and is_in_term(setting.academy, day)
-  proved require slot.is_for(setting.academy, day)
-  claim @steps == old @steps + result
-  claim @is_sound(setting, day) and @losses() == old @losses()
-  claim rules.lessons_settled(@steps) == rules.lessons_settled(old @steps)
-
-  hangar = setting.academy.hangar
-  @bays_free_on.retain(free_on => free_on > day)
-  var early_left: Int = match early_visits {
-    :no_aircraft => 0
-    :one_aircraft => 1
-    :every_bay => hangar.bays
+// The aircraft that are free as this day begins, in the order that they're offered a bay.
+fn Draft.queue(self, setting: Setting, day: Day, wished: [Size] = []) -> List<Size> {
+  proved require @has_fleet_of(setting) and is_in_term(setting.academy, day)
+  claim result.all_distinct(queued => queued)
+  claim every queued in result {
+    queued < @logbooks.size and @logbooks[queued].free_at <= day * minutes_per_day
   }
 
   var queue = List<Size>()
@@ -202,6 +188,32 @@ fn Draft.fill_hangar(
     )
   )
 
+  queue
+}
+
+fn Draft.fill_hangar(
+  edit self,
+  setting: Setting,
+  day: Day,
+  slot: Slot,
+  early_visits: EarlyVisits,
+  wished: [Size],
+) -> List<Step> {
+  proved require @is_sound(setting, day) and is_in_term(setting.academy, day)
+  proved require slot.is_for(setting.academy, day)
+  claim @steps == old @steps + result
+  claim @is_sound(setting, day) and @losses() == old @losses()
+  claim rules.lessons_settled(@steps) == rules.lessons_settled(old @steps)
+
+  hangar = setting.academy.hangar
+  @bays_free_on.retain(free_on => free_on > day)
+  var early_left: Int = match early_visits {
+    :no_aircraft => 0
+    :one_aircraft => 1
+    :every_bay => hangar.bays
+  }
+
+  queue = @queue(setting, day, wished)
   free_bays = @free_bays(hangar, slot)
   proof occupancy.peaks_are_fullest(setting.academy, @steps, day, slot, free_bays)
   var visits = List<Step>()
@@ -240,6 +252,22 @@ fn Draft.fill_hangar(
   }
 
   visits
+}
+
+// The aircraft that `plan_day` would send to the hangar.
+pub fn Draft.visitors(
+  self,
+  setting: Setting,
+  agenda: Agenda,
+  early_visits: EarlyVisits,
+  wished: [Size] = [],
+) -> List<Size> {
+  proved require @is_ready_for(setting, agenda)
+
+  slot = agenda.slot else return []
+  var trial = copy self
+  visits = trial.fill_hangar(setting, agenda.day, slot, early_visits, wished)
+  visits.filter_map(step => if step is :inspect(aircraft, _) { aircraft } else { none }).sorted()
 }
 
 fn Draft.is_due(self, setting: Setting, aircraft: Size) -> Bool {

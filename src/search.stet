@@ -32,19 +32,41 @@ data Choice { parent: Size, tactic: Tactic }
 // The search only keeps its choices, and works out the steps once it knows which ones won.
 data Round { agenda: Agenda, choices: List<Choice> }
 
-fn tactics(makes_moves: Bool) -> List<Tactic> {
+fn tactics(early_visits: EarlyVisits, makes_moves: Bool) -> List<Tactic> {
   claim result.size > 0
 
   var tactics = List<Tactic>()
-  for early_visits in EarlyVisits.all {
-    for order in [Order.earliest, :fewest_matches] {
-      for preference in Preference.all {
-        tactics.push(Tactic { early_visits, order, preference, makes_moves })
-      }
+  for order in [Order.earliest, :fewest_matches] {
+    for preference in Preference.all {
+      tactics.push(Tactic { early_visits, order, preference, makes_moves })
     }
   }
 
   tactics
+}
+
+// The ways to plan a draft's next day. Those that would fill the hangar alike are only tried once.
+// A search that looks ahead has few drafts, and makes every move, since a forecast is too rough to
+// tell which moves cost a lesson.
+fn choices(
+  setting: Setting,
+  parent: Size,
+  draft: Draft,
+  agenda: Agenda,
+  looks_ahead: Bool,
+) -> List<Choice> {
+  proved require draft.is_ready_for(setting, agenda)
+  claim result.size > 0 and every choice in result { choice.parent == parent }
+
+  var choices = List<Choice>(), tried = Set<List<Size>>()
+  for early_visits in EarlyVisits.all {
+    if not tried.add(draft.visitors(setting, agenda, early_visits)) { continue }
+    for tactic in tactics(early_visits, makes_moves: looks_ahead) {
+      choices.push(Choice { parent, tactic })
+    }
+  }
+
+  choices
 }
 
 fn attempt(setting: Setting, shorter: Draft, agenda: Agenda, choice: Choice) -> Candidate {
@@ -69,9 +91,7 @@ spec fn extend_beam(
   }
 }
 
-// Returns the drafts that are a day longer than those in the beam. A search that looks ahead has
-// few of them, and makes every move, since a forecast is too rough to tell which moves cost a
-// lesson.
+// Returns the drafts that are a day longer than those in the beam.
 fn extend(setting: Setting, beam: [Draft], agenda: Agenda, looks_ahead: Bool) -> List<Candidate> {
   proved require every draft in beam { draft.is_ready_for(setting, agenda) }
   claim extend_beam(setting, beam, agenda, result)
@@ -79,13 +99,13 @@ fn extend(setting: Setting, beam: [Draft], agenda: Agenda, looks_ahead: Bool) ->
 
   var candidates = List<Candidate>()
   for parent, shorter in beam {
-    for tactic in tactics(makes_moves: looks_ahead) {
-      var best = attempt(setting, shorter, agenda, Choice { parent, tactic })
+    for choice in choices(setting, parent, shorter, agenda, looks_ahead) {
+      var best = attempt(setting, shorter, agenda, choice)
 
       // Priority lessons only choose first if they need to, since that can cost ordinary ones.
       if best.draft.priority_cancellations > shorter.priority_cancellations {
-        choice = Choice { parent, tactic: Tactic { ..tactic, is_priority_first: true } }
-        retried = attempt(setting, shorter, agenda, choice)
+        tactic = Tactic { ..choice.tactic, is_priority_first: true }
+        retried = attempt(setting, shorter, agenda, Choice { ..choice, tactic })
         if retried.draft.losses() < best.draft.losses() { best = retried }
       }
 
