@@ -38,6 +38,7 @@ None.
 - An aircraft may start out past its limit. It's then grounded until it has been inspected.
 - An aircraft is due once it has too few minutes left for over a tenth of its lessons, and for at least two of them. If it has only one, that one is enough. Its lessons are all those in the timetable that it's equipped for, not counting any that's longer than its whole interval.
 - In both plans, a due aircraft goes in on the first day that its visit fits, even if it could have flown a shorter lesson, priority or not, or its visit runs into a shutdown. One that can't doesn't hold up the next. It may fly while it waits, even over midnight, which puts off its visit.
+- When there aren't bays for all the due aircraft, the new plan chooses among them to save priority lessons, and then ordinary ones. So one that the lessons don't need may be passed over for as long as others are due. An aircraft that isn't due never takes a bay from one that is.
 - An aircraft may be inspected before it's due. The search counts the lost minutes against doing so, and the report shows them.
 - The new plan inspects ahead of a shutdown, a long booking or a busy spell where it finds that that saves lessons, however many minutes it gives up. That takes a second search, which is made whenever the first cancels a lesson that an aircraft is equipped for. A beam width of 1 leaves it out unless the old plan would win. With closed days or bookings, a run may take up to three times as long.
 - The old module sends an aircraft in sooner, once it can't fly the very longest of its lessons. The summary measures both plans alike, so it counts such a visit as early.

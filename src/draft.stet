@@ -1,5 +1,5 @@
 // A plan that's being built a day at a time, and the ways to plan its next day.
-part draft_rules
+part draft_queue, draft_rules
 
 import ./academy { Academy, Aircraft, Day, Hangar, Lesson, Marks, minutes_per_day }
 import ./bookings { is_clear }

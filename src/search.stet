@@ -4,7 +4,9 @@
 import ./academy { Academy, Day, Marks }
 import ./bookings
 import ./calendar
-import ./draft { Agenda, Draft, EarlyVisits, Order, Preference, Setting, Tactic, is_in_term }
+import ./draft {
+  Agenda, Draft, EarlyVisits, Order, Preference, Setting, Tactic, Wishes, is_in_term,
+}
 import ./occupancy { Slot }
 import ./plan { Step }
 import ./rules
@@ -26,8 +28,12 @@ fn cost_of(draft: Draft, setting: Setting, day: Day) -> F64 {
 
 data Candidate { draft: Draft, cost: F64, choice: Choice }
 
-// `parent` is a position in the beam of the day before.
-data Choice { parent: Size, tactic: Tactic }
+// `parent` is a position in the beam of the day before. The aircraft in `first_in` go ahead of the
+// others in the queue for the hangar, though never ahead of a due one if they aren't due
+// themselves.
+data Choice { parent: Size, tactic: Tactic, first_in: List<Size> }
+
+fn Choice.with_tactic(self, tactic: Tactic) -> Choice { Choice { ..self, tactic } }
 
 // The search only keeps its choices, and works out the steps once it knows which ones won.
 data Round { agenda: Agenda, choices: List<Choice> }
@@ -59,11 +65,19 @@ fn choices(
   claim result.size > 0 and every choice in result { choice.parent == parent }
 
   var choices = List<Choice>(), tried = Set<List<Size>>()
-  for early_visits in EarlyVisits.all {
-    if not tried.add(draft.visitors(setting, agenda, early_visits)) { continue }
+  usual = EarlyVisits.all.map(early_visits => (early_visits, List<Size>()))
+  for (early_visits, first_in) in usual + [(:no_aircraft, draft.most_needed(setting, agenda))] {
+    if not tried.add(draft.visitors(setting, agenda, early_visits, first_in)) { continue }
     for tactic in tactics(early_visits, makes_moves: looks_ahead) {
-      choices.push(Choice { parent, tactic })
+      choices.push(Choice { parent, tactic, first_in: copy first_in })
     }
+  }
+
+  if not looks_ahead { return choices }
+  for first_in in draft.rival_intakes(setting, agenda) {
+    if not tried.add(draft.visitors(setting, agenda, :no_aircraft, first_in)) { continue }
+    tactic = Tactic { ..cautious, is_priority_first: false, makes_moves: true }
+    choices.push(Choice { parent, tactic, first_in })
   }
 
   choices
@@ -74,7 +88,7 @@ fn attempt(setting: Setting, shorter: Draft, agenda: Agenda, choice: Choice) -> 
   claim result.draft.has_planned(setting, agenda) and result.choice == choice
 
   var draft = copy shorter
-  _ = draft.plan_day(setting, agenda, choice.tactic)
+  _ = draft.plan_day(setting, agenda, choice.tactic, Wishes { visits: choice.first_in })
   cost = cost_of(draft, setting, agenda.day)
   Candidate { draft, cost, choice }
 }
@@ -105,7 +119,7 @@ fn extend(setting: Setting, beam: [Draft], agenda: Agenda, looks_ahead: Bool) ->
       // Priority lessons only choose first if they need to, since that can cost ordinary ones.
       if best.draft.priority_cancellations > shorter.priority_cancellations {
         tactic = Tactic { ..choice.tactic, is_priority_first: true }
-        retried = attempt(setting, shorter, agenda, Choice { ..choice, tactic })
+        retried = attempt(setting, shorter, agenda, choice.with_tactic(tactic))
         if retried.draft.losses() < best.draft.losses() { best = retried }
       }
 
@@ -133,13 +147,13 @@ fn second_tries(
     shorter = beam[choice.parent]
     if draft.cancellations == shorter.cancellations { continue }
     tactic = Tactic { ..choice.tactic, makes_moves: true }
-    moved = attempt(setting, shorter, agenda, Choice { ..choice, tactic })
+    moved = attempt(setting, shorter, agenda, choice.with_tactic(tactic))
     if moved.draft.losses() < draft.losses() { better.push(moved) }
 
     // A long priority lesson may have taken the time or the minutes of several others.
     if moved.draft.priority_cancellations == shorter.priority_cancellations { continue }
     for order in [Order.shortest, :first_to_land] {
-      reordered = Choice { ..choice, tactic: Tactic { ..tactic, order, is_priority_first: true } }
+      reordered = choice.with_tactic(Tactic { ..tactic, order, is_priority_first: true })
       traded = attempt(setting, shorter, agenda, reordered)
       if traded.draft.priority_cancellations < moved.draft.priority_cancellations {
         better.push(traded)
@@ -175,8 +189,10 @@ fn shortlist(
   })
 
   // Different tactics often have the same outcome, and so the same score. Such copies would crowd
-  // out the alternatives.
-  candidates.dedup_by(candidate => (candidate.draft.losses(), candidate.cost.bits()))
+  // out the alternatives. But aircraft with the same minutes may not be equally needed.
+  candidates.dedup_by(
+    candidate => (candidate.draft.losses(), candidate.cost.bits(), candidate.choice.first_in)
+  )
   if look > 0 { candidates = look_ahead(setting, candidates, agenda, look) }
   candidates.truncate(width)
   candidates
@@ -248,7 +264,8 @@ fn forecast(
       invariant every done in 0..at { trials[done].has_planned(setting, agenda) }
       invariant every later in at..trials.size { trials[later].is_ready_for(setting, agenda) }
 
-      _ = trials[at].plan_day(setting, agenda, cautious)
+      visits = trials[at].most_needed(setting, agenda)
+      _ = trials[at].plan_day(setting, agenda, cautious, Wishes { visits })
     }
   }
 
@@ -395,10 +412,10 @@ fn best_steps(setting: Setting, rounds: [Round]) -> List<Step> {
     and last.agenda.end_lesson == setting.academy.lessons.size
   claim rules.is_valid(setting.academy, setting.matches, result)
 
-  var winners = List<Tactic>(), position = 0
+  var winners = List<Choice>(), position = 0
   for round in reverse rounds {
     choice = round.choices[position]
-    winners.push(choice.tactic)
+    winners.push(choice)
     position = choice.parent
   }
 
@@ -412,7 +429,8 @@ fn best_steps(setting: Setting, rounds: [Round]) -> List<Step> {
       draft.has_planned(setting, rounds[at - 1].agenda)
     }
 
-    steps.append(draft.plan_day(setting, round.agenda, winners[at]))
+    Choice { tactic, first_in, .. } = winners[at]
+    steps.append(draft.plan_day(setting, round.agenda, tactic, Wishes { visits: first_in }))
   }
 
   steps

@@ -133,3 +133,13 @@ test "a move is made, unless it would cost more lessons on a later day" {
   expect canceled_beside_a_move(left: 120) == []
   expect canceled_beside_a_move(left: 60) == [2]
 }
+
+test "an aircraft that hardly flies is inspected early, if a lesson of its own needs that" {
+  // The other aircraft comes first for an early visit, but flies every day.
+  lessons = List.filled_by(12, day => lesson(day, minutes: 30)) + [lesson(11, 9), lesson(11, 11)]
+  fleet = [trainer(left: 390), trainer(left: 100, interval: 6000)]
+  academy = Academy(Hangar { bays: 1, inspection_days: 2 }, fleet, lessons)
+  matches: List<List<Size>> = List.filled(12, [0]) + [[1], [1]]
+  steps = search_further(academy, matches, default_width, at_risk: [])
+  expect not steps.any(step => step is :cancel(_) | :inspect(0, _))
+}
