@@ -80,6 +80,7 @@ fn best_plan(
   claim rules.is_valid(academy, matches, result)
   claim result == unmarked or goal.is_gain(result, unmarked)
 
+  setting = Setting(academy, matches, goal.marks)
   var best = copy unmarked
 
   // Each tactic may be tried twice, so this search gets half of the width.
@@ -88,14 +89,23 @@ fn best_plan(
 
   at_risk = search.lessons_at_risk(academy, matches, searched)
   if not at_risk.is_empty() and width > 1 {
-    further = search.search_further(academy, matches, width / 2, at_risk, goal.marks)
+    // If first call has gone over the ceiling, the lessons that would displace others are left to
+    // the rescues. The search can then still save those that only need the right aircraft
+    // inspected.
+    var marks = copy goal.marks
+    if goal.losses(searched).1 > goal.ceiling {
+      for rescue in Guide(setting, unmarked).rescues(setting, Set()) {
+        _ = marks.swap_remove(rescue.lesson)
+      }
+    }
+
+    further = search.search_further(academy, matches, width / 2, at_risk, marks)
     if goal.prefers(further, best) { best = further }
   }
 
   // A search can't tell which priority lessons fit under the ceiling, and may do worse than the
   // plan without marks. Rescues make up for both. With more attempts, a run could take over three
   // times as long as without marks.
-  setting = Setting(academy, matches, goal.marks)
   attempts = 16 * min(width, 4)
   if best != unmarked { best = with_rescues(setting, goal, best, attempts) }
   reworked = with_rescues(setting, goal, unmarked, attempts)

@@ -60,3 +60,15 @@ for seed in range(150):
         missed.append(seed)
 
 assert not missed, missed
+
+# L1 would displace two lessons, which is more than the old plan cancels. L3 only needs the bay.
+fleet = [trainer(left=left, equipment=[kind]) for left, kind in [(600, "a"), (0, "b"), (10, "c")]]
+lessons = [
+    lesson(0, "08:00", needs=["a"]),
+    lesson(0, "08:30", 120, needs=["a"], priority=True),
+    lesson(0, "09:30", needs=["a"]),
+    lesson(2, needs=["c"], priority=True),
+    lesson(2, needs=["b"]),
+]
+_, _, canceled, _ = Report(academy(fleet, lessons)).lists("New plan")
+assert [row[1] for row in canceled] == ["L1", "L4"], canceled
