@@ -54,6 +54,8 @@ pub fn Draft.most_needed(self, setting: Setting, agenda: Agenda) -> List<Size> {
   var is_grounded = List.filled_by(@logbooks.size, aircraft => @is_due(setting, aircraft))
   var chosen = List<Size>()
   for _ in 0..free_bays {
+    invariant every aircraft in waiting { aircraft < @logbooks.size }
+
     wanted = needs(setting, agenda.day, slot, is_grounded)
     at = waiting.find_min_by(aircraft => (-wanted[aircraft].0, -wanted[aircraft].1)) else break
     aircraft = waiting.remove(at)

@@ -146,6 +146,10 @@ pub fn give_first_call(
 
   // A valid plan only cancels lessons that exist, so each has a row in `matches`.
   prove every at, step in steps { rules.is_allowed(academy, matches, steps[..at], step) }
+  prove every step in steps {
+    if step is :cancel(lesson) { lesson < matches.size }
+  }
+
   can_save_one = steps.any(
     step => step is :cancel(lesson) and marks.has(lesson) and not matches[lesson].is_empty()
   )

@@ -86,6 +86,8 @@ fn Guide.wishes(self, setting: Setting, agenda: Agenda, rescues: [Rescue]) -> Wi
   // A trade only pays if more priority lessons fit on its aircraft, so they get what it frees.
   var heirs = List<Turn>()
   for rescue in rescues {
+    invariant every turn in heirs { agenda.has(turn.lesson) }
+
     if not (rescue.is_trade and agenda.has(rescue.lesson)) { continue }
     for lesson in agenda.first_lesson..agenda.end_lesson {
       if setting.marks.has(lesson) { heirs.push(Turn { lesson, aircraft: rescue.aircraft }) }
@@ -98,6 +100,9 @@ fn Guide.wishes(self, setting: Setting, agenda: Agenda, rescues: [Rescue]) -> Wi
     visits.push(aircraft)
   }
 
+  prove every turn in priority { agenda.has(turn.lesson) }
+  prove every turn in displaced { agenda.has(turn.lesson) }
+  prove every turn in ordinary { agenda.has(turn.lesson) }
   Wishes { visits, turns: first + priority + displaced + heirs + ordinary }
 }
 

@@ -305,7 +305,7 @@ fn look_ahead(
 
   ranks.sort()
   prove every rank in ranks { rank.3 < candidates.size }
-  ranks.map(((_, _, _, at)) => candidates[at])
+  ranks.map(rank => candidates[rank.3])
 }
 
 // The lessons before `end_lesson` are just those on or before the agenda's day.
