@@ -51,8 +51,8 @@ pub fn next_change(fleet: [Aircraft], day: Int, end: Int) -> Int {
 
   var change = end
   for at, aircraft in fleet {
-    invariant day < change <= end
-    invariant every later in day..change {
+    // The aircraft so far hold the same bays on every day until the change.
+    invariant day < change <= end and every later in day..change {
       rules.booked_bays(fleet[..at], later) == rules.booked_bays(fleet[..at], day)
     }
 

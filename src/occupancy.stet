@@ -161,8 +161,9 @@ pub fn FullDays.new(academy: Academy, steps: [Step], first_day: Day, last_day: D
   stays = stays_of(academy, steps)
   var full = FullDays { runs: [] }, day: Int = first_day
   while day <= last_day {
-    // The runs so far are just the full days before this one.
     invariant first_day <= day <= max(first_day, last_day + 1)
+
+    // The runs so far are just the full days before this one.
     invariant full.cover(academy, steps, first_day, day)
 
     end = next_change(academy, stays, day, last_day + 1)

@@ -254,13 +254,11 @@ fn forecast(
   while days_left > 0 or must_look_on(setting.academy, trials, today, agenda, so_far) {
     // Each candidate has a trial, which is a valid plan up to the end of this agenda's day.
     invariant agenda.is_within(setting.academy) and ends_with_its_day(setting.academy, agenda)
-    invariant trials.size == candidates.size
     invariant every trial in trials { trial.has_planned(setting, agenda) }
 
     if days_left > 0 { days_left -= 1 }
     agenda = next_agenda(setting, trials, agenda) else break
     for at in 0..trials.size {
-      invariant trials.size == candidates.size
       invariant every done in 0..at { trials[done].has_planned(setting, agenda) }
       invariant every later in at..trials.size { trials[later].is_ready_for(setting, agenda) }
 
