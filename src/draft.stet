@@ -16,9 +16,11 @@ pub type Setting {
   pub readonly marks: read Marks,
   reserves: List<Int>,
   workload: Workload,
+  demands: List<Demand>,
 }
   claim rules.matches_fit(@academy, @matches)
   claim @reserves.size == @academy.fleet.size and @workload.fits(@academy)
+  claim demands_fit(@academy, @demands)
 
 pub fn Setting.new(academy: Academy, matches: [List<Size>], marks: Marks) -> Setting {
   proved require rules.matches_fit(academy, matches)
@@ -29,6 +31,7 @@ pub fn Setting.new(academy: Academy, matches: [List<Size>], marks: Marks) -> Set
     marks,
     reserves: plan.reserves(academy, matches),
     workload: Workload(academy, matches),
+    demands: demands_of(academy, matches, marks),
   }
 }
 

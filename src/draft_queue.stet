@@ -18,6 +18,44 @@ fn Draft.entrants(self, setting: Setting, day: Day, slot: Slot) -> List<Size> {
     .filter(aircraft => is_clear(setting.academy.fleet[aircraft], day, slot.end * minutes_per_day))
 }
 
+// The days of the lessons that have the same matches, in order.
+data Demand { matches: List<Size>, days: List<Day> = [], priority_days: List<Day> = [] }
+
+spec fn demands_fit(academy: Academy, demands: [Demand]) -> Bool {
+  every demand in demands {
+    every aircraft in demand.matches { aircraft < academy.fleet.size }
+  }
+}
+
+fn demands_of(academy: Academy, matches: [List<Size>], marks: Marks) -> List<Demand> {
+  proved require rules.matches_fit(academy, matches)
+  claim demands_fit(academy, result)
+
+  var demands = Map<List<Size>, Demand>()
+  for number, lesson in academy.lessons {
+    edit demand =
+      demands.get_or_insert_by(matches[number], () => Demand { matches: matches[number] })
+    demand.days.push(lesson.day)
+    if marks.has(number) { demand.priority_days.push(lesson.day) }
+  }
+
+  demands.values()
+}
+
+// How much the lessons on these days count for, once a visit that begins today is over.
+fn urgency(days: [Day], today: Day, end: Int) -> F64 {
+  proved require today < end <= Int.max_value() / 2
+
+  var total = 0.0
+  for turn in 0..turns_ahead {
+    first = days.partition_point(day => (day - end).floor_div(end - today) < turn)
+    next = days.partition_point(day => (day - end).floor_div(end - today) <= turn)
+    total += F64(next - first) * turn_discount.powi(turn)
+  }
+
+  total
+}
+
 // What each aircraft would be wanted for once it's out: the priority lessons, and all the lessons,
 // whose every match is grounded.
 fn needs(setting: Setting, day: Day, slot: Slot, is_grounded: [Bool]) -> List<(F64, F64)> {
@@ -25,16 +63,14 @@ fn needs(setting: Setting, day: Day, slot: Slot, is_grounded: [Bool]) -> List<(F
   proved require is_grounded.size == setting.academy.fleet.size
   claim result.size == is_grounded.size
 
-  lessons = setting.academy.lessons
   var needs = List.filled(is_grounded.size, (0.0, 0.0))
-  for number in lessons.partition_point(lesson => lesson.day < slot.end)..lessons.size {
-    turn = (lessons[number].day - slot.end) / (slot.end - day)
-    if turn >= turns_ahead { break }
-    if not setting.matches[number].all(aircraft => is_grounded[aircraft]) { continue }
-    urgency = turn_discount.powi(turn)
-    for aircraft in setting.matches[number] {
-      if setting.marks.has(number) { needs[aircraft].0 += urgency }
-      needs[aircraft].1 += urgency
+  for demand in setting.demands {
+    if not demand.matches.all(aircraft => is_grounded[aircraft]) { continue }
+    priority = urgency(demand.priority_days, day, slot.end)
+    all = urgency(demand.days, day, slot.end)
+    for aircraft in demand.matches {
+      needs[aircraft].0 += priority
+      needs[aircraft].1 += all
     }
   }
 
