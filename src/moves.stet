@@ -16,6 +16,13 @@ type Roster {
     every lesson in own { @agenda.has(lesson) }
   }
 
+fn Roster.clash(self, one: Size, other: Size) -> Bool {
+  proved require @agenda.has(one) and @agenda.has(other)
+
+  lessons = @setting.academy.lessons
+  lessons[one].start() < lessons[other].end() and lessons[other].start() < lessons[one].end()
+}
+
 fn Roster.has_room(self, aircraft: Size, number: Size, in_place_of: Size? = none) -> Bool {
   proved require aircraft < @flown.size and @agenda.has(number)
 
@@ -25,10 +32,8 @@ fn Roster.has_room(self, aircraft: Size, number: Size, in_place_of: Size? = none
   if spare_minutes < 0 or lesson.start() < @logbooks[aircraft].free_at { return false }
   for own in @flown[aircraft] {
     if own == in_place_of { continue }
-    other = lessons[own]
-    if other.start() < lesson.end() and lesson.start() < other.end() { return false }
-    if spare_minutes < other.minutes { return false }
-    spare_minutes -= other.minutes
+    if @clash(own, number) or spare_minutes < lessons[own].minutes { return false }
+    spare_minutes -= lessons[own].minutes
   }
 
   is_clear(@setting.academy.fleet[aircraft], lesson.day, lesson.end())
@@ -59,9 +64,12 @@ fn Roster.add(edit self, lesson: Size, edit stuck: Set<Size>) -> Bool {
   }
 
   for aircraft in @setting.matches[lesson] {
+    // If one of its lessons clashes, moving any other would be no use.
+    clash = @flown[aircraft].find_where(own => @clash(own, lesson))
     for at in 0..@flown[aircraft].size {
+      if clash is some(only) and at != only { continue }
       moved = @flown[aircraft][at]
-      if not @has_room(aircraft, lesson, in_place_of: moved) or stuck.has(moved) { continue }
+      if stuck.has(moved) or not @has_room(aircraft, lesson, in_place_of: moved) { continue }
       if @spare_aircraft(moved) is some(spare) {
         @flown[aircraft][at] = lesson
         @flown[spare].push(moved)
