@@ -294,17 +294,32 @@ fn Schedule.has_room_for(self, lesson: Lesson) -> Bool {
     and @flights.all(((start, end)) => end <= lesson.start() or lesson.end() <= start)
 }
 
+fn Draft.appeal(
+  self,
+  setting: Setting,
+  aircraft: Size,
+  preference: Preference,
+  target: F64,
+) -> F64 {
+  proved require @has_fleet_of(setting) and aircraft < @logbooks.size
+
+  match preference {
+    :above_its_target => @share_left(setting, aircraft) - target
+    :nearest_due => -@share_left(setting, aircraft)
+    :furthest_from_due => @share_left(setting, aircraft)
+  }
+}
+
 fn Draft.choose_aircraft(
   self,
   setting: Setting,
   number: Size,
   wished: Size?,
-  preference: Preference,
-  targets: [F64],
+  appeals: [F64],
   schedules: [Schedule],
 ) -> Size? {
   proved require @has_fleet_of(setting) and number < setting.academy.lessons.size
-  proved require targets.size == @logbooks.size and schedules.size == @logbooks.size
+  proved require appeals.size == @logbooks.size and schedules.size == @logbooks.size
   claim if result is some(aircraft) {
     number < setting.matches.size
       and setting.matches[number].has(aircraft)
@@ -324,18 +339,12 @@ fn Draft.choose_aircraft(
   var chosen: Size? = none, best_appeal = -F64.infinity()
   for aircraft in setting.matches[number] {
     if wished is some(only) and aircraft != only { continue }
-    if @logbooks[aircraft].minutes_left() < lesson.minutes { continue }
-    appeal = match preference {
-      :above_its_target => @share_left(setting, aircraft) - targets[aircraft]
-      :nearest_due => -@share_left(setting, aircraft)
-      :furthest_from_due => @share_left(setting, aircraft)
-    }
-
-    if appeal > best_appeal
+    if appeals[aircraft] > best_appeal
+        and @logbooks[aircraft].minutes_left() >= lesson.minutes
         and schedules[aircraft].has_room_for(lesson)
         and is_clear(setting.academy.fleet[aircraft], lesson.day, lesson.end()) {
       chosen = aircraft
-      best_appeal = appeal
+      best_appeal = appeals[aircraft]
     }
   }
 
@@ -381,6 +390,8 @@ fn Draft.assign(
   prove every turn in turns { agenda.has(turn.lesson) }
 
   targets = @targets(setting, setting.weights_on(agenda.day))
+  var appeals =
+    List.filled_by(targets.size, each => @appeal(setting, each, tactic.preference, targets[each]))
   var schedules = @logbooks.map(logbook => Schedule { free_from: logbook.free_at })
   for turn in turns {
     invariant steps.size == agenda.end_lesson - agenda.first_lesson
@@ -393,9 +404,9 @@ fn Draft.assign(
     number = turn.lesson
     if steps[number - agenda.first_lesson] is not :cancel(_) { continue }
     lesson = setting.academy.lessons[number]
-    if @choose_aircraft(setting, number, turn.aircraft, tactic.preference, targets, schedules)
-        is some(aircraft) {
+    if @choose_aircraft(setting, number, turn.aircraft, appeals, schedules) is some(aircraft) {
       @logbooks[aircraft].fly(lesson)
+      appeals[aircraft] = @appeal(setting, aircraft, tactic.preference, targets[aircraft])
       schedules[aircraft].flights.push((lesson.start(), lesson.end()))
       steps[number - agenda.first_lesson] = :fly(number, aircraft)
     }
