@@ -7,7 +7,7 @@ import ./rules
 // An aircraft's pace is the share of its interval that it would fly in this many days of lessons.
 const pace_days = 14
 
-// Its weight rises from 0 to 1 between these fractions of the fleet's average pace.
+// Its weight rises from 0 to 1 between these fractions of the fleet's usual pace.
 const idle_pace = 0.125
 const full_pace = 0.5
 
@@ -47,6 +47,22 @@ fn is_present(aircraft: Aircraft, day: Day) -> Bool {
   (aircraft.back_on else day) <= day and is_clear(aircraft, day, (day + 1) * minutes_per_day)
 }
 
+// This is a geometric mean over the minutes to be flown, so that neither a crowd of idle aircraft
+// nor one with an odd interval moves it far. It's none if there's nothing to fly.
+fn usual_pace(fleet: [Aircraft], paces: [F64]) -> F64? {
+  proved require paces.size == fleet.size
+
+  var total = 0.0, total_minutes = 0.0
+  for number, pace in paces {
+    if pace == 0.0 { continue }
+    minutes = pace * F64(fleet[number].interval)
+    total += minutes * pace.ln()
+    total_minutes += minutes
+  }
+
+  if total_minutes > 0.0 { (total / total_minutes).exp() } else { none }
+}
+
 // An aircraft counts in full until it leaves, and while it's away, only for the days when it's
 // back.
 fn weights(fleet: [Aircraft], today: Day, coming: [Row]) -> List<F64> {
@@ -61,10 +77,8 @@ fn weights(fleet: [Aircraft], today: Day, coming: [Row]) -> List<F64> {
     }
   }
 
-  flying = paces.count(pace => pace > 0.0)
-  if flying == 0 { return paces }
-  average = paces.sum() / F64(flying)
-  paces.map(pace => ((pace / average - idle_pace) / (full_pace - idle_pace)).clamp(0.0, 1.0))
+  usual = usual_pace(fleet, paces) else return paces
+  paces.map(pace => ((pace / usual - idle_pace) / (full_pace - idle_pace)).clamp(0.0, 1.0))
 }
 
 pub type Workload { weights: List<Row> }

@@ -24,3 +24,8 @@ test "an aircraft counts until it leaves, and again once it's nearly back" {
   expect [9, 10, 27, 30].map(day => weight_when_away(10, 30, day)) == [1.0, 0.0, 1.0, 1.0]
   expect 0.0 < weight_when_away(10, 30, 19) < 1.0
 }
+
+test "one aircraft with a tiny interval doesn't make the others look idle" {
+  fleet = List.filled(11, trainer(left: 600, interval: 6000)) + [trainer(left: 60, interval: 60)]
+  expect weights_of(fleet, 0)[..12].all(weight => weight == 1.0)
+}
