@@ -20,7 +20,7 @@ None.
 
 ## Other rules
 - Two registrations, or two lesson ids, that differ only in case, in surrounding spaces or in how an accent was typed are the same, and the input is refused.
-- Lessons that start at the same time are taken in the order of the input, unless priority decides.
+- Lessons that start at the same time are taken in the order of the input, unless priority decides, or another order flies more.
 - On any day, the new plan moves a lesson to another aircraft if that saves one and costs no other. It may also make a move whose minutes a later lesson then lacks.
 - As far as rule 4 allows, the new plan gives a day's priority lessons first call on the aircraft and their minutes, even if one displaces several ordinary lessons. It needn't cancel a lesson on an earlier day to save one.
 - All priority lessons rank alike. Saving ordinary lessons comes after them, and staggering after that. With priority lessons, a run may take up to three times as long as without.
@@ -47,5 +47,5 @@ None.
 - A better stagger is never worth a canceled lesson, however short the timetable. Every lesson counts as one, however long it is.
 - An aircraft counts in the stagger as far as it has flying to do in the next 14 days of lessons. One that's away for long, or would use up its interval far more slowly than the rest, is left out, and is only inspected early to save lessons.
 - The search doesn't know what comes after the last lesson, but still leaves the fleet staggered. So a short plan may have early visits that only pay off after it ends.
-- If the search cancels more lessons than a valid old plan, a second search looks further, and the run may take up to five times as long. Only if that cancels more too is the whole old plan kept as the new one, unstaggered. On a tie a search's plan is used. A kept plan may still be reworked to save a priority lesson, and the report then doesn't call it the old one.
+- If the search cancels more lessons than a valid old plan, the second search is twice as wide, and the run may take up to five times as long. Only if that cancels more too is the whole old plan kept as the new one, unstaggered. On a tie a search's plan is used. A kept plan may still be reworked to save a priority lesson, and the report then doesn't call it the old one.
 - An old plan that's invalid, or that the old module fails to make, is explained in the report and isn't listed. The run still succeeds.

@@ -1,5 +1,7 @@
 # Reviews
 
+Bugs 1 to 8 below have since been fixed.
+
 ## 2027-01-08, after priority lessons were added
 
 Four bugs were found. No plan broke a limit, the minutes, the hangar or a booking, and none canceled more than the old plan.
