@@ -64,6 +64,36 @@ test "bookings that need more bays than there are get no report" with scenarios 
   })
 }
 
+test "a registration that's listed twice gets no report" with scenarios {
+  with_tool(() => {
+    source = week.utf8_lossy().replace("ET-AAB", "et-aaa ")
+    expect run_command("", input: source)
+      == CommandResult { exit_code: 2, stderr: "stagger: aircraft et-aaa  is listed twice\n" }
+  })
+}
+
+const overlapping_bookings = `
+  {
+    "hangar": {"bays": 1, "inspection_days": 2},
+    "aircraft": [
+      {"registration": "ET-AAA", "logged_minutes": 0, "limit_minutes": 6000,
+       "interval_minutes": 6000,
+       "bookings": [{"from": "2027-01-14", "back_on": "2027-01-16", "needs_bay": false},
+                    {"from": "2027-01-12", "back_on": "2027-01-15"}]}
+    ],
+    "lessons": [{"id": "nav-1", "date": "2027-01-11", "start": "08:00", "minutes": 60}]
+  }
+  `
+
+test "an aircraft whose bookings overlap gets no report" with scenarios {
+  with_tool(() => {
+    expect run_command("", input: overlapping_bookings) == CommandResult {
+      exit_code: 2,
+      stderr: "stagger: aircraft ET-AAA has a booking from 2027-01-14 that overlaps another\n",
+    }
+  })
+}
+
 test "a priority that isn't true or false gets no report" with scenarios {
   with_tool(() => {
     source = week.utf8_lossy().replace(`"nav-1"`, `"nav-1", "priority": "yes"`)
@@ -74,7 +104,8 @@ test "a priority that isn't true or false gets no report" with scenarios {
 
 test "a beam has to hold at least one draft" with scenarios {
   with_tool(() => {
-    expect run_command("--beam-width 0 week.json").exit_code == 2
+    refused = run_command("--beam-width 0 week.json")
+    expect refused.exit_code == 2 and refused.stdout == "" and refused.stderr.contains("beam-width")
     expect run_command("--beam-width 1 week.json").exit_code == 0
   })
 }

@@ -19,15 +19,19 @@ expect_text() {
 }
 
 examples=$(dirname "$0")/../examples
+reports=$(dirname "$0")/reports
 
 expect_exit 0 "$PROGRAM" "$examples/week.json"
 expect_text out 'New plan: hangar visits'
 expect_text out 'Old plan: hangar visits'
 
-for academy in "$(dirname "$0")"/reports/*.json; do
+for academy in "$reports"/*.json; do
   expect_exit 0 "$PROGRAM" "$academy"
   diff -u "${academy%.json}.txt" out
 done
+
+expect_exit 0 "$PROGRAM" --beam-width 4 "$reports/two_bays.json"
+diff -u "$reports/two_bays.txt" out
 
 expect_exit 2 "$PROGRAM" missing
 expect_text err 'no such file or folder'
