@@ -65,6 +65,14 @@ pub data Tactic {
   makes_moves: Bool = false,  // Lessons are then moved to other aircraft, to save canceled ones.
 }
 
+// This gives no thought to staggering, and keeps as many aircraft flying as it can.
+pub const cautious = Tactic {
+  early_visits: :no_aircraft,
+  order: :fewest_matches,
+  preference: :furthest_from_due,
+  is_priority_first: true,
+}
+
 // A lesson's turn to choose. If it names an aircraft, it takes no other.
 pub data Turn { lesson: Size, aircraft: Size? = none }
 

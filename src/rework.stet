@@ -3,10 +3,10 @@
 import ./academy { Academy, Day }
 import ./bookings { is_clear }
 import ./calendar
-import ./draft { Agenda, Draft, Setting, Tactic, Turn, Wishes }
+import ./draft { Agenda, Draft, Setting, Tactic, Turn, Wishes, cautious }
 import ./plan { Logbook, Step, TotalMinutes }
+import ./planning_days { agenda_for, ends_with_its_day }
 import ./rules
-import ./search { agenda_for, cautious, ends_with_its_day }
 
 // `minutes_left` is as of taking off.
 data Flight { aircraft: Size, minutes_left: TotalMinutes }
@@ -116,7 +116,7 @@ fn Guide.next_day(self, setting: Setting, draft: Draft, done: Agenda) -> Day? {
     result is none
   }
 
-  next = try search.next_day(setting, [draft], done)
+  next = try planning_days.next_day(setting, [draft], done)
   if @visits_from(done.day + 1).first() is some((day, _)) and done.day < day < next { return day }
   next
 }

@@ -2,6 +2,7 @@ import ./academy { Aircraft, Hangar, Lesson }
 import ./old_module
 import ./replay { replay }
 import ./samples { DrawnAcademy, lesson, trainer }
+import ./search
 
 test "with no rescues, a search's plan is made again as it was" (drawn: DrawnAcademy) {
   academy = drawn.academy()
