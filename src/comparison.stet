@@ -1,6 +1,6 @@
 // Replays the old plan and the search's, and settles which one the academy should fly.
 import ./academy { Academy }
-import ./plan { Step }
+import ./plan { Step, cancellations }
 import ./replay { Refusal, Replay, replay }
 import ./rules
 
@@ -83,7 +83,7 @@ pub fn compare(
   }
 
   old_plan = replay_old(academy, matches, old_answer)
-  if old_plan is :valid(replayed) and replayed.cancellations() < searched.cancellations() {
+  if old_plan is :valid(replayed) and cancellations(replayed.steps) < cancellations(proposed) {
     return Comparison { old_plan, new_plan: replayed, keeps_old_plan: true }
   }
 

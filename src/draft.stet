@@ -5,7 +5,7 @@ import ./academy { Academy, Aircraft, Day, Hangar, Lesson, Marks, minutes_per_da
 import ./bookings { is_clear }
 import ./moves
 import ./occupancy { Slot }
-import ./plan { Logbook, Step }
+import ./plan { Logbook, Losses, Step, losses_of }
 import ./rules
 import ./workload { Workload }
 
@@ -82,15 +82,14 @@ pub data Wishes { visits: List<Size> = [], turns: List<Turn> = [] }
 pub data Draft {
   logbooks: List<Logbook>,
   bays_free_on: List<Int>,  // one for each aircraft in the hangar, unless it's booked there
-  cancellations: Int = 0,
-  priority_cancellations: Int = 0,  // These are among the cancellations.
+  losses: Losses = Losses {},
   waits: F64 = 0.0,  // how many times an aircraft that was due has found the hangar full
   intervals_given_up: F64 = 0.0,  // Each visit adds the share of its interval that went unflown.
   steps: ProofOnly<List<Step>> = proof_only([]),
 }
 
 pub fn Draft.new(academy: Academy) -> Draft {
-  claim result.steps == [] and result.losses() == (0, 0)
+  claim result.steps == [] and result.losses == Losses {}
   claim every day: Day { result.follows_its_steps(academy, day) } by {
     returns_are_counted(academy.fleet)
   }
@@ -100,9 +99,6 @@ pub fn Draft.new(academy: Academy) -> Draft {
     bays_free_on: academy.fleet.filter_map(aircraft => aircraft.back_on.map(day => Int(day))),
   }
 }
-
-// Of two drafts, the one with the lower losses is better, however they stagger.
-pub fn Draft.losses(self) -> (Int, Int) { (@priority_cancellations, @cancellations) }
 
 fn Draft.share_left(self, setting: Setting, aircraft: Size) -> F64 {
   proved require @has_fleet_of(setting) and aircraft < @logbooks.size
@@ -213,7 +209,7 @@ fn Draft.fill_hangar(
   proved require @is_sound(setting, day) and is_in_term(setting.academy, day)
   proved require slot.is_for(setting.academy, day)
   claim @steps == old @steps + result
-  claim @is_sound(setting, day) and @losses() == old @losses()
+  claim @is_sound(setting, day) and @losses == old @losses
   claim rules.lessons_settled(@steps) == rules.lessons_settled(old @steps)
 
   hangar = setting.academy.hangar
@@ -420,10 +416,7 @@ fn Draft.assign(
     }
   }
 
-  @cancellations += steps.count(step => step is :cancel(_))
-  @priority_cancellations += steps.count(
-    step => step is :cancel(number) and setting.marks.has(number)
-  )
+  @losses.add(losses_of(steps, setting.marks))
   proof flights_are_allowed(setting, @steps, steps)
   proof flights_are_logged(setting, @steps, steps, @logbooks)
   @steps = proof_only(@steps + steps)

@@ -59,13 +59,13 @@ pub spec fn Draft.is_ready_for(self, setting: Setting, agenda: Agenda) -> Bool {
   agenda.is_within(setting.academy)
     and @is_sound(setting, agenda.day)
     and rules.lessons_settled(@steps) == agenda.first_lesson
-    and @priority_cancellations <= @cancellations <= agenda.first_lesson
+    and @losses.priority_lessons <= @losses.lessons <= agenda.first_lesson
 }
 
 pub spec fn Draft.has_planned(self, setting: Setting, agenda: Agenda) -> Bool {
   @is_sound(setting, agenda.day)
     and rules.lessons_settled(@steps) == agenda.end_lesson
-    and @priority_cancellations <= @cancellations <= agenda.end_lesson
+    and @losses.priority_lessons <= @losses.lessons <= agenda.end_lesson
 }
 
 proof fn returns_are_counted(fleet: [Aircraft]) {

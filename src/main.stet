@@ -8,6 +8,7 @@ import ./academy { Academy }
 import ./comparison { Comparison, OldAnswer, compare }
 import ./input { Input }
 import ./old_module { OldModule }
+import ./plan { cancellations }
 import ./priority { give_first_call }
 import ./report
 import ./rules
@@ -76,7 +77,7 @@ fn plan_without_marks(
   } else if not at_risk.is_empty() and width > 1 {
     // Half of the width keeps the run well within three times as long as the first search alone.
     further = search.search_further(academy, matches, width / 2, at_risk)
-    if further.count(step => step is :cancel(_)) < comparison.new_plan.cancellations() {
+    if cancellations(further) < cancellations(proposed) {
       comparison = compare(academy, matches, old_answer, further)
     }
   }

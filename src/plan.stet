@@ -1,5 +1,6 @@
 // What a plan is made of, and what each of its steps does to an aircraft.
-import ./academy { Academy, Aircraft, Day, Lesson, Span, dawn_of_time, minutes_per_day }
+import ./academy { Academy, Aircraft, Day, Lesson, Marks, Span, dawn_of_time, minutes_per_day }
+import ./rules
 
 // A plan is a list of these, in the order that they happen. A visit to the hangar begins at the
 // start of its day.
@@ -7,6 +8,35 @@ pub type Step =
   | fly(lesson: Size, aircraft: Size)
   | cancel(lesson: Size)
   | inspect(aircraft: Size, day: Day)
+
+pub fn cancellations(steps: [Step]) -> Int {
+  claim result == rules.cancellations(steps)
+
+  steps.count(step => step is :cancel(_))
+}
+
+// How many lessons are canceled. Lower losses are better, and the priority lessons decide first.
+pub data Losses {
+  priority_lessons: Int = 0,
+  lessons: Int = 0,  // of both kinds
+}
+
+pub Losses is Ordered
+
+pub fn losses_of(steps: [Step], marks: Marks) -> Losses {
+  claim result.priority_lessons == rules.priority_cancellations(marks, steps)
+  claim result.lessons == rules.cancellations(steps)
+
+  Losses {
+    priority_lessons: steps.count(step => step is :cancel(lesson) and marks.has(lesson)),
+    lessons: cancellations(steps),
+  }
+}
+
+pub fn Losses.add(edit self, more: Losses) {
+  @priority_lessons += more.priority_lessons
+  @lessons += more.lessons
+}
 
 // No valid plan comes near the top of this range, since the calendar has far fewer minutes.
 pub type TotalMinutes = Int where 0 <= it <= 1_000_000_000_000

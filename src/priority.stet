@@ -3,7 +3,7 @@
 import ./academy { Academy, Marks }
 import ./comparison { Comparison, OldAnswer, compare }
 import ./draft { Setting }
-import ./plan { Step }
+import ./plan { Step, cancellations, losses_of }
 import ./rework { Agendas, Guide, Rescue }
 import ./rules
 import ./search { Width }
@@ -22,18 +22,11 @@ spec fn Goal.is_gain(self, rival: [Step], best: [Step]) -> Bool {
     and (saved > 0 or (saved == 0 and rules.cancellations(rival) < rules.cancellations(best)))
 }
 
-fn Goal.losses(self, steps: [Step]) -> (Int, Int) {
-  (
-    steps.count(step => step is :cancel(lesson) and @marks.has(lesson)),
-    steps.count(step => step is :cancel(_)),
-  )
-}
-
 fn Goal.prefers(self, rival: [Step], best: [Step]) -> Bool {
   claim result == @is_gain(rival, best)
 
-  losses = @losses(rival)
-  losses.1 <= @ceiling and losses < @losses(best)
+  losses = losses_of(rival, @marks)
+  losses.lessons <= @ceiling and losses < losses_of(best, @marks)
 }
 
 // Tries the cheapest rescues first, and judges each by the whole plan that it leads to. While they
@@ -93,7 +86,7 @@ fn best_plan(
     // the rescues. The search can then still save those that only need the right aircraft
     // inspected.
     var marks = copy goal.marks
-    if goal.losses(searched).1 > goal.ceiling {
+    if cancellations(searched) > goal.ceiling {
       for rescue in Guide(setting, unmarked).rescues(setting, Set()) {
         _ = marks.swap_remove(rescue.lesson)
       }
@@ -156,7 +149,7 @@ pub fn give_first_call(
   if not can_save_one { return unmarked }
 
   ceiling = if unmarked.old_plan is :valid(old_plan) {
-    old_plan.cancellations()
+    cancellations(old_plan.steps)
   } else {
     steps.size
   }

@@ -30,8 +30,6 @@ pub spec fn Replay.is_of(self, academy: Academy, steps: [Step]) -> Bool {
   @steps == steps and rules.logbooks_follow(academy, steps, @logbooks)
 }
 
-pub fn Replay.cancellations(self) -> Int { @steps.count(step => step is :cancel(_)) }
-
 type Progress { logbooks: List<Logbook>, stays: List<Run> = [], next_lesson: Size = 0 }
 
 spec fn visit_day(step: Step) -> Int? {

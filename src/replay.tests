@@ -17,7 +17,7 @@ fn first_fault(steps: [Step]) -> (Int, Fault)? {
 
 test "a plan may use an aircraft's last minute, and fly it the moment that it's free" {
   done = replay_sample([:fly(0, 0), :fly(1, 0), :cancel(2), :inspect(0, 1), :fly(3, 0)])
-  expect done.cancellations() == 1
+  expect plan.cancellations(done.steps) == 1
   expect done.logbooks.map(book => (book.logged, book.limit))
     == [(1180, 1720), (1000, 1059), (1000, 1600)]
 }

@@ -6,7 +6,7 @@ import ./draft {
   Agenda, Draft, EarlyVisits, Order, Preference, Setting, Tactic, Wishes, cautious, is_in_term,
 }
 import ./occupancy { Slot }
-import ./plan { Step }
+import ./plan { Losses, Step }
 import ./planning_days { agenda_for, comes_next, ends_with_its_day, next_agenda }
 import ./rules
 
@@ -116,10 +116,10 @@ fn extend(setting: Setting, beam: [Draft], agenda: Agenda, looks_ahead: Bool) ->
       var best = attempt(setting, shorter, agenda, choice)
 
       // Priority lessons only choose first if they need to, since that can cost ordinary ones.
-      if best.draft.priority_cancellations > shorter.priority_cancellations {
+      if best.draft.losses.priority_lessons > shorter.losses.priority_lessons {
         tactic = Tactic { ..choice.tactic, is_priority_first: true }
         retried = attempt(setting, shorter, agenda, choice.with_tactic(tactic))
-        if retried.draft.losses() < best.draft.losses() { best = retried }
+        if retried.draft.losses < best.draft.losses { best = retried }
       }
 
       candidates.push(best)
@@ -144,17 +144,17 @@ fn second_tries(
   var better = List<Candidate>()
   for Candidate { draft, choice, .. } in candidates {
     shorter = beam[choice.parent]
-    if draft.cancellations == shorter.cancellations { continue }
+    if draft.losses.lessons == shorter.losses.lessons { continue }
     tactic = Tactic { ..choice.tactic, makes_moves: true }
     moved = attempt(setting, shorter, agenda, choice.with_tactic(tactic))
-    if moved.draft.losses() < draft.losses() { better.push(moved) }
+    if moved.draft.losses < draft.losses { better.push(moved) }
 
     // A long priority lesson may have taken the time or the minutes of several others.
-    if moved.draft.priority_cancellations == shorter.priority_cancellations { continue }
+    if moved.draft.losses.priority_lessons == shorter.losses.priority_lessons { continue }
     for order in [Order.shortest, :first_to_land] {
       reordered = choice.with_tactic(Tactic { ..tactic, order, is_priority_first: true })
       traded = attempt(setting, shorter, agenda, reordered)
-      if traded.draft.priority_cancellations < moved.draft.priority_cancellations {
+      if traded.draft.losses.priority_lessons < moved.draft.losses.priority_lessons {
         better.push(traded)
       }
     }
@@ -184,13 +184,13 @@ fn shortlist(
   is_prompt = look > 0 or agenda.first_lesson == agenda.end_lesson
   candidates.sort_by(candidate => {
     out_on = if is_prompt { candidate.draft.bays_free_on.last() else agenda.day } else { 0 }
-    (candidate.draft.losses(), candidate.cost, out_on)
+    (candidate.draft.losses, candidate.cost, out_on)
   })
 
   // Different tactics often have the same outcome, and so the same score. Such copies would crowd
   // out the alternatives. But aircraft with the same minutes may not be equally needed.
   candidates.dedup_by(
-    candidate => (candidate.draft.losses(), candidate.cost.bits(), candidate.choice.first_in)
+    candidate => (candidate.draft.losses, candidate.cost.bits(), candidate.choice.first_in)
   )
   if look > 0 { candidates = look_ahead(setting, candidates, agenda, look) }
   candidates.truncate(width)
@@ -223,24 +223,19 @@ fn must_look_on(
 
   takes_visits(academy, today.slot)
     and not takes_visits(academy, reached.slot)
-    and trials.any(trial => trial.cancellations < canceled_so_far + backlog_lessons)
+    and trials.any(trial => trial.losses.lessons < canceled_so_far + backlog_lessons)
 }
 
 // Returns the losses that each candidate would have after some more days of caution.
 // Only days that need planning count.
-fn forecast(
-  setting: Setting,
-  candidates: [Candidate],
-  today: Agenda,
-  days: Size,
-) -> List<(Int, Int)> {
+fn forecast(setting: Setting, candidates: [Candidate], today: Agenda, days: Size) -> List<Losses> {
   proved require today.is_within(setting.academy) and ends_with_its_day(setting.academy, today)
   proved require every candidate in candidates { candidate.draft.has_planned(setting, today) }
   claim never panics
   claim terminates
   claim result.size == candidates.size
 
-  so_far = (candidates.first() else return []).draft.cancellations
+  so_far = (candidates.first() else return []).draft.losses.lessons
   var trials = candidates.map(candidate => candidate.draft), agenda = today, days_left = days
   while days_left > 0 or must_look_on(setting.academy, trials, today, agenda, so_far) {
     // Each candidate has a trial, which is a valid plan up to the end of this agenda's day.
@@ -258,7 +253,7 @@ fn forecast(
     }
   }
 
-  trials.map(trial => trial.losses())
+  trials.map(trial => trial.losses)
 }
 
 // Puts first the candidates that would have the lowest losses. Among those, each way of filling
@@ -281,7 +276,7 @@ fn look_ahead(
 
   losses = forecast(setting, candidates, today, days)
   is_shut = stays_shut(setting.academy, today.day, days)
-  var seen = Map<((Int, Int), List<Int>), Int>(), ranks = List<((Int, Int), Bool, Int, Size)>()
+  var seen = Map<(Losses, List<Int>), Int>(), ranks = List<(Losses, Bool, Int, Size)>()
   for at, candidate in candidates {
     invariant every _, turns in seen { turns <= at }
     invariant ranks.size == at and every rank in ranks { rank.3 < at }
