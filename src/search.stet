@@ -2,166 +2,19 @@
 // and keeps the best of the results. It can also look ahead, and judge each result by the lessons
 // that it would go on to cancel.
 import ./academy { Academy, Day, Marks }
-import ./draft {
-  Agenda, Draft, EarlyVisits, Order, Preference, Setting, Tactic, Wishes, cautious, is_in_term,
-}
+import ./candidate { Candidate, Choice, are_successors, first_tries }
+import ./draft { Agenda, Draft, Setting, Wishes, cautious }
 import ./occupancy { Slot }
 import ./plan { Losses, Step }
 import ./planning_days { agenda_for, comes_next, ends_with_its_day, next_agenda }
+import ./retries
 import ./rules
 
 pub type Width = Int where 1 <= it
 pub const default_width = 16
 
-// What unflown minutes and waits for a bay count for, beside bunching. These were tuned on made-up
-// terms, where halving the first gave up two thirds more minutes to save 2% of the cancellations.
-const waste_weight = 2.0
-const wait_weight = 0.1
-
-// This only decides between drafts that cancel equally many lessons.
-fn cost_of(draft: Draft, setting: Setting, day: Day) -> F64 {
-  proved require draft.has_fleet_of(setting) and is_in_term(setting.academy, day)
-
-  draft.bunching(setting, day) + waste_weight * draft.intervals_given_up + wait_weight * draft.waits
-}
-
-data Candidate { draft: Draft, cost: F64, choice: Choice }
-
-// `parent` is a position in the beam of the day before. The aircraft in `first_in` go ahead of the
-// others in the queue for the hangar, though never ahead of a due one if they aren't due
-// themselves.
-data Choice { parent: Size, tactic: Tactic, first_in: List<Size> }
-
-fn Choice.with_tactic(self, tactic: Tactic) -> Choice { Choice { ..self, tactic } }
-
 // The search only keeps its choices, and works out the steps once it knows which ones won.
 data Round { agenda: Agenda, choices: List<Choice> }
-
-fn tactics(early_visits: EarlyVisits, makes_moves: Bool) -> List<Tactic> {
-  claim result.size > 0
-
-  var tactics = List<Tactic>()
-  for order in [Order.earliest, :fewest_matches] {
-    for preference in Preference.all {
-      tactics.push(Tactic { early_visits, order, preference, makes_moves })
-    }
-  }
-
-  tactics
-}
-
-// The ways to plan a draft's next day. Those that would fill the hangar alike are only tried once.
-// A search that looks ahead has few drafts, and makes every move, since a forecast is too rough to
-// tell which moves cost a lesson.
-fn choices(
-  setting: Setting,
-  parent: Size,
-  draft: Draft,
-  agenda: Agenda,
-  looks_ahead: Bool,
-) -> List<Choice> {
-  proved require draft.is_ready_for(setting, agenda)
-  claim result.size > 0 and every choice in result { choice.parent == parent }
-
-  var choices = List<Choice>(), tried = Set<List<Size>>()
-  usual = EarlyVisits.all.map(early_visits => (early_visits, List<Size>()))
-  for (early_visits, first_in) in usual + [(:no_aircraft, draft.most_needed(setting, agenda))] {
-    if not tried.add(draft.visitors(setting, agenda, early_visits, first_in)) { continue }
-    for tactic in tactics(early_visits, makes_moves: looks_ahead) {
-      choices.push(Choice { parent, tactic, first_in: copy first_in })
-    }
-  }
-
-  if not looks_ahead { return choices }
-  for first_in in draft.rival_intakes(setting, agenda) {
-    if not tried.add(draft.visitors(setting, agenda, :no_aircraft, first_in)) { continue }
-    tactic = Tactic { ..cautious, is_priority_first: false, makes_moves: true }
-    choices.push(Choice { parent, tactic, first_in })
-  }
-
-  choices
-}
-
-fn attempt(setting: Setting, shorter: Draft, agenda: Agenda, choice: Choice) -> Candidate {
-  proved require shorter.is_ready_for(setting, agenda)
-  claim result.draft.has_planned(setting, agenda) and result.choice == choice
-
-  var draft = copy shorter
-  _ = draft.plan_day(setting, agenda, choice.tactic, Wishes { visits: choice.first_in })
-  cost = cost_of(draft, setting, agenda.day)
-  Candidate { draft, cost, choice }
-}
-
-// Each candidate is a valid plan up to the end of the agenda's day, and has a parent in the beam.
-spec fn extend_beam(
-  setting: Setting,
-  beam: [Draft],
-  agenda: Agenda,
-  candidates: [Candidate],
-) -> Bool {
-  every candidate in candidates {
-    candidate.draft.has_planned(setting, agenda) and candidate.choice.parent < beam.size
-  }
-}
-
-// Returns the drafts that are a day longer than those in the beam.
-fn extend(setting: Setting, beam: [Draft], agenda: Agenda, looks_ahead: Bool) -> List<Candidate> {
-  proved require every draft in beam { draft.is_ready_for(setting, agenda) }
-  claim extend_beam(setting, beam, agenda, result)
-  claim if beam.size > 0 { result.size > 0 }
-
-  var candidates = List<Candidate>()
-  for parent, shorter in beam {
-    for choice in choices(setting, parent, shorter, agenda, looks_ahead) {
-      var best = attempt(setting, shorter, agenda, choice)
-
-      // Priority lessons only choose first if they need to, since that can cost ordinary ones.
-      if best.draft.losses.priority_lessons > shorter.losses.priority_lessons {
-        tactic = Tactic { ..choice.tactic, is_priority_first: true }
-        retried = attempt(setting, shorter, agenda, choice.with_tactic(tactic))
-        if retried.draft.losses < best.draft.losses { best = retried }
-      }
-
-      candidates.push(best)
-    }
-  }
-
-  candidates
-}
-
-// Plans the day again for each of these candidates that canceled a lesson, in ways that are too
-// slow to try on them all. It returns those that did better.
-fn second_tries(
-  setting: Setting,
-  beam: [Draft],
-  agenda: Agenda,
-  candidates: [Candidate],
-) -> List<Candidate> {
-  proved require every draft in beam { draft.is_ready_for(setting, agenda) }
-  proved require extend_beam(setting, beam, agenda, candidates)
-  claim extend_beam(setting, beam, agenda, result)
-
-  var better = List<Candidate>()
-  for Candidate { draft, choice, .. } in candidates {
-    shorter = beam[choice.parent]
-    if draft.losses.lessons == shorter.losses.lessons { continue }
-    tactic = Tactic { ..choice.tactic, makes_moves: true }
-    moved = attempt(setting, shorter, agenda, choice.with_tactic(tactic))
-    if moved.draft.losses < draft.losses { better.push(moved) }
-
-    // A long priority lesson may have taken the time or the minutes of several others.
-    if moved.draft.losses.priority_lessons == shorter.losses.priority_lessons { continue }
-    for order in [Order.shortest, :first_to_land] {
-      reordered = choice.with_tactic(Tactic { ..tactic, order, is_priority_first: true })
-      traded = attempt(setting, shorter, agenda, reordered)
-      if traded.draft.losses.priority_lessons < moved.draft.losses.priority_lessons {
-        better.push(traded)
-      }
-    }
-  }
-
-  better
-}
 
 // Returns the best of the candidates, with the best first. `look` is how many days to look ahead.
 fn shortlist(
@@ -195,6 +48,28 @@ fn shortlist(
   if look > 0 { candidates = look_ahead(setting, candidates, agenda, look) }
   candidates.truncate(width)
   candidates
+}
+
+// Returns the candidates that make up the next beam, with the best first.
+fn best_successors(
+  setting: Setting,
+  beam: [Draft],
+  agenda: Agenda,
+  look: Size,
+  width: Width,
+) -> List<Candidate> {
+  proved require agenda.is_within(setting.academy) and ends_with_its_day(setting.academy, agenda)
+  proved require every draft in beam { draft.is_ready_for(setting, agenda) }
+  claim are_successors(setting, beam, agenda, result)
+  claim if beam.size > 0 { result.size > 0 }
+
+  var candidates = first_tries(setting, beam, agenda, look > 0)
+  retries.put_priority_first(setting, beam, agenda, edit candidates)
+  best = shortlist(setting, agenda, candidates, look, width)
+
+  // The first tries stay in the running, since a move may use minutes that a later lesson needs.
+  better = retries.improvements(setting, beam, agenda, best)
+  if better.is_empty() { best } else { shortlist(setting, agenda, better + best, look, width) }
 }
 
 // False if the hangar is closed, or bookings leave no bay for a visit.
@@ -387,12 +262,7 @@ pub fn stagger(
     looks_further = width > 1 and days_ahead < backlog_look and backlog_is_near(at_risk, agenda.day)
     look = if looks_further { min(2 * days_ahead + 1, backlog_look) } else { days_ahead }
     room = if looks_further { width / 2 } else { width }
-    var best = shortlist(setting, agenda, extend(setting, beam, agenda, look > 0), look, room)
-
-    // The first tries stay in the running, since a move may use minutes that a later lesson needs.
-    better = second_tries(setting, beam, agenda, best)
-    if not better.is_empty() { best = shortlist(setting, agenda, better + best, look, room) }
-
+    best = best_successors(setting, beam, agenda, look, room)
     rounds.push(Round { agenda, choices: best.map(candidate => candidate.choice) })
     beam = best.map(candidate => candidate.draft)
     agenda = next_agenda(setting, beam, agenda) else break
