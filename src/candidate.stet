@@ -3,6 +3,7 @@ import ./academy { Day }
 import ./draft {
   Agenda, Draft, EarlyVisits, Order, Preference, Setting, Tactic, Wishes, cautious, is_in_term,
 }
+import ./strategy { Strategy }
 
 pub data Candidate { draft: Draft, cost: F64, choice: Choice }
 
@@ -39,14 +40,12 @@ fn tactics(early_visits: EarlyVisits, makes_moves: Bool) -> List<Tactic> {
 }
 
 // The ways to plan a draft's next day. Those that would fill the hangar alike are only tried once.
-// A search that looks ahead has few drafts, and makes every move, since a forecast is too rough to
-// tell which moves cost a lesson.
 fn choices(
   setting: Setting,
   parent: Size,
   draft: Draft,
   agenda: Agenda,
-  looks_ahead: Bool,
+  strategy: Strategy,
 ) -> List<Choice> {
   proved require draft.is_ready_for(setting, agenda)
   claim result.size > 0 and every choice in result { choice.parent == parent }
@@ -55,12 +54,12 @@ fn choices(
   usual = EarlyVisits.all.map(early_visits => (early_visits, List<Size>()))
   for (early_visits, first_in) in usual + [(:no_aircraft, draft.most_needed(setting, agenda))] {
     if not tried.add(draft.visitors(setting, agenda, early_visits, first_in)) { continue }
-    for tactic in tactics(early_visits, makes_moves: looks_ahead) {
+    for tactic in tactics(early_visits, strategy.always_makes_moves) {
       choices.push(Choice { parent, tactic, first_in: copy first_in })
     }
   }
 
-  if not looks_ahead { return choices }
+  if not strategy.tries_rival_queues { return choices }
   for first_in in draft.rival_intakes(setting, agenda) {
     if not tried.add(draft.visitors(setting, agenda, :no_aircraft, first_in)) { continue }
     tactic = Tactic { ..cautious, is_priority_first: false, makes_moves: true }
@@ -97,7 +96,7 @@ pub fn first_tries(
   setting: Setting,
   beam: [Draft],
   agenda: Agenda,
-  looks_ahead: Bool,
+  strategy: Strategy,
 ) -> List<Candidate> {
   proved require every draft in beam { draft.is_ready_for(setting, agenda) }
   claim are_successors(setting, beam, agenda, result)
@@ -105,7 +104,7 @@ pub fn first_tries(
 
   var candidates = List<Candidate>()
   for parent, shorter in beam {
-    for choice in choices(setting, parent, shorter, agenda, looks_ahead) {
+    for choice in choices(setting, parent, shorter, agenda, strategy) {
       candidates.push(attempt(setting, shorter, agenda, choice))
     }
   }

@@ -6,6 +6,7 @@ import io
 import system
 import ./academy { Academy }
 import ./comparison { Comparison, OldAnswer, compare }
+import ./draft { Setting }
 import ./input { Input }
 import ./old_module { OldModule }
 import ./plan { cancellations }
@@ -13,11 +14,12 @@ import ./priority { give_first_call }
 import ./report
 import ./rules
 import ./search
+import ./strategy { Width }
 
 // Assigns training aircraft to lessons so that their inspections fall due at different times.
 data Options {
   file: cli.File?,  // the academy, as JSON; without it, standard input is read
-  beam_width: search.Width = search.default_width,  // how many drafts the search keeps each day
+  beam_width: Width = search.default_width,  // how many drafts the search keeps each day
 }
 
 Options is cli.Cli { file as "FILE", beam_width as "--beam-width N" }
@@ -34,7 +36,7 @@ fn plan_without_marks(
   academy: Academy,
   matches: [List<Size>],
   old_answer: OldAnswer,
-  width: search.Width,
+  width: Width,
 ) -> Comparison {
   proved require rules.matches_fit(academy, matches)
   claim result.is_sound(academy, matches, old_answer)
@@ -46,37 +48,39 @@ fn plan_without_marks(
   }
 
   claim before compare(_, _, _, proposed) {
-    (last search.search_further returned further and further == proposed)
-      or (search.search_further never called
-        and last search.stagger returned steps
+    (last search.second_search returned further and further == proposed)
+      or (search.second_search never called
+        and last search.first_search returned steps
         and steps == proposed)
   }
 
   // The second search is made only if the first has lost, or has canceled a lesson. It's always
   // made before the old plan is kept, and costs no lesson.
-  claim before search.search_further(_, _, _, _, _) {
+  claim before search.second_search(_, _, _) {
     last compare returned compared
       and (compared.keeps_old_plan or rules.cancellations(compared.new_plan.steps) > 0)
   }
 
-  claim last search.stagger returned steps
+  claim last search.first_search returned steps
     and rules.cancellations(result.new_plan.steps) <= rules.cancellations(steps)
-  claim if result.keeps_old_plan { search.search_further returned _ }
+  claim if result.keeps_old_plan { search.second_search returned _ }
 
   // Whatever the calendar, no lesson that has an aircraft is given up without a second search.
   claim if width > 1 and search.cancels_a_matched_lesson(matches, result.new_plan.steps) {
-    search.search_further returned _
+    search.second_search returned _
   }
 
-  proposed = search.stagger(academy, matches, width)
+  no_marks = Set<Size>()
+  setting = Setting(academy, matches, no_marks)
+  proposed = search.first_search(setting, width)
   var comparison = compare(academy, matches, old_answer, proposed)
-  at_risk = search.lessons_at_risk(academy, matches, proposed)
+  at_risk = search.days_at_risk(academy, matches, proposed)
   if comparison.keeps_old_plan {
-    further = search.search_further(academy, matches, width, at_risk)
+    further = search.second_search(setting, width, at_risk)
     comparison = compare(academy, matches, old_answer, further)
   } else if not at_risk.is_empty() and width > 1 {
     // Half of the width keeps the run well within three times as long as the first search alone.
-    further = search.search_further(academy, matches, width / 2, at_risk)
+    further = search.second_search(setting, width / 2, at_risk)
     if cancellations(further) < cancellations(proposed) {
       comparison = compare(academy, matches, old_answer, further)
     }

@@ -6,7 +6,8 @@ import ./draft { Setting }
 import ./plan { Step, cancellations, losses_of }
 import ./rework { Agendas, Guide, Rescue }
 import ./rules
-import ./search { Width }
+import ./search
+import ./strategy { Width }
 
 // What decides between plans.
 data Goal {
@@ -77,10 +78,10 @@ fn best_plan(
   var best = copy unmarked
 
   // Each tactic may be tried twice, so this search gets half of the width.
-  searched = search.stagger(academy, matches, max(1, width / 2), marks: goal.marks)
+  searched = search.first_search(setting, max(1, width / 2))
   if goal.prefers(searched, best) { best = searched }
 
-  at_risk = search.lessons_at_risk(academy, matches, searched)
+  at_risk = search.days_at_risk(academy, matches, searched)
   if not at_risk.is_empty() and width > 1 {
     // If first call has gone over the ceiling, the lessons that would displace others are left to
     // the rescues. The search can then still save those that only need the right aircraft
@@ -92,7 +93,7 @@ fn best_plan(
       }
     }
 
-    further = search.search_further(academy, matches, width / 2, at_risk, marks)
+    further = search.second_search(Setting(academy, matches, marks), width / 2, at_risk)
     if goal.prefers(further, best) { best = further }
   }
 

@@ -7,9 +7,9 @@ import ./search
 test "with no rescues, a search's plan is made again as it was" (drawn: DrawnAcademy) {
   academy = drawn.academy()
   matches = old_module.matches(academy)
-  steps = search.stagger(academy, matches, 4)
   marks = Set<Size>()
   setting = Setting(academy, matches, marks)
+  steps = search.first_search(setting, 4)
 
   // The second time, the agendas are already known.
   var agendas = Agendas()

@@ -9,15 +9,25 @@ fn tally_of(academy: Academy, steps: [Step]) -> Tally {
   Tally(academy, matches, replay(academy, matches, steps))
 }
 
-fn staggered(academy: Academy, width: Width = default_width, days_ahead: Size = 0) -> Tally {
-  tally_of(academy, stagger(academy, old_module.matches(academy), width, days_ahead))
+fn first_plan(academy: Academy, width: Width = default_width) -> List<Step> {
+  first_search(Setting(academy, old_module.matches(academy), Set()), width)
+}
+
+fn plan_looking_ahead(academy: Academy, width: Width, days: Size) -> List<Step> {
+  strategy = looking_ahead(width, LookAhead { days })
+  beam_search(Setting(academy, old_module.matches(academy), Set()), strategy)
+}
+
+fn staggered(academy: Academy, width: Width = default_width) -> Tally {
+  tally_of(academy, first_plan(academy, width))
 }
 
 test "the search's plans are valid" (drawn: DrawnAcademy, is_narrow: Bool) {
   academy = drawn.academy()
   matches = old_module.matches(academy)
   width = if is_narrow { 1 } else { 4 }
-  expect replay(academy, matches, stagger(academy, matches, width, each(0, 3))) succeeds
+  expect replay(academy, matches, first_plan(academy, width)) succeeds
+  expect replay(academy, matches, plan_looking_ahead(academy, width, days: 3)) succeeds
 }
 
 test "an evenly flown fleet no longer falls due all at once" {
@@ -41,7 +51,7 @@ test "a wider beam or a look ahead finds a visit that only pays off days later" 
   expect staggered(academy, width: 2).canceled.is_empty()
 
   // Day 2 needs no planning, so the look from day 1 skips it.
-  expect staggered(academy, width: 1, days_ahead: 1).canceled.is_empty()
+  expect tally_of(academy, plan_looking_ahead(academy, width: 1, days: 1)).canceled.is_empty()
 }
 
 test "aircraft queue for the hangar through a gap of thousands of years" {
@@ -58,7 +68,7 @@ test "an aircraft that's away for a whole day neither flies nor is inspected unt
   academy =
     Academy(Hangar { bays: 1, inspection_days: 1 }, [trainer(left: 1619, interval: 1620)], lessons)
   expected: List<Step> = [:fly(0, 0), :cancel(1), :inspect(0, 3), :fly(2, 0)]
-  expect stagger(academy, old_module.matches(academy)) == expected
+  expect first_plan(academy) == expected
   expect old_module.least_flown_plan(academy) == expected
 }
 
@@ -98,7 +108,7 @@ test "an aircraft that's due on a closed day goes in on the next open one, which
   hangar = Hangar { bays: 1, inspection_days: 2, closed_weekdays: [:sunday], closed_dates: [4] }
   academy = Academy(hangar, [trainer(left: 0)], [lesson(3), lesson(2_932_896)])
   expected: List<Step> = [:cancel(0), :inspect(0, 5), :fly(1, 0)]
-  expect stagger(academy, old_module.matches(academy)) == expected
+  expect first_plan(academy) == expected
   expect old_module.least_flown_plan(academy) == expected
 }
 
@@ -107,7 +117,7 @@ test "a visit waits for a booking that ends years from any lesson, and doesn't h
   fleet = [trainer(left: 0, bookings: [away]), trainer(left: 10)]
   academy = Academy(Hangar { bays: 1, inspection_days: 2 }, fleet, [lesson(0), lesson(2_000_000)])
   expected: List<Step> = [:inspect(1, 0), :cancel(0), :inspect(0, 1_000_000), :fly(1, 0)]
-  expect stagger(academy, old_module.matches(academy)) == expected
+  expect first_plan(academy) == expected
   expect old_module.least_flown_plan(academy) == expected
 }
 
@@ -125,7 +135,7 @@ fn canceled_beside_a_move(left: Minutes) -> List<Size> {
   lessons = [lesson(0), lesson(0), lesson(0), lesson(1, minutes: 30), lesson(1, 9, minutes: 30)]
   fleet = [trainer(left: 600), trainer(left: left), trainer(left: 600)]
   academy = Academy(Hangar { bays: 0, inspection_days: 1 }, fleet, lessons)
-  steps = stagger(academy, [[0, 1], [0, 2], [0, 2], [1], [1]])
+  steps = first_search(Setting(academy, [[0, 1], [0, 2], [0, 2], [1], [1]], Set()), default_width)
   steps.filter_map(step => if step is :cancel(number) { number } else { none })
 }
 
@@ -140,6 +150,6 @@ test "an aircraft that hardly flies is inspected early, if a lesson of its own n
   fleet = [trainer(left: 390), trainer(left: 100, interval: 6000)]
   academy = Academy(Hangar { bays: 1, inspection_days: 2 }, fleet, lessons)
   matches: List<List<Size>> = List.filled(12, [0]) + [[1], [1]]
-  steps = search_further(academy, matches, default_width, at_risk: [])
+  steps = second_search(Setting(academy, matches, Set()), default_width, at_risk: [])
   expect not steps.any(step => step is :cancel(_) | :inspect(0, _))
 }
