@@ -5,12 +5,10 @@ import cli
 import io
 import system
 import ./academy { Academy }
-import ./comparison { Comparison, OldAnswer, compare }
-import ./draft { Setting }
+import ./comparison { OldAnswer, compare }
 import ./input { Input }
 import ./old_module { OldModule }
-import ./plan { cancellations }
-import ./priority { give_first_call }
+import ./planner { give_first_call, plan_without_marks }
 import ./report
 import ./rules
 import ./search
@@ -29,64 +27,6 @@ data Failure { exit_code: u8, message: Text }
 fn ask_old_module(academy: Academy) -> OldAnswer {
   steps = old_module.least_flown_plan(academy) catch e { return :failed(e.reason) }
   :planned(steps)
-}
-
-// Makes the plan that this academy gets if no lesson has priority.
-fn plan_without_marks(
-  academy: Academy,
-  matches: [List<Size>],
-  old_answer: OldAnswer,
-  width: Width,
-) -> Comparison {
-  proved require rules.matches_fit(academy, matches)
-  claim result.is_sound(academy, matches, old_answer)
-
-  // The result says how the old plan compares with a search's.
-  claim last compare returned compared and compared == result
-  claim before compare(school, rows, answer, _) {
-    school == academy and rows == matches and answer == old_answer
-  }
-
-  claim before compare(_, _, _, proposed) {
-    (last search.second_search returned further and further == proposed)
-      or (search.second_search never called
-        and last search.first_search returned steps
-        and steps == proposed)
-  }
-
-  // The second search is made only if the first has lost, or has canceled a lesson. It's always
-  // made before the old plan is kept, and costs no lesson.
-  claim before search.second_search(_, _, _) {
-    last compare returned compared
-      and (compared.keeps_old_plan or rules.cancellations(compared.new_plan.steps) > 0)
-  }
-
-  claim last search.first_search returned steps
-    and rules.cancellations(result.new_plan.steps) <= rules.cancellations(steps)
-  claim if result.keeps_old_plan { search.second_search returned _ }
-
-  // Whatever the calendar, no lesson that has an aircraft is given up without a second search.
-  claim if width > 1 and search.cancels_a_matched_lesson(matches, result.new_plan.steps) {
-    search.second_search returned _
-  }
-
-  no_marks = Set<Size>()
-  setting = Setting(academy, matches, no_marks)
-  proposed = search.first_search(setting, width)
-  var comparison = compare(academy, matches, old_answer, proposed)
-  at_risk = search.days_at_risk(academy, matches, proposed)
-  if comparison.keeps_old_plan {
-    further = search.second_search(setting, width, at_risk)
-    comparison = compare(academy, matches, old_answer, further)
-  } else if not at_risk.is_empty() and width > 1 {
-    // Half of the width keeps the run well within three times as long as the first search alone.
-    further = search.second_search(setting, width / 2, at_risk)
-    if cancellations(further) < cancellations(proposed) {
-      comparison = compare(academy, matches, old_answer, further)
-    }
-  }
-
-  comparison
 }
 
 fn run(options: Options) {

@@ -1,6 +1,6 @@
 // The two searches for a plan. The first is wide and only judges each day as it stands. The second
 // is narrow and looks ahead, and is for when the first has canceled a lesson.
-import ./academy { Academy, Day }
+import ./academy { Day }
 import ./beam { beam_search }
 import ./draft { Setting }
 import ./plan { Step }
@@ -50,16 +50,16 @@ pub spec fn cancels_a_matched_lesson(matches: [List<Size>], steps: [Step]) -> Bo
 }
 
 // The days of the lessons that these steps cancel, leaving out those that no aircraft matches.
-pub fn days_at_risk(academy: Academy, matches: [List<Size>], steps: [Step]) -> List<Day> {
-  proved require rules.is_valid(academy, matches, steps) and rules.matches_fit(academy, matches)
+pub fn days_at_risk(setting: Setting, steps: [Step]) -> List<Day> {
+  proved require rules.is_valid(setting.academy, setting.matches, steps)
   claim never panics
   claim result.is_empty() or rules.cancellations(steps) > 0
-  claim if cancels_a_matched_lesson(matches, steps) { not result.is_empty() }
+  claim if cancels_a_matched_lesson(setting.matches, steps) { not result.is_empty() }
 
   var days = List<Day>()
   for step in steps {
-    if step is :cancel(number) and not matches[number].is_empty() {
-      days.push(academy.lessons[number].day)
+    if step is :cancel(number) and not setting.matches[number].is_empty() {
+      days.push(setting.academy.lessons[number].day)
     }
   }
 

@@ -1,4 +1,4 @@
-import ./academy { Booking, Hangar, Lesson, Minutes, minutes_per_day }
+import ./academy { Academy, Booking, Hangar, Lesson, Minutes, minutes_per_day }
 import ./old_module
 import ./replay { replay }
 import ./samples { DrawnAcademy, lesson, trainer }

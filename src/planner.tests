@@ -4,7 +4,7 @@ import ./samples { DrawnAcademy, lesson, trainer }
 
 fn unmarked_plan(academy: Academy, old_answer: OldAnswer) -> Comparison {
   matches = old_module.matches(academy)
-  compare(academy, matches, old_answer, search.first_search(Setting(academy, matches, Set()), 4))
+  compare(academy, matches, old_answer, first_search(Setting(academy, matches, Set()), 4))
 }
 
 fn canceled(comparison: Comparison) -> List<Size> {
