@@ -39,6 +39,8 @@ pub data Aircraft {
   bookings: Bookings = [],
 }
 
+pub fn Aircraft.share_of_interval(self, minutes: Int) -> F64 { F64(minutes) / F64(@interval) }
+
 pub data Lesson { id: Text, needs: List<Text> = [], day: Day, minute: MinuteOfDay, minutes: Span }
 
 pub fn Lesson.start(self) -> Int { @day * minutes_per_day + @minute }

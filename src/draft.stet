@@ -1,5 +1,5 @@
 // A plan that's being built a day at a time, and the ways to plan its next day.
-part draft_queue, draft_rules
+part draft_flights, draft_queue, draft_rules
 
 import ./academy { Academy, Aircraft, Day, Hangar, Lesson, Marks, minutes_per_day }
 import ./bookings { is_clear }
@@ -7,6 +7,7 @@ import ./moves
 import ./occupancy { Slot }
 import ./plan { Logbook, Losses, Step, losses_of }
 import ./rules
+import ./schedule { Schedule }
 import ./workload { Workload }
 
 // What every draft plans for.
@@ -103,7 +104,7 @@ pub fn Draft.new(academy: Academy) -> Draft {
 fn Draft.share_left(self, setting: Setting, aircraft: Size) -> F64 {
   proved require @has_fleet_of(setting) and aircraft < @logbooks.size
 
-  F64(@logbooks[aircraft].minutes_left()) / F64(setting.academy.fleet[aircraft].interval)
+  setting.academy.fleet[aircraft].share_of_interval(@logbooks[aircraft].minutes_left())
 }
 
 // The aircraft that count in the stagger, starting with the one that's nearest its inspection.
@@ -289,160 +290,6 @@ pub fn Draft.has_due_aircraft(self, setting: Setting) -> Bool {
   any aircraft in 0..@logbooks.size { @is_due(setting, aircraft) }
 }
 
-// When an aircraft is taken during one day. A Logbook can't say, since lessons may choose out of
-// order.
-data Schedule { free_from: Int, flights: List<(Int, Int)> = [] }
-
-fn Schedule.has_room_for(self, lesson: Lesson) -> Bool {
-  @free_from <= lesson.start()
-    and @flights.all(((start, end)) => end <= lesson.start() or lesson.end() <= start)
-}
-
-fn Draft.appeal(
-  self,
-  setting: Setting,
-  aircraft: Size,
-  preference: Preference,
-  target: F64,
-) -> F64 {
-  proved require @has_fleet_of(setting) and aircraft < @logbooks.size
-
-  match preference {
-    :above_its_target => @share_left(setting, aircraft) - target
-    :nearest_due => -@share_left(setting, aircraft)
-    :furthest_from_due => @share_left(setting, aircraft)
-  }
-}
-
-fn Draft.choose_aircraft(
-  self,
-  setting: Setting,
-  number: Size,
-  wished: Size?,
-  appeals: [F64],
-  schedules: [Schedule],
-) -> Size? {
-  proved require @has_fleet_of(setting) and number < setting.academy.lessons.size
-  proved require appeals.size == @logbooks.size and schedules.size == @logbooks.size
-  claim if result is some(aircraft) {
-    number < setting.matches.size
-      and setting.matches[number].has(aircraft)
-      and aircraft < @logbooks.size
-      and aircraft < schedules.size
-      and setting.academy.lessons[number].minutes
-        <= @logbooks[aircraft].limit - @logbooks[aircraft].logged
-      and schedules[aircraft].has_room_for(setting.academy.lessons[number])
-      and rules.is_clear(
-        setting.academy.fleet[aircraft],
-        setting.academy.lessons[number].start(),
-        setting.academy.lessons[number].end(),
-      )
-  }
-
-  lesson = setting.academy.lessons[number]
-  var chosen: Size? = none, best_appeal = -F64.infinity()
-  for aircraft in setting.matches[number] {
-    if wished is some(only) and aircraft != only { continue }
-    if appeals[aircraft] > best_appeal
-        and @logbooks[aircraft].minutes_left() >= lesson.minutes
-        and schedules[aircraft].has_room_for(lesson)
-        and is_clear(setting.academy.fleet[aircraft], lesson.day, lesson.end()) {
-      chosen = aircraft
-      best_appeal = appeals[aircraft]
-    }
-  }
-
-  chosen
-}
-
-fn Draft.assign(
-  edit self,
-  setting: Setting,
-  agenda: Agenda,
-  tactic: Tactic,
-  wished: [Turn],
-) -> List<Step> {
-  proved require @is_ready_for(setting, agenda)
-  proved require every turn in wished { agenda.has(turn.lesson) }
-  claim @steps == old @steps + result
-  claim @has_planned(setting, agenda) and agenda.is_settled_by(setting.academy, result)
-
-  var steps = List<Step>(), turns = List<Turn>()
-  for number in agenda.first_lesson..agenda.end_lesson {
-    invariant steps.size == number - agenda.first_lesson and turns.size == steps.size
-    invariant every at, turn in turns { turn.lesson == agenda.first_lesson + at }
-    invariant every at, step in steps {
-      step is :cancel(lesson) and lesson == agenda.first_lesson + at
-    }
-
-    steps.push(:cancel(number))
-    turns.push(Turn { lesson: number })
-  }
-
-  match tactic.order {
-    :earliest => {}
-    :fewest_matches => turns.sort_by_int(turn => setting.matches[turn.lesson].size)
-    :shortest => turns.sort_by_int(turn => setting.academy.lessons[turn.lesson].minutes)
-    :first_to_land => turns.sort_by_int(turn => setting.academy.lessons[turn.lesson].end())
-  }
-
-  if tactic.is_priority_first {
-    turns.sort_by_int(turn => Int(not setting.marks.has(turn.lesson)))
-  }
-
-  if not wished.is_empty() { turns = wished + turns }
-  prove every turn in turns { agenda.has(turn.lesson) }
-
-  targets = @targets(setting, setting.weights_on(agenda.day))
-  var appeals =
-    List.filled_by(targets.size, each => @appeal(setting, each, tactic.preference, targets[each]))
-  var schedules = @logbooks.map(logbook => Schedule { free_from: logbook.free_at })
-  for turn in turns {
-    invariant steps.size == agenda.end_lesson - agenda.first_lesson
-    invariant is_in_turn(setting, @steps, steps)
-    invariant can_fly(setting, @steps, steps)
-    invariant has_no_clash(setting.academy, steps)
-    invariant is_logged(setting.academy, @steps, steps, @logbooks)
-    invariant is_scheduled(setting.academy, @steps, steps, schedules)
-
-    number = turn.lesson
-    if steps[number - agenda.first_lesson] is not :cancel(_) { continue }
-    lesson = setting.academy.lessons[number]
-    if @choose_aircraft(setting, number, turn.aircraft, appeals, schedules) is some(aircraft) {
-      @logbooks[aircraft].fly(lesson)
-      appeals[aircraft] = @appeal(setting, aircraft, tactic.preference, targets[aircraft])
-      schedules[aircraft].flights.push((lesson.start(), lesson.end()))
-      steps[number - agenda.first_lesson] = :fly(number, aircraft)
-    }
-  }
-
-  @losses.add(losses_of(steps, setting.marks))
-  proof flights_are_allowed(setting, @steps, steps)
-  proof flights_are_logged(setting, @steps, steps, @logbooks)
-  @steps = proof_only(@steps + steps)
-  steps
-}
-
-fn Draft.assign_and_move(
-  edit self,
-  setting: Setting,
-  agenda: Agenda,
-  tactic: Tactic,
-  wished: [Turn],
-) -> List<Step> {
-  proved require @is_ready_for(setting, agenda)
-  proved require every turn in wished { agenda.has(turn.lesson) }
-  claim @steps == old @steps + result
-  claim @has_planned(setting, agenda)
-
-  if not tactic.makes_moves { return @assign(setting, agenda, tactic, wished) }
-  unassigned = copy self
-  steps = @assign(setting, agenda, tactic, wished)
-  turns = moves.turns_with_moves(setting, agenda, unassigned.logbooks, steps) else return steps
-  self = unassigned
-  @assign(setting, agenda, tactic, turns)
-}
-
 // Adds a day to the draft, and returns that day's steps.
 pub fn Draft.plan_day(
   edit self,
@@ -456,7 +303,7 @@ pub fn Draft.plan_day(
   claim @steps == old @steps + result
   claim @has_planned(setting, agenda)
 
-  slot = agenda.slot else return @assign_and_move(setting, agenda, tactic, wishes.turns)
+  slot = agenda.slot else return @plan_flights(setting, agenda, tactic, wishes.turns)
   visits = @fill_hangar(setting, agenda.day, slot, tactic.early_visits, wishes.visits)
-  visits + @assign_and_move(setting, agenda, tactic, wishes.turns)
+  visits + @plan_flights(setting, agenda, tactic, wishes.turns)
 }

@@ -55,6 +55,18 @@ pub spec fn Agenda.is_settled_by(self, academy: Academy, steps: [Step]) -> Bool 
   }
 }
 
+pub spec fn Agenda.covers(self, schedules: [Schedule]) -> Bool {
+  every schedule in schedules {
+    every flight in schedule.flights { @has(flight.lesson) }
+  }
+}
+
+pub spec fn Assignment.is_for(self, academy: Academy, agenda: Agenda) -> Bool {
+  agenda.is_settled_by(academy, @steps)
+    and @schedules.size == academy.fleet.size
+    and agenda.covers(@schedules)
+}
+
 pub spec fn Draft.is_ready_for(self, setting: Setting, agenda: Agenda) -> Bool {
   agenda.is_within(setting.academy)
     and @is_sound(setting, agenda.day)
@@ -81,6 +93,13 @@ proof fn returns_are_counted(fleet: [Aircraft]) {
 
 // A day's lessons may choose their aircraft out of order, but the replay takes them in order. So
 // the rest of this file describes `today`, their steps, as a whole, and shows that that's enough.
+
+spec fn Draft.can_add(self, setting: Setting, agenda: Agenda, today: [Step]) -> Bool {
+  today.size == agenda.end_lesson - agenda.first_lesson
+    and is_in_turn(setting, @steps, today)
+    and can_fly(setting, @steps, today)
+    and has_no_clash(setting.academy, today)
+}
 
 spec fn is_in_turn(setting: Setting, earlier: [Step], today: [Step]) -> Bool {
   rules.lessons_settled(earlier) + today.size <= setting.academy.lessons.size
@@ -149,11 +168,16 @@ spec fn is_scheduled(
   schedules.size == academy.fleet.size
     and (every aircraft, schedule in schedules {
       rules.free_at(academy, earlier, aircraft) <= schedule.free_from
+        and rules.logged(academy, earlier, aircraft)
+            + flown(academy, today, aircraft)
+            + schedule.minutes_left
+          == rules.limit(academy, earlier, aircraft)
     })
     and every step in today {
       if step is :fly(_, aircraft) {
         aircraft < schedules.size and any flight in schedules[aircraft].flights {
-          flight.0 == rules.begins(academy, step) and flight.1 == rules.ends(academy, step)
+          flight.start == rules.begins(academy, step)
+            and flight.start + flight.minutes == rules.ends(academy, step)
         }
       }
     }

@@ -1,51 +1,26 @@
 // Finds room for a day's canceled lessons, by moving other lessons to other aircraft.
-import ./bookings { is_clear }
-import ./draft { Agenda, Setting, Turn }
-import ./plan { Logbook, Step }
+import ./draft { Agenda, Assignment, Setting, Turn }
+import ./schedule { Schedule }
 
-// Which lessons each aircraft flies on one day. The logbooks are as of before its first flight.
-type Roster {
-  setting: read Setting,
-  agenda: read Agenda,
-  logbooks: [Logbook],
-  flown: List<List<Size>>,
-}
-  claim @logbooks.size == @setting.academy.fleet.size and @flown.size == @logbooks.size
+// The whole fleet's day, as the moves so far have left it.
+type Roster { setting: read Setting, agenda: read Agenda, schedules: List<Schedule> }
+  claim @schedules.size == @setting.academy.fleet.size and @agenda.covers(@schedules)
   claim @agenda.end_lesson <= @setting.academy.lessons.size
-  claim every own in @flown {
-    every lesson in own { @agenda.has(lesson) }
+
+fn Roster.spare_aircraft(self, number: Size, other_than: Size? = none) -> Size? {
+  proved require @agenda.has(number)
+  claim if result is some(spare) {
+    spare < @schedules.size
+      and spare != other_than
+      and @setting.academy.lessons[number].minutes <= @schedules[spare].minutes_left
   }
 
-fn Roster.clash(self, one: Size, other: Size) -> Bool {
-  proved require @agenda.has(one) and @agenda.has(other)
-
-  lessons = @setting.academy.lessons
-  lessons[one].start() < lessons[other].end() and lessons[other].start() < lessons[one].end()
-}
-
-fn Roster.has_room(self, aircraft: Size, number: Size, in_place_of: Size? = none) -> Bool {
-  proved require aircraft < @flown.size and @agenda.has(number)
-
-  lessons = @setting.academy.lessons
-  lesson = lessons[number]
-  var spare_minutes = @logbooks[aircraft].minutes_left() - lesson.minutes
-  if spare_minutes < 0 or lesson.start() < @logbooks[aircraft].free_at { return false }
-  for own in @flown[aircraft] {
-    if own == in_place_of { continue }
-    if @clash(own, number) or spare_minutes < lessons[own].minutes { return false }
-    spare_minutes -= lessons[own].minutes
-  }
-
-  is_clear(@setting.academy.fleet[aircraft], lesson.day, lesson.end())
-}
-
-// A lesson clashes with itself, so this is never the aircraft that already has it.
-fn Roster.spare_aircraft(self, lesson: Size) -> Size? {
-  proved require @agenda.has(lesson)
-  claim if result is some(aircraft) { aircraft < @flown.size }
-
-  for aircraft in @setting.matches[lesson] {
-    if @has_room(aircraft, lesson) { return aircraft }
+  academy = @setting.academy
+  for aircraft in @setting.matches[number] {
+    if aircraft != other_than
+        and @schedules[aircraft].has_room_for(academy.fleet[aircraft], academy.lessons[number]) {
+      return aircraft
+    }
   }
 
   none
@@ -53,30 +28,37 @@ fn Roster.spare_aircraft(self, lesson: Size) -> Size? {
 
 // Returns false if one move isn't enough. `stuck` has the lessons that were found to have nowhere
 // to go.
-fn Roster.add(edit self, lesson: Size, edit stuck: Set<Size>) -> Bool {
-  proved require @agenda.has(lesson)
+fn Roster.add(edit self, number: Size, edit stuck: Set<Size>) -> Bool {
+  proved require @agenda.has(number)
   claim identical(@agenda, old @agenda)
 
+  academy = @setting.academy
+  lesson = academy.lessons[number]
+
   // An earlier move may have left room.
-  if @spare_aircraft(lesson) is some(aircraft) {
-    @flown[aircraft].push(lesson)
+  if @spare_aircraft(number) is some(aircraft) {
+    @schedules[aircraft].add(number, lesson)
     return true
   }
 
-  for aircraft in @setting.matches[lesson] {
-    // If one of its lessons clashes, moving any other would be no use.
-    clash = @flown[aircraft].find_where(own => @clash(own, lesson))
-    for at in 0..@flown[aircraft].size {
+  for aircraft in @setting.matches[number] {
+    // If one of its flights clashes, moving any other would be no use.
+    clash = @schedules[aircraft].first_clash(lesson)
+    for at in 0..@schedules[aircraft].flights.size {
       if clash is some(only) and at != only { continue }
-      moved = @flown[aircraft][at]
-      if stuck.has(moved) or not @has_room(aircraft, lesson, in_place_of: moved) { continue }
-      if @spare_aircraft(moved) is some(spare) {
-        @flown[aircraft][at] = lesson
-        @flown[spare].push(moved)
+      moved = @schedules[aircraft].flights[at]
+      if stuck.has(moved.lesson)
+          or not @schedules[aircraft].has_room_for(academy.fleet[aircraft], lesson, moved) {
+        continue
+      }
+
+      if @spare_aircraft(moved.lesson, other_than: aircraft) is some(spare) {
+        @schedules[aircraft].replace(at, number, lesson)
+        @schedules[spare].add(moved.lesson, academy.lessons[moved.lesson])
         return true
       }
 
-      stuck.add(moved)
+      stuck.add(moved.lesson)
     }
   }
 
@@ -85,32 +67,27 @@ fn Roster.add(edit self, lesson: Size, edit stuck: Set<Size>) -> Bool {
 
 // Makes moves until none would save a lesson, and returns a turn for each lesson that's then flown.
 // If there's no move to make, it returns none.
-pub fn turns_with_moves(
-  setting: Setting,
-  agenda: Agenda,
-  logbooks: [Logbook],
-  steps: [Step],
-) -> List<Turn>? {
-  proved require agenda.is_within(setting.academy) and logbooks.size == setting.academy.fleet.size
-  proved require agenda.is_settled_by(setting.academy, steps)
+pub fn turns_with_moves(setting: Setting, agenda: Agenda, assignment: Assignment) -> List<Turn>? {
+  proved require agenda.is_within(setting.academy) and assignment.is_for(setting.academy, agenda)
   claim never panics
   claim terminates
   claim if result is some(turns) {
     every turn in turns { agenda.has(turn.lesson) }
   }
 
-  var flown = List.filled(logbooks.size, List<Size>()), canceled = List<Size>()
-  for step in steps {
-    match step {
-      :fly(lesson, aircraft) => flown[aircraft].push(lesson)
-      :cancel(lesson) => canceled.push(lesson)
-      :inspect(_, _) => {}
-    }
+  var canceled = List<Size>()
+  for step in assignment.steps {
+    if step is :cancel(lesson) { canceled.push(lesson) }
   }
 
+  if canceled.is_empty() { return none }
   canceled.sort_by_int(lesson => Int(not setting.marks.has(lesson)))
   canceled_at_first = canceled.size
-  var roster = Roster { setting, agenda, logbooks, flown }
+
+  // An aircraft's earlier flights are the first to be moved, whichever chose it first.
+  var schedules = copy assignment.schedules
+  for edit schedule in schedules { schedule.sort() }
+  var roster = Roster { setting, agenda, schedules }
   loop {
     decreases canceled.size
 
@@ -126,8 +103,8 @@ pub fn turns_with_moves(
 
   if canceled.size == canceled_at_first { return none }
   var turns = List<Turn>()
-  for aircraft, own in roster.flown {
-    for lesson in own { turns.push(Turn { lesson, aircraft }) }
+  for aircraft, schedule in roster.schedules {
+    for flight in schedule.flights { turns.push(Turn { lesson: flight.lesson, aircraft }) }
   }
 
   turns

@@ -38,8 +38,9 @@ pub fn Losses.add(edit self, more: Losses) {
   @lessons += more.lessons
 }
 
-// No valid plan comes near the top of this range, since the calendar has far fewer minutes.
-pub type TotalMinutes = Int where 0 <= it <= 1_000_000_000_000
+// No valid plan comes near this, since the calendar has far fewer minutes.
+pub const most_minutes = 1_000_000_000_000
+pub type TotalMinutes = Int where 0 <= it <= most_minutes
 
 // One aircraft's state, partway through a plan.
 pub data Logbook { logged: TotalMinutes, limit: TotalMinutes, free_at: Int }

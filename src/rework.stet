@@ -1,12 +1,12 @@
 // Makes a finished plan again with a few changes, and finds the changes that could save a canceled
 // priority lesson.
-import ./academy { Academy, Day }
-import ./bookings { is_clear }
+import ./academy { Academy, Day, dawn_of_time }
 import ./calendar
 import ./draft { Agenda, Draft, Setting, Tactic, Turn, Wishes, cautious }
 import ./plan { Logbook, Step, TotalMinutes }
 import ./planning_days { agenda_for, ends_with_its_day }
 import ./rules
+import ./schedule { Schedule }
 
 // `minutes_left` is as of taking off.
 data Flight { aircraft: Size, minutes_left: TotalMinutes }
@@ -192,17 +192,19 @@ fn Guide.cost_of(self, setting: Setting, rescue: Rescue, flown: [Size]) -> Cost?
 
   academy = setting.academy
   lesson = academy.lessons[rescue.lesson]
-  var minutes_left = (try @flights[try flown.first()]).minutes_left - lesson.minutes
-  if minutes_left < 0 or not is_clear(academy.fleet[rescue.aircraft], lesson.day, lesson.end()) {
-    return none
-  }
+  aircraft = academy.fleet[rescue.aircraft]
 
+  // A guide doesn't say when the aircraft landed the day before, so it's taken to be free.
+  var schedule = Schedule(dawn_of_time, (try @flights[try flown.first()]).minutes_left)
+  if not schedule.has_room_for(aircraft, lesson) { return none }
+  schedule.add(rescue.lesson, lesson)
+
+  // The other lessons already fit beside each other, so one that stays only takes its minutes.
   var cost = Cost { added_minutes: lesson.minutes }
   for number in flown {
     other = academy.lessons[number]
-    if other.minutes <= minutes_left
-        and (other.end() <= lesson.start() or lesson.end() <= other.start()) {
-      minutes_left -= other.minutes
+    if schedule.has_room_for(aircraft, other) {
+      schedule.set_aside(other.minutes)
     } else {
       cost.priority_lessons += Int(setting.marks.has(number))
       cost.lessons += 1
