@@ -114,7 +114,7 @@ fn best_steps(setting: Setting, rounds: [Round]) -> List<Step> {
     }
 
     Choice { tactic, first_in, .. } = winners[at]
-    steps.append(draft.plan_day(setting, round.agenda, tactic, Wishes { visits: first_in }))
+    steps.append(draft.plan_day(setting, round.agenda, tactic, Wishes { first_in }))
   }
 
   steps

@@ -7,9 +7,7 @@ import ./strategy { Strategy }
 
 pub data Candidate { draft: Draft, cost: F64, choice: Choice }
 
-// `parent` is a position in the beam of the day before. The aircraft in `first_in` go ahead of the
-// others in the queue for the hangar, though never ahead of a due one if they aren't due
-// themselves.
+// `parent` is a position in the beam of the day before, and `first_in` is as in Wishes.
 pub data Choice { parent: Size, tactic: Tactic, first_in: List<Size> }
 
 pub fn Choice.with_tactic(self, tactic: Tactic) -> Choice { Choice { ..self, tactic } }
@@ -60,7 +58,7 @@ fn choices(
   }
 
   if not strategy.tries_rival_queues { return choices }
-  for first_in in draft.rival_intakes(setting, agenda) {
+  for first_in in draft.rival_queues(setting, agenda) {
     if not tried.add(draft.visitors(setting, agenda, :no_aircraft, first_in)) { continue }
     tactic = Tactic { ..cautious, is_priority_first: false, makes_moves: true }
     choices.push(Choice { parent, tactic, first_in })
@@ -74,7 +72,7 @@ pub fn attempt(setting: Setting, shorter: Draft, agenda: Agenda, choice: Choice)
   claim result.draft.has_planned(setting, agenda) and result.choice == choice
 
   var draft = copy shorter
-  _ = draft.plan_day(setting, agenda, choice.tactic, Wishes { visits: choice.first_in })
+  _ = draft.plan_day(setting, agenda, choice.tactic, Wishes { first_in: choice.first_in })
   cost = cost_of(draft, setting, agenda.day)
   Candidate { draft, cost, choice }
 }

@@ -98,7 +98,7 @@ fn Draft.assign(
 
   for turn in turns {
     invariant steps.size == agenda.end_lesson - agenda.first_lesson
-    invariant is_in_turn(setting, @steps, steps)
+    invariant is_in_order(setting, @steps, steps)
     invariant can_fly(setting, @steps, steps)
     invariant has_no_clash(setting.academy, steps)
     invariant is_scheduled(setting.academy, @steps, steps, schedules)

@@ -33,6 +33,18 @@ spec fn Draft.is_sound(self, setting: Setting, day: Day) -> Bool {
     and @follows_its_steps(setting.academy, day)
 }
 
+// True if the aircraft is free as this day begins, and has no booking until the slot ends.
+spec fn Draft.could_go_in(self, setting: Setting, day: Day, slot: Slot, aircraft: Size) -> Bool {
+  aircraft < @logbooks.size
+    and aircraft < setting.academy.fleet.size
+    and @logbooks[aircraft].free_at <= day * minutes_per_day
+    and rules.is_clear(
+      setting.academy.fleet[aircraft],
+      day * minutes_per_day,
+      slot.end * minutes_per_day,
+    )
+}
+
 pub spec fn is_in_term(academy: Academy, day: Day) -> Bool {
   academy.lessons.size > 0
     and academy.lessons[0].day <= day <= academy.lessons[academy.lessons.size - 1].day
@@ -96,12 +108,12 @@ proof fn returns_are_counted(fleet: [Aircraft]) {
 
 spec fn Draft.can_add(self, setting: Setting, agenda: Agenda, today: [Step]) -> Bool {
   today.size == agenda.end_lesson - agenda.first_lesson
-    and is_in_turn(setting, @steps, today)
+    and is_in_order(setting, @steps, today)
     and can_fly(setting, @steps, today)
     and has_no_clash(setting.academy, today)
 }
 
-spec fn is_in_turn(setting: Setting, earlier: [Step], today: [Step]) -> Bool {
+spec fn is_in_order(setting: Setting, earlier: [Step], today: [Step]) -> Bool {
   rules.lessons_settled(earlier) + today.size <= setting.academy.lessons.size
     and every at, step in today { rules.settles(step, rules.lessons_settled(earlier) + at) }
 }
@@ -202,7 +214,7 @@ proof fn lands_by(academy: Academy, earlier: [Step], today: [Step], aircraft: In
 }
 
 proof fn flights_are_logged(setting: Setting, earlier: [Step], today: [Step], logbooks: [Logbook]) {
-  require is_in_turn(setting, earlier, today), is_logged(setting.academy, earlier, today, logbooks)
+  require is_in_order(setting, earlier, today), is_logged(setting.academy, earlier, today, logbooks)
   claim logbooks_cover(setting.academy, earlier + today, logbooks)
   claim every day: Int {
     rules.bays_in_use(setting.academy, earlier + today, day)
@@ -221,7 +233,7 @@ proof fn flights_are_logged(setting: Setting, earlier: [Step], today: [Step], lo
 
 proof fn flights_are_allowed(setting: Setting, earlier: [Step], today: [Step]) {
   require rules.all_allowed(setting.academy, setting.matches, earlier)
-  require is_in_turn(setting, earlier, today), can_fly(setting, earlier, today)
+  require is_in_order(setting, earlier, today), can_fly(setting, earlier, today)
   require has_no_clash(setting.academy, today)
   claim rules.all_allowed(setting.academy, setting.matches, earlier + today)
   claim rules.lessons_settled(earlier + today) == rules.lessons_settled(earlier) + today.size

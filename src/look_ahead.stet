@@ -71,8 +71,8 @@ fn forecast(setting: Setting, candidates: [Candidate], today: Agenda, days: Size
       invariant every done in 0..at { trials[done].has_planned(setting, agenda) }
       invariant every later in at..trials.size { trials[later].is_ready_for(setting, agenda) }
 
-      visits = trials[at].most_needed(setting, agenda)
-      _ = trials[at].plan_day(setting, agenda, cautious, Wishes { visits })
+      first_in = trials[at].most_needed(setting, agenda)
+      _ = trials[at].plan_day(setting, agenda, cautious, Wishes { first_in })
     }
   }
 

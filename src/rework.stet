@@ -66,11 +66,11 @@ pub data Rescue {
 
 fn Guide.wishes(self, setting: Setting, agenda: Agenda, rescues: [Rescue]) -> Wishes {
   proved require @fits(setting.academy) and agenda.is_within(setting.academy)
-  claim every turn in result.turns { agenda.has(turn.lesson) }
+  claim every turn in result.first_turns { agenda.has(turn.lesson) }
 
-  var first = List<Turn>(), priority = List<Turn>(), ordinary = List<Turn>()
+  var rescued = List<Turn>(), priority = List<Turn>(), ordinary = List<Turn>()
   for Rescue { lesson, aircraft, .. } in rescues {
-    if agenda.has(lesson) { first.push(Turn { lesson, aircraft }) }
+    if agenda.has(lesson) { rescued.push(Turn { lesson, aircraft }) }
   }
 
   for lesson in agenda.first_lesson..agenda.end_lesson {
@@ -94,16 +94,16 @@ fn Guide.wishes(self, setting: Setting, agenda: Agenda, rescues: [Rescue]) -> Wi
     }
   }
 
-  var visits = List<Size>()
+  var first_in = List<Size>()
   for (day, aircraft) in @visits_from(agenda.day) {
     if day != agenda.day { break }
-    visits.push(aircraft)
+    first_in.push(aircraft)
   }
 
   prove every turn in priority { agenda.has(turn.lesson) }
   prove every turn in displaced { agenda.has(turn.lesson) }
   prove every turn in ordinary { agenda.has(turn.lesson) }
-  Wishes { visits, turns: first + priority + displaced + heirs + ordinary }
+  Wishes { first_in, first_turns: rescued + priority + displaced + heirs + ordinary }
 }
 
 // An early visit may be on a day that wouldn't otherwise need planning.
