@@ -104,22 +104,27 @@ fn fleet(name: Str, academy: Academy, replay: Replay) -> Text {
   section("{name}: minutes at the end", headings, 1, rows)
 }
 
+// A plan's four lists, and the tally that they were made from.
+data Listing { text: Text, tally: Tally }
+
 fn listing(
   name: Str,
   academy: Academy,
   matches: [List<Size>],
   marks: Marks,
   replay: Replay,
-) -> Text {
+) -> Listing {
   proved require rules.is_valid(academy, matches, replay.steps)
 
   tally = Tally(academy, matches, replay)
-  [
+  text = [
     assignments(name, academy, tally),
     visits(name, academy, tally),
     cancellations(name, academy, matches, marks, tally),
     fleet(name, academy, replay),
   ].join("\n")
+
+  Listing { text, tally }
 }
 
 fn summary(marks: Marks, old_tally: Tally?, new_tally: Tally) -> Text {
@@ -183,15 +188,15 @@ pub fn write(
       or (name == "Old plan" and comparison.old_plan == :valid(listed))
   }
 
-  var old_tally: Tally? = none, listings: List<Text> = []
-  new_tally = Tally(academy, matches, comparison.new_plan)
-  listings.push(listing("New plan", academy, matches, marks, comparison.new_plan))
+  new_listing = listing("New plan", academy, matches, marks, comparison.new_plan)
+  var old_tally: Tally? = none, lists: List<Text> = [take new_listing.text]
   if comparison.old_plan is :valid(old_plan) {
-    old_tally = Tally(academy, matches, old_plan)
-    listings.push(listing("Old plan", academy, matches, marks, old_plan))
+    Listing { text, tally } = listing("Old plan", academy, matches, marks, old_plan)
+    old_tally = tally
+    lists.push(text)
   }
 
-  var parts: List<Text> = [summary(marks, old_tally, new_tally)]
+  var parts: List<Text> = [summary(marks, old_tally, new_listing.tally)]
   if remark(comparison) is some(text) { parts.push(text) }
-  (parts + listings).join("\n")
+  (parts + lists).join("\n")
 }

@@ -12,7 +12,7 @@ test "a listing has the assignments, the visits, the cancellations and the minut
   matches: List<List<Size>> = [[0], [0], []]
   done = replay.replay(academy, matches, [:fly(0, 0), :cancel(1), :inspect(0, 2), :cancel(2)])
 
-  expect listing("Plan", academy, matches, Set(), done) == """
+  expect listing("Plan", academy, matches, Set(), done).text == """
     Plan: assignments
     Start             Lesson  Aircraft  Minutes  Logged  Left
     1970-01-01 07:05  solo    ET-AAA         60    1060    10
@@ -35,7 +35,7 @@ test "a listing has the assignments, the visits, the cancellations and the minut
 
 test "an empty section says so" {
   academy = Academy(Hangar { bays: 1, inspection_days: 2 }, [], [])
-  expect listing("Plan", academy, [], Set(), replay.replay(academy, [], []))
+  expect listing("Plan", academy, [], Set(), replay.replay(academy, [], [])).text
     .contains("visits: none\n")
 }
 
