@@ -47,12 +47,18 @@ fn choose_aircraft(setting: Setting, turn: Turn, appeals: [F64], schedules: [Sch
       )
   }
 
+  fleet = setting.academy.fleet
   lesson = setting.academy.lessons[turn.lesson]
+  matches = setting.matches[turn.lesson]
+  if turn.aircraft is some(only) {
+    fits = matches.has(only) and schedules[only].has_room_for(fleet[only], lesson)
+    return if fits { only } else { none }
+  }
+
   var chosen: Size? = none, best_appeal = -F64.infinity()
-  for aircraft in setting.matches[turn.lesson] {
-    if turn.aircraft is some(only) and aircraft != only { continue }
+  for aircraft in matches {
     if appeals[aircraft] > best_appeal
-        and schedules[aircraft].has_room_for(setting.academy.fleet[aircraft], lesson) {
+        and schedules[aircraft].has_room_for(fleet[aircraft], lesson) {
       chosen = aircraft
       best_appeal = appeals[aircraft]
     }

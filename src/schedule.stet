@@ -9,7 +9,7 @@ type Start = Int where dawn_of_time <= it < end_of_days * minutes_per_day
 pub data Flight { lesson: Size, start: Start, minutes: Span }
 
 fn Flight.overlaps(self, lesson: Lesson) -> Bool {
-  @start < lesson.end() and lesson.start() < @start + @minutes
+  lesson.start() < @start + @minutes and @start < lesson.end()
 }
 
 // A Logbook can't stand in for this, since lessons may be added in any order.
