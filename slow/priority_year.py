@@ -4,26 +4,15 @@
 usage: PROGRAM=out/stagger slow/priority_year.py
 """
 
-import json
-import os
-import subprocess
 import sys
-import time
 from pathlib import Path
 
 sys.dont_write_bytecode = True
-for folder in "examples", "test":
-    sys.path.insert(0, str(Path(__file__).resolve().parent.parent / folder))
+sys.path.insert(0, str(Path(__file__).resolve().parent.parent / "test"))
 
-from auditor import MARKED, Report
-from make_term import term
-
-
-def seconds_for(academy):
-    source, started = json.dumps(academy), time.monotonic()
-    subprocess.check_output([os.environ["PROGRAM"]], input=source, text=True)
-    return time.monotonic() - started
-
+from helpers.auditor import MARKED, Report
+from helpers.program import seconds_for
+from helpers.terms import term
 
 # With half of its fleet, it cancels lessons on most days, so marks take the most work.
 year = term(100, 365)

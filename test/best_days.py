@@ -6,8 +6,8 @@ import sys
 
 sys.dont_write_bytecode = True
 
-from auditor import MARKED, Report, span_of
-from odd_academies import academy, lesson, trainer
+from helpers.auditor import CANCELED, MARKED, Report, span_of
+from helpers.small_academies import academy, lesson, trainer
 
 
 def outcomes(lessons, fleet):
@@ -47,7 +47,7 @@ for seed in range(200):
     minutes, lessons = drawn_day(random.Random(seed))
     report = Report(academy([trainer(left, interval=6000) for left in minutes], lessons, bays=0))
     possible = outcomes(lessons, [(0, left) for left in minutes])
-    fewest = min(marked for marked, total in possible if total <= report.old["Lessons canceled"])
+    fewest = min(marked for marked, total in possible if total <= report.old[CANCELED])
     if report.new.get(MARKED, 0) != fewest:
         missed.append(seed)
 

@@ -3,16 +3,12 @@
 
 import random
 import sys
-from pathlib import Path
 
 sys.dont_write_bytecode = True
-sys.path.insert(0, str(Path(__file__).resolve().parent.parent / "examples"))
 
-from auditor import MARKED, report_with_marks
-from make_term import term
-from odd_academies import drawn_academy, with_drawn_calendar
-
-CANCELED = "Lessons canceled"
+from helpers.auditor import CANCELED, MARKED, report_with_marks
+from helpers.small_academies import drawn_academy, with_drawn_calendar
+from helpers.terms import MARCH_SHUTDOWN, closed_on_sundays, overloaded_term, term
 
 
 def ends_in_6(lesson):
@@ -21,16 +17,12 @@ def ends_in_6(lesson):
 
 # The owner's term is the first of these. Marks leave it within the owner's ceiling for a shutdown.
 for seed in range(1, 9):
-    academy = term(seed=seed)
-    march = [f"2027-03-{day:02}" for day in range(1, 14)]
-    academy["hangar"].update(closed_weekdays=["sunday"], closed_dates=march)
+    academy = closed_on_sundays(term(seed=seed), MARCH_SHUTDOWN)
     new = report_with_marks(academy, ends_in_6).new
     assert new[MARKED] == 0 and new[CANCELED] <= 40, (seed, new)
 
-# This hangar can't keep up, and 396 of these lessons are canceled if they aren't marked.
-overloaded = term(24, 120)
-overloaded["hangar"] = {"bays": 1, "inspection_days": 9}
-assert report_with_marks(overloaded, ends_in_6).new[MARKED] <= 50
+# If they aren't marked, 396 of these lessons are canceled.
+assert report_with_marks(overloaded_term(), ends_in_6).new[MARKED] <= 50
 
 # With half of its fleet, this academy is short of aircraft and not minutes. The new plan has no
 # lesson in hand over the old one, so the searches cancel too many, and only rescues can help.

@@ -8,21 +8,18 @@ that happens, and adds up the new plans' summaries.
 import random
 import sys
 from collections import Counter
-from datetime import timedelta
-from pathlib import Path
 
 sys.dont_write_bytecode = True
-sys.path.insert(0, str(Path(__file__).resolve().parent.parent / "examples"))
 
-from auditor import Report
-from make_term import FIRST_DAY, term
+from helpers.auditor import CANCELED, UNFLOWN, Report
+from helpers.terms import term, term_date
 
 MEASURES = [
     "Old plans kept",
-    "Lessons canceled",
+    CANCELED,
     "Most falling due in 7 days",
     "Days waiting for a bay",
-    "Minutes left unflown at visits",
+    UNFLOWN,
 ]
 
 # Each kind of fleet has a range for the minutes that its aircraft have left, and a ceiling for each
@@ -41,7 +38,7 @@ def fortnight(fleet_size, seed, minutes_left):
     for aircraft in academy["aircraft"]:
         aircraft["logged_minutes"] = aircraft["limit_minutes"] - rng.choice(minutes_left)
     for day in 5, 12:
-        date = str(FIRST_DAY + timedelta(day))
+        date = term_date(day)
         academy["lessons"].append({"id": f"X{day}", "date": date, "start": "08:30", "minutes": 300})
     return academy
 

@@ -3,38 +3,11 @@
 
 import random
 import sys
-from datetime import timedelta
-from pathlib import Path
 
 sys.dont_write_bytecode = True
-sys.path.insert(0, str(Path(__file__).resolve().parent.parent / "examples"))
 
-from auditor import Report
-from make_term import FIRST_DAY, term
-
-CANCELED, UNFLOWN = "Lessons canceled", "Minutes left unflown at visits"
-
-
-def on(day):
-    return str(FIRST_DAY + timedelta(day))
-
-
-def with_more(academy, count, **details):
-    fresh = {"logged_minutes": 0, "limit_minutes": 6000, "interval_minutes": 6000}
-    academy["aircraft"] += [{"registration": f"X{at}", **fresh, **details} for at in range(count)]
-    return academy
-
-
-def with_twins(academy, count, days=range(4, 90, 7), priority=False, **details):
-    """Adds aircraft of another type, and a lesson on each of these days that only they can fly."""
-    for aircraft in academy["aircraft"]:
-        aircraft["equipment"].append("single")
-    for lesson in academy["lessons"]:
-        lesson["needs"].append("single")
-
-    lesson = {"start": "08:30", "minutes": 120, "needs": ["twin"], "priority": priority}
-    academy["lessons"] += [{"id": f"twin-{day}", "date": on(day), **lesson} for day in days]
-    return with_more(academy, count, equipment=["twin"], **details)
+from helpers.auditor import CANCELED, UNFLOWN, Report
+from helpers.terms import term, term_date, with_more, with_twins
 
 
 def lease(first, back_on):
@@ -60,14 +33,14 @@ def with_drawn_bystanders(academy, rng):
             days = range(rng.randrange(60), 90, rng.randint(5, 20))
             return with_twins(academy, count, days, **minutes)
         case "leased":
-            bookings = [lease(on(-5), on(rng.randint(70, 120)))]
+            bookings = [lease(term_date(-5), term_date(rng.randint(70, 120)))]
             return with_more(academy, count, bookings=bookings, **minutes)
         case "leased by the week":
-            bookings = [lease(on(day), on(day + 7)) for day in range(0, 90, 7)]
+            bookings = [lease(term_date(day), term_date(day + 7)) for day in range(0, 90, 7)]
             return with_more(academy, count, bookings=bookings, **minutes)
         case "in the hangar":
             academy["hangar"]["bays"] += count
-            return with_more(academy, count, back_on=on(120), **minutes)
+            return with_more(academy, count, back_on=term_date(120), **minutes)
 
 
 def check_drawn_bystanders():
@@ -81,6 +54,5 @@ def check_drawn_bystanders():
         assert new[UNFLOWN] <= 2 * alone[UNFLOWN], (seed, alone, new)
 
 
-if __name__ == "__main__":
-    check_the_owners_targets()
-    check_drawn_bystanders()
+check_the_owners_targets()
+check_drawn_bystanders()

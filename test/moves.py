@@ -4,13 +4,11 @@
 import random
 import sys
 from math import inf
-from pathlib import Path
 
 sys.dont_write_bytecode = True
-sys.path.insert(0, str(Path(__file__).resolve().parent.parent / "examples"))
 
-from auditor import DAY, Report, Term, audit_fleet, names, span_of
-from make_term import term
+from helpers.auditor import DAY, Report, Term, audit_fleet, names, span_of
+from helpers.terms import term
 
 
 def free_moves(academy, report):

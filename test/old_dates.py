@@ -4,14 +4,12 @@
 import random
 import sys
 from datetime import date
-from pathlib import Path
 
 sys.dont_write_bytecode = True
-sys.path.insert(0, str(Path(__file__).resolve().parent.parent / "examples"))
 
-from auditor import Report, Term
-from make_term import term
-from odd_academies import drawn_academy, with_drawn_calendar
+from helpers.auditor import CANCELED, Report, Term
+from helpers.small_academies import drawn_academy, with_drawn_calendar
+from helpers.terms import term
 
 
 def also_closed(academy, closed):
@@ -24,7 +22,7 @@ one_bay = term()
 one_bay["hangar"]["bays"] = 1
 for academy in one_bay, also_closed(one_bay, "2020-01-01"):
     new = Report(academy).new
-    assert new["Lessons canceled"] <= 120, new
+    assert new[CANCELED] <= 120, new
 
 for seed in range(60):
     rng = random.Random(seed)

@@ -8,9 +8,9 @@ from itertools import permutations
 
 sys.dont_write_bytecode = True
 
-from auditor import MARKED, Report
-from mixed_fleets import term, with_twins
-from odd_academies import academy, lesson, on, trainer
+from helpers.auditor import CANCELED, MARKED, Report
+from helpers.small_academies import academy, lesson, on, trainer
+from helpers.terms import term, with_twins
 
 # The twin falls due on 27 February, when the hangar is never free for long.
 busy = with_twins(term(), 1, priority=True, limit_minutes=940)
@@ -55,8 +55,8 @@ for seed in range(150):
     school = drawn_queue(random.Random(seed))
     report = Report(school)
     possible = [losses(school, queue) for queue in permutations(school["aircraft"])]
-    best = min(each for each in possible if each[1] <= report.old["Lessons canceled"])
-    if (report.new.get(MARKED, 0), report.new["Lessons canceled"]) != best:
+    best = min(each for each in possible if each[1] <= report.old[CANCELED])
+    if (report.new.get(MARKED, 0), report.new[CANCELED]) != best:
         missed.append(seed)
 
 assert not missed, missed

@@ -3,25 +3,20 @@
 
 import sys
 from itertools import product
-from pathlib import Path
 
 sys.dont_write_bytecode = True
-sys.path.insert(0, str(Path(__file__).resolve().parent.parent / "examples"))
 
-from auditor import Report
-from make_term import term
+from helpers.auditor import CANCELED, UNFLOWN, Report
+from helpers.terms import overloaded_term, term
 
 # The last of these is a large academy's whole year, of about 80,000 lessons.
 for aircraft, days in [(6, 90), (12, 90), (30, 180), (100, 365)]:
     report = Report(term(aircraft, days))
     assert not report.keeps_old_plan
-    for label in ["Lessons canceled", "Most falling due in 7 days"]:
+    for label in [CANCELED, "Most falling due in 7 days"]:
         assert report.new[label] <= report.old[label] / 2, (aircraft, days, report.old, report.new)
 
-# This hangar can't keep up, whatever the plan.
-overloaded = term(24, 120)
-overloaded["hangar"] = {"bays": 1, "inspection_days": 9}
-assert not Report(overloaded).keeps_old_plan
+assert not Report(overloaded_term()).keeps_old_plan
 
 # The first search loses on these, and the second has to look past the end of a long visit.
 for aircraft, inspection_days in product([4, 8, 12], [14, 28]):
@@ -35,7 +30,7 @@ plain = Report(term()).new
 for minutes, date in product([600, 1200, 3000], ["2027-01-11", "2027-02-25", "2027-04-10"]):
     academy = term()
     academy["lessons"].append({"id": "ferry", "date": date, "start": "08:00", "minutes": minutes})
-    new, unflown = Report(academy).new, "Minutes left unflown at visits"
-    assert new["Lessons canceled"] == plain["Lessons canceled"], (minutes, date, new)
+    new = Report(academy).new
+    assert new[CANCELED] == plain[CANCELED], (minutes, date, new)
     assert new["Hangar visits"] <= plain["Hangar visits"] + 1, (minutes, date, new)
-    assert new[unflown] <= 2 * plain[unflown], (minutes, date, new)
+    assert new[UNFLOWN] <= 2 * plain[UNFLOWN], (minutes, date, new)

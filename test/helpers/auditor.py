@@ -1,13 +1,10 @@
-"""Runs the built program, and checks what it prints against the rules in NOTES.md.
+"""Runs the built program, and checks what it prints against README.md and NOTES.md.
 
 This reads only the input and the report, and shares no code with either planner. Days are numbered,
 and a time is a number of minutes.
 """
 
-import json
-import os
 import re
-import subprocess
 from bisect import bisect_left
 from collections import Counter, defaultdict
 from datetime import date
@@ -15,9 +12,13 @@ from itertools import count as count_from, islice
 from typing import NamedTuple
 from unicodedata import normalize
 
+from .program import report_text
+
 DAY = 24 * 60
 KEPT = "The search canceled more lessons than the old plan, so the new plan is the old one."
+CANCELED = "Lessons canceled"
 MARKED = "Priority lessons canceled"
+UNFLOWN = "Minutes left unflown at visits"
 LISTS = ["assignments", "hangar visits", "canceled lessons", "minutes at the end"]
 WEEKDAYS = ["monday", "tuesday", "wednesday", "thursday", "friday", "saturday", "sunday"]
 
@@ -254,12 +255,12 @@ def audit_plan(term, flights, visits, canceled, closing):
     marked = sum(row[1] in term.marked for row in canceled)
     return {
         "Lessons flown": len(flights),
-        "Lessons canceled": len(canceled),
+        CANCELED: len(canceled),
         **({MARKED: marked} if term.marked else {}),
         "Hangar visits": len(visits),
         "Most falling due in 7 days": max(due_in_week_from.values(), default=0),
         "Days waiting for a bay": days_waited,
-        "Minutes left unflown at visits": sum(book.unflown for book in logbooks),
+        UNFLOWN: sum(book.unflown for book in logbooks),
     }
 
 
@@ -267,10 +268,8 @@ class Report:
     """The program's report on an academy that has lessons. Making one audits both of its plans."""
 
     def __init__(self, academy):
-        source = json.dumps(academy)
-        text = subprocess.check_output([os.environ["PROGRAM"]], input=source, text=True)
         self.sections = {}
-        for block in text.split("\n\n"):
+        for block in report_text(academy).split("\n\n"):
             title, *lines = block.splitlines()
             rows = [re.split("  +", line) for line in lines[1:]]
             self.sections[title.removesuffix(": none")] = rows
@@ -280,7 +279,7 @@ class Report:
         self.new = audit_plan(term, *self.lists("New plan"))
         summary = [[label, str(self.old[label]), str(self.new[label])] for label in self.old]
         assert self.sections["Summary"] == summary, (self.sections["Summary"], summary)
-        assert self.new["Lessons canceled"] <= self.old["Lessons canceled"]
+        assert self.new[CANCELED] <= self.old[CANCELED]
 
         self.keeps_old_plan = KEPT in self.sections
         if self.keeps_old_plan:
