@@ -21,7 +21,7 @@ for seed in range(1, 9):
     new = report_with_marks(academy, ends_in_6).new
     assert new[MARKED] == 0 and new[CANCELED] <= 40, (seed, new)
 
-# If they aren't marked, 396 of these lessons are canceled.
+# If they aren't marked, about 400 of these lessons are canceled.
 assert report_with_marks(overloaded_term(), ends_in_6).new[MARKED] <= 50
 
 # With half of its fleet, this academy is short of aircraft and not minutes. The new plan has no
