@@ -1,53 +1,67 @@
 # Staggering trainer inspections
 
-Flying every trainer equally brings a whole fleet to the hangar in the same week. `stagger` assigns aircraft to lessons so that their inspections fall due at different times.
+`stagger` is for whoever schedules a flight academy's training aircraft. Each aircraft has to be inspected after so many minutes of flying. If they're all flown equally, they all fall due in the same week, and lessons are canceled while they queue for the hangar.
 
-It asks the academy's old Python module, legacy/dispatch.py, which aircraft are equipped for each lesson, and for its least-flown-first plan. It then makes a new plan by a beam search over the days, replays both, and lists their assignments, hangar visits, canceled lessons and closing minutes.
-
-If the search cancels a lesson that an aircraft is equipped for, a second search looks ahead at what each choice would cost, so as to inspect ahead of a shutdown, a long booking or a busy spell. Its plan is used if it cancels fewer, and that run takes two or three times as long. The old plan is kept only if both searches cancel more lessons than it does.
-
-Both plans work around the hangar's closed days and the aircraft's bookings. The new plan also:
-
-- leaves out of the stagger any aircraft that hardly flies, or is away for long
-- gives a contested bay to the due aircraft that the lessons need most
-- moves a lesson to another aircraft, where that lets a canceled one fly
-
-Lessons that are marked as priority, such as checkrides, get first call on the aircraft in the new plan.
+You give the program your hangar, your fleet and your timetable. It chooses an aircraft for each lesson and a day for each inspection, so that few lessons are canceled and the inspections fall due at different times. It prints this new plan beside the old one, which comes from the academy's Python module, legacy/dispatch.py, and always picks the least-flown aircraft.
 
 ## Running it
 
-Building needs Python 3.11 or later and a C compiler. Keep the folder stagger.foreign beside the program.
+To build it, you need Stet, Python 3.11 or later and a C compiler. These commands build the program, and plan a week for three aircraft:
 
     stet release -o out/stagger
     out/stagger examples/week.json
-    python3 examples/make_term.py | out/stagger --beam-width 16 > out/term.txt
 
-The second run plans 90 days for 12 made-up trainers, and its report begins:
+If you move the program, keep the folder stagger.foreign beside it. Without a file, it reads standard input, so this plans a made-up term of 90 days for 12 aircraft:
+
+    python3 examples/make_term.py | out/stagger > out/term.txt
+
+The only option is `--beam-width N`, which is how many partial plans the search keeps each day. The default is 16. A wider beam is slower, and may find a better plan.
+
+The program exits with 1 if the Python module fails to match equipment, with 2 for a bad option or input, and with 3 if the report can't be written.
+
+## Reading the report
+
+The report begins with a summary of both plans. This is the week's:
 
     Summary
-                                     Old   New
-    Lessons flown                   1918  2426
-    Lessons canceled                 508     0
-    Hangar visits                     18    24
-    Most falling due in 7 days        12     4
-    Days waiting for a bay           210     1
-    Minutes left unflown at visits   235  1150
+                                    Old  New
+    Lessons flown                     9   11
+    Lessons canceled                  3    1
+    Hangar visits                     1    3
+    Most falling due in 7 days        3    3
+    Days waiting for a bay            3    1
+    Minutes left unflown at visits    0  120
 
-With only one bay, that term cancels 90 lessons, against the old plan's 584.
+An aircraft falls due when it has too few minutes left for its usual lessons. The new plan may inspect it sooner, which counts as falling due on that day, and gives up the minutes that it had left. Here, giving up 120 minutes saves two lessons. A longer timetable gains more: in the 90-day term, the most that fall due in 7 days drops from 12 to 4, and the canceled lessons from 508 to none.
 
-In the lists, `Logged` is an aircraft's minutes after the flight or at the visit, and `Left` is how many more its limit allows. `Days` is the calendar days that a visit takes. `Waited` is the days on which every bay was taken, from falling due until the visit, leaving out the aircraft's own bookings. An early visit counts as falling due on its own day.
+Four lists follow for the new plan, and then the same four for the old one. They give the assignments, the hangar visits, the canceled lessons, and each aircraft's minutes at the end. These are the week's visits:
 
-`--beam-width` is how many drafts the search keeps each day, 16 by default. A wider beam is slower, and may find a better plan. A year for 100 aircraft, with 80,000 lessons, takes about 25 seconds and 170 MB.
+    New plan: hangar visits
+    From        Aircraft  Days  Waited  Logged  Left
+    2027-01-12  ET-AAA       2       0   11880   120
+    2027-01-14  ET-AAC       2       0   12000     0
+    2027-01-16  ET-AAB       2       1   12000     0
 
-It exits with 1 if the Python matching fails, 2 for a bad option or input, and 3 if the report can't be written.
+- `Logged` is the aircraft's minutes after the flight or at the visit, and `Left` is how many more its limit allows.
+- `Days` is how many calendar days the visit takes.
+- `Waited` counts the days on which every bay was taken, from falling due until the visit. It leaves out the days of the aircraft's own bookings.
+- A canceled lesson's reason is either that no aircraft is equipped for it, or that none is available.
+
+If any lesson has priority, the summary gains the row `Priority lessons canceled`, and such a lesson's reason ends with `(priority)`. `Lessons canceled` still counts both kinds.
+
+If the search cancels more lessons than the old plan, the old plan is kept as the new one, and a line under the summary says so. If the old plan is invalid or couldn't be made, that line explains why, and only the new plan is listed. The run still succeeds.
 
 ## The input
 
+The input is JSON. This example uses every field:
+
     {
-      "hangar": {"bays": 1, "inspection_days": 2},
+      "hangar": {"bays": 1, "inspection_days": 2,
+                 "closed_weekdays": ["sunday"], "closed_dates": ["2027-01-19"]},
       "aircraft": [
         {"registration": "ET-AAA", "equipment": ["ifr"], "logged_minutes": 11820,
-         "limit_minutes": 12000, "interval_minutes": 6000, "back_on": "2027-01-11"}
+         "limit_minutes": 12000, "interval_minutes": 6000, "back_on": "2027-01-11",
+         "bookings": [{"from": "2027-02-01", "back_on": "2027-02-04", "needs_bay": false}]}
       ],
       "lessons": [
         {"id": "nav-1", "date": "2027-01-11", "start": "07:30", "minutes": 60, "needs": ["ifr"]},
@@ -55,67 +69,35 @@ It exits with 1 if the Python matching fails, 2 for a bad option or input, and 3
       ]
     }
 
-- `limit_minutes` is the most that the aircraft may have logged before its next inspection. An inspection takes one bay until the hangar has been open for `inspection_days`, and then allows `interval_minutes` more.
-- `back_on` is only for an aircraft that's in the hangar now. It holds a bay until that day, and its limit is the one that it comes out with.
-- `equipment`, `needs` and `priority` may be left out. Lessons may be in any order, and no number of minutes or days may be over a billion.
+You may leave out `closed_weekdays`, `closed_dates`, `equipment`, an aircraft's `back_on`, `bookings`, `needs_bay`, `needs` and `priority`. Every list may be in any order. No number of minutes or days may be over a billion.
 
-### Priority lessons
+**The hangar.** An inspection takes one bay until the hangar has been open for `inspection_days`, and keeps that bay over closed days. Weekdays are `monday` to `sunday`, in lower case, and one of them has to stay open. The lists of closed days may have repeats. Closed days don't stop lessons, or move a `back_on`.
 
-A lesson with `"priority": true` gets first call on its day's aircraft and their minutes, even if it displaces several ordinary lessons. If that's left out or false, the lesson is ordinary, and any other value is refused. All priority lessons rank alike. Saving ordinary lessons comes after them, and then staggering. The old plan takes no notice of priority.
+**Aircraft.** `limit_minutes` is the most that an aircraft may have logged before its next inspection. An inspection sets the limit to the minutes logged at that moment plus `interval_minutes`. Give `back_on` only for an aircraft that's in the hangar now. It holds a bay until that day, and its limit is the one that it comes out with.
 
-**The new plan still never cancels more lessons than a valid old plan.** So a priority lesson stays canceled if saving it would take the total past the old plan's. A due aircraft still goes in, and a lesson on an earlier day needn't be canceled to save one.
+**Bookings.** A booking takes an aircraft away for other work, from the start of `from` until the start of `back_on`, whether the hangar is open or not. It holds a bay unless `needs_bay` is false. It changes no minutes or limit, and isn't a visit. Every booking has to end after it begins, and one whose `back_on` is on or before the first lesson's day is then ignored. The rest are refused if two of one aircraft's overlap, if one begins before its aircraft's own `back_on`, or if they need more bays than there are, counting the aircraft that start in the hangar.
 
-If any lesson has priority, the summary gains the row `Priority lessons canceled`. `Lessons canceled` counts both kinds, and in both plans' lists a canceled priority lesson's reason ends with `(priority)`.
+**Lessons.** A lesson can only be flown by an aircraft whose `equipment` has all that it `needs`. One with `"priority": true`, such as a checkride, gets first call on its day's aircraft and their minutes, even if it displaces several ordinary lessons. The value has to be true or false. All priority lessons rank alike. Saving ordinary lessons comes after them, and staggering comes last. The old plan takes no notice of priority.
 
-The plan without marks is made first, and stands unless it cancels a priority lesson that an aircraft is equipped for. If it does, the searches are made again with priority lessons first, both for the aircraft and in the queue for the hangar. Then the plan without marks, and a search's if that's better, are reworked to hand an aircraft to each priority lesson that's still canceled, starting with those that displace the fewest. That stops after 64 attempts for each plan, or fewer with a beam narrower than 4, and one attempt can save many lessons.
+## Limits
 
-| The 90-day term, closed on Sundays and 1 to 13 March | Canceled, new | Of those, ids that end in 6 |
-|-|-:|-:|
-| with no marks | 21 | 3 |
-| with the ids that end in 6 marked | 12 | 0 |
-
-With priority lessons, a run may take up to three times as long as without. A year with half of its 80,000 lessons marked, and too few aircraft, takes about two and a half times as long, which slow/priority_year.py checks.
-
-### Closed days
-
-The hangar may have either of these lists or both, in any order, with repeats:
-
-    "hangar": {"bays": 2, "inspection_days": 4,
-               "closed_weekdays": ["sunday"], "closed_dates": ["2027-01-19"]}
-
-Weekdays are `monday` to `sunday`, in lower case, and one has to stay open. No visit begins on a closed day. A visit keeps its bay over closed days, and ends with its last open day. Lessons are flown as usual, and no `back_on` moves.
-
-| The 90-day term above, closed on | Canceled, old | Canceled, new | Minutes left unflown, new |
-|-|-:|-:|-:|
-| no days | 508 | 0 | 1,150 |
-| Sundays | 551 | 0 | 1,075 |
-| Sundays, and 1 to 13 March 2027 | 438 | 21 | 10,315 |
-
-### Bookings
-
-An aircraft that's booked for other work has a list, in any order:
-
-    "bookings": [{"from": "2027-02-01", "back_on": "2027-02-04", "needs_bay": false}]
-
-It's away from the start of `from` until the start of `back_on`, whether the hangar is open or not. It holds a bay unless `needs_bay` is false. A booking changes no minutes or limit, and isn't a visit.
-
-Every booking has to end after it begins. One whose `back_on` is on or before the first lesson's day is then ignored. The rest are refused if two of one aircraft's overlap, if one begins before its aircraft's own `back_on`, or if they need more bays than there are, counting aircraft that start in the hangar.
-
-With closed days or bookings, a run may take up to three times as long. The 100-aircraft year takes about twice as long, which slow/calendar_year.py checks. It can be slower if thousands of bookings or closed dates meet inspections that last many months, or a gap of decades between lessons.
+- **The new plan may not be the best one.** Only the lessons in the timetable count, so give it the whole term if you can. If the old plan is kept, try a wider beam.
+- **It looks only a few weeks ahead,** and less with a beam narrower than 4. So a hangar that's never free can still be busy just when an aircraft falls due.
+- **A priority lesson can still be canceled.** It stays canceled if saving it would cancel more lessons in all than a valid old plan does. A due aircraft still goes in, and a lesson on an earlier day needn't be canceled to save it. The program stops reworking a plan for priority lessons after 64 attempts, or fewer with a beam narrower than 4, though one attempt can save many. It can occasionally cancel more of them than the old plan happens to.
+- **A large academy takes time.** A year for 100 aircraft, with 80,000 lessons, takes about 22 seconds and 170 MB. If the first search cancels a lesson that an aircraft is equipped for, a second one follows. Because of that, closed days or bookings can make a run up to three times as long, and so can priority lessons. If the first search loses to the old plan, the run can be five times as long. It can be slower still if thousands of bookings or closed dates meet inspections that last many months, or a gap of decades between lessons.
 
 ## What's proved
 
-The proofs cover the planning, and take Stet's libraries as given. Reading the input, matching equipment and printing the report are only tested, and so is every number in the summary but the days of waiting.
+`stet prove` checks the proofs. They cover the planning, for every input, and take Stet's libraries as given.
 
-Both plans are replayed before they're listed, and the replay is proved to accept exactly the valid plans, as src/rules.stet defines them. In a valid plan:
+Both plans are replayed before they're listed, and the replay accepts exactly the valid plans, as src/rules.stet defines them. In a valid plan:
 
 - No flight takes an aircraft past its inspection limit.
 - Each aircraft's closing minutes are its starting minutes plus its flights.
 - On no day does the hangar hold more aircraft than it has bays, counting bookings.
 - No aircraft leaves an inspection before the hangar has been open for all of its inspection days. A visit's first and last days are open ones.
-- No aircraft flies or is inspected during its own booking.
-- No aircraft has two flights or visits that overlap.
-- Each lesson is either canceled or flown once, by an aircraft that the old module matched to it.
+- No aircraft has two flights or visits that overlap, or has either during its own booking.
+- Each lesson is either canceled or flown once, by an aircraft that the Python module matched to it.
 - No visit begins before the first lesson's day, or after the last one's.
 
 These are proved too:
@@ -124,31 +106,21 @@ These are proved too:
 - **Searching** for a plan, or reworking one for a priority lesson, always ends with a valid plan, given enough memory and time. Neither can crash, and nor can comparing the two plans.
 - **The old plan** that's listed is the one that the Python module returned for this academy. That module is never told which lessons have priority.
 - **The new plan** is valid, and cancels no more lessons than a valid old plan, with or without priority lessons.
-- **With no priority lessons,** the new plan cancels no more lessons than the first search's plan. A second search is made only if the first cancels a lesson. With a beam wider than 1, it's always made before a lesson that has a matching aircraft is given up, whatever the calendar. The old plan is kept only if the second search cancels more than it too.
-- **Marking lessons as priority** never leaves more of them canceled than if none were marked. It only raises the total canceled if it saves a priority lesson, and it doesn't change a plan that already flies them all. It isn't proved to save any: first call is only tested.
+- **With no priority lessons,** the new plan cancels no more lessons than the first search's plan. A second search is made only if the first cancels a lesson. With a beam wider than 1, it's always made before a lesson that an aircraft is equipped for is given up. The old plan is kept only if the second search cancels more than it too.
+- **Marking lessons as priority** never leaves more of them canceled than if none were marked. It only raises the total canceled if it saves a priority lesson, and it doesn't change a plan that already flies them all.
 - **The lists** of flights, visits and canceled lessons have a row for each of those in the plan, in order, and no others. Each row has the right lesson, aircraft or day, and the right `Days`, `Logged` and `Left`.
-- **The waits.** `Waited`, and the summary's days of waiting, count just the days on which every bay is taken and the aircraft isn't booked, from when it falls due until its visit or the plan's end. Finding which aircraft are due, and since when, is only tested.
+- **The waits,** in `Waited` and in the summary, count just the days on which every bay is taken and the aircraft isn't booked, from when it falls due until its visit or the plan's end.
 
 ## What's only tested
 
-- **Reading the JSON,** which includes leaving out old bookings, refusing an aircraft's bad ones, and finding which lessons are marked without changing the rest of the academy.
-- **The Python module,** with its matching and the code that passes calls to it.
-- **Turning the rows into text,** the rest of the summary, when an aircraft falls due, and the reason given for a cancellation.
-- **That no lesson is canceled while an aircraft could add it to its day,** and that a due aircraft goes in on the first day that its visit fits. A plan that canceled everything would be valid.
-- **That no lesson is canceled which one move would save at no cost.** test/moves.py tries every move in 120 plans of a day to a month. A plan of one day leaves none, unless it's the old one. A longer one could, since the first search makes or leaves out a day's moves together.
-- **That a closed date before the first lesson changes no report,** which test/old_dates.py checks.
-- **Who gets a contested bay.** In test/queues.py, the new plan does as well as the best order for each of 150 small queues. But it looks only about three weeks ahead, so a hangar that's never free can still be busy just when an aircraft falls due. The one-bay term there flies all 13 of its twin's checkrides, but with 13 of the seeds 1 to 100 it doesn't.
-- **That priority lessons get first call.** A new plan that ignored the marks would meet every claim. Against an exhaustive search of 2,000 small, crowded days, the new plan canceled the fewest priority lessons possible in all but 3, and test/best_days.py checks 200 such days. Over several days, it can miss one that needs a change on an earlier day. It can occasionally cancel more priority lessons than the old plan happens to.
-- **How well the searches stagger, and inspect ahead.** They're heuristics, and needn't find the best plan. Their speed is only measured by hand.
+`stet test --scripts` runs the tests. Most of the scripts in test/ pass the program's reports to test/helpers/auditor.py, which works out every number again from the input alone.
 
-test/auditor.py checks a printed report against the input alone, and works out all of its numbers again. test/audit.py runs it on whole terms, and test/odd_academies.py on overdue aircraft, full hangars, flights that last for days, odd calendars and a kept old plan. test/shutdowns.py limits what's canceled around shutdowns and long bookings, test/checkrides.py does so for priority lessons, test/mixed_fleets.py for aircraft that are lightly used or away, and test/reports/ has whole reports to match. test/split_terms.py plans a term's first weeks, and then the rest from where they end.
-
-**Both searches can lose to the old plan.** The old plan is then kept, unstaggered, and the report says so, unless marks lead to a better plan. In trials with no closed days or bookings, that happened in 2 of those 2,000 crowded days, and in none of 600 made-up plans of one to four weeks or 200 terms of 90 to 180 days. In test/fortnights.py, which fails if the searches get worse, it never does:
-
-| 36 fortnights whose fleet is | Old plan kept | Canceled, old | Canceled, new |
-|-|-:|-:|-:|
-| already staggered | 0 | 205 | 63 |
-| all due in the second week | 0 | 1,825 | 687 |
-| all due just after the end | 0 | 30 | 14 |
-
-Staggering can cost a lesson now to save many later, and only lessons in the timetable count. So give it the whole term if you can, and try a wider beam if the old plan is kept. A beam narrower than 4 also shortens the second search's look ahead.
+- **Reading and printing** are only tested. That covers the JSON, which lessons are marked, and ignoring or refusing an aircraft's bookings. It also covers turning the rows into text, the reasons for cancellations, and every number in the summary but the days of waiting.
+- **The Python module** is only tested, along with its matching of equipment and the code that calls it.
+- **How good the new plan is** isn't proved, since a plan that canceled everything would be valid. The auditor checks that no lesson is canceled while an aircraft could add it to its day. Other scripts limit the cancellations and the bunching over whole terms, short plans, shutdowns and mixed fleets.
+- **When an aircraft falls due** is only tested, and so is its going in on the first day that its visit fits.
+- **Moving a lesson to save another** is tested by test/moves.py, which tries every move in 120 plans. A plan of one day misses none, unless it's the old one. A longer plan could miss one.
+- **Who gets a contested bay** is tested by test/queues.py, where the new plan does as well as the best order for each of 150 small queues.
+- **First call for priority lessons** isn't proved to save any. In test/best_days.py, the new plan cancels as few of them as an exhaustive search does, on each of 200 crowded days. It can miss the best on others.
+- **Old closed dates** are tested by test/old_dates.py, which checks that one before the first lesson changes no report.
+- **Run times** are measured by hand. The two scripts in slow/ check that a year takes at most three times as long with closed days and bookings, or with priority lessons.

@@ -163,6 +163,8 @@ fn with_rescues(
   steps
 }
 
+// Makes the searches again with priority lessons first, both for the aircraft and in the queue for
+// the hangar. Then it reworks the plan without marks, and a search's if that's better.
 fn plan_with_marks(
   academy: Academy,
   matches: [List<Size>],
@@ -193,6 +195,7 @@ fn plan_with_marks(
   best
 }
 
+// The plan without marks stands, unless it cancels a priority lesson that has a matching aircraft.
 pub fn give_first_call(
   academy: Academy,
   matches: [List<Size>],
